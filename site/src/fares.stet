@@ -1,0 +1,119 @@
+// What the railway sells, and how long each ticket lasts.
+import time { Date }
+
+pub type Price = Int where 1 <= it <= 9_999_999, "Enter a price from ¥1 to ¥9,999,999."
+pub type Rides = Int where 2 <= it <= 100, "A bundle has from 2 to 100 rides."
+pub type Months = Int where 1 <= it <= 12
+
+pub table Term | months: Months {
+  one_month    | 1
+  three_months | 3
+  six_months   | 6
+}
+
+// Several rides that are paid for at once, and are lost if they aren't used in time.
+pub data Bundle { price: Price, rides: Rides, months: Months }
+
+pub type Fare = single(price: Price) | bundle(Bundle) | pass(term: Term, price: Price)
+
+pub fn Fare.price(self) -> Price {
+  match self {
+    :single(price) | :pass(_, price) => price
+    :bundle(bundle) => bundle.price
+  }
+}
+
+// The prices on one route. Anything but a single fare may not be on sale.
+pub data Tariff {
+  single: Price,
+  bundle: Bundle? = none,
+  one_month: Price? = none,
+  three_months: Price? = none,
+  six_months: Price? = none,
+}
+
+pub fn Tariff.pass_price(self, term: Term) -> Price? {
+  match term {
+    :one_month => @one_month
+    :three_months => @three_months
+    :six_months => @six_months
+  }
+}
+
+pub fn Tariff.sells(self, fare: Fare) -> Bool {
+  match fare {
+    :single(price) => price == @single
+    :bundle(bundle) => @bundle == some(bundle)
+    :pass(term, price) => @pass_price(term) == some(price)
+  }
+}
+
+// A date's place in a calendar whose months all have 31 days. Later dates have higher ranks, and
+// adding 31 gives the same day of the next month, even where that month is too short to have it.
+pub fn rank(day: Date) -> Int { (day.year * 12 + day.month) * 31 + day.day }
+
+// The lowest rank on which a ticket that lasts for some months no longer works.
+pub fn expiry(first_day: Date, months: Months) -> Int { rank(first_day) + months * 31 }
+
+// Japanese tickets follow article 143 of the Civil Code. One that starts on 15 April ends on 14
+// May, and one that starts on 31 January ends with February.
+pub fn last_day_of(first_day: Date, months: Months) -> Date {
+  claim every day: Date {
+    (rank(day) <= rank(result)) == (rank(day) < expiry(first_day, months))
+  }
+
+  if first_day.day == 1 { return months_after(first_day, months - 1).with_day(31) }
+  months_after(first_day, months).with_day(first_day.day - 1)
+}
+
+// The day on which the next ticket has to start, if there's to be neither a gap nor an overlap.
+pub fn renewal_day(first_day: Date, months: Months) -> Date {
+  claim every day: Date {
+    (rank(day) < rank(result)) == (rank(day) < expiry(first_day, months))
+  }
+
+  same_day = months_after(first_day, months)
+  if same_day.day == first_day.day { same_day } else { months_after(same_day, 1).with_day(1) }
+}
+
+fn months_after(day: Date, months: Int) -> Date {
+  day.plus_months(months) else panic("the date is beyond the year 9999")
+}
+
+pub data Ticket { fare: Fare, first_day: Date }
+
+pub fn Ticket.works_on(self, day: Date) -> Bool {
+  match @fare {
+    :single(_) => day == @first_day
+    :bundle(bundle) => rank(@first_day) <= rank(day) < expiry(@first_day, bundle.months)
+    :pass(term, _) => rank(@first_day) <= rank(day) < expiry(@first_day, term.months)
+  }
+}
+
+// The last day that the page shows for a ticket is the last on which a plan can use it.
+pub fn Ticket.last_day(self) -> Date {
+  claim every day: Date {
+    @works_on(day) == (rank(@first_day) <= rank(day) <= rank(result))
+  }
+
+  match @fare {
+    :single(_) => @first_day
+    :bundle(bundle) => last_day_of(@first_day, bundle.months)
+    :pass(term, _) => last_day_of(@first_day, term.months)
+  }
+}
+
+// Whether one ticket is good for this many trips.
+pub fn Ticket.allows(self, trips: Int) -> Bool {
+  match @fare {
+    :single(_) => trips <= 1
+    :bundle(bundle) => trips <= bundle.rides
+    :pass(_, _) => true
+  }
+}
+
+// Ranks put dates in the calendar's order, so a claim about ranks is a claim about dates.
+pub proof fn ranks_are_in_order(a: Date, b: Date) {
+  claim (rank(a) < rank(b)) == ((a.year, a.month, a.day) < (b.year, b.month, b.day))
+  claim (rank(a) == rank(b)) == (a == b)
+}
