@@ -1,0 +1,96 @@
+// A way of paying for some trips. The rules that every plan keeps are claims on its type.
+import time { Date }
+import ./fares { Fare, Tariff, Term, Ticket, rank }
+
+// The date of each one-way trip, in order. A round trip's date is here twice.
+pub type Trips = List<Date> where it.is_sorted_by(rank)
+
+// `paid_with` has the position in `tickets` of the ticket that's used for each trip.
+pub type Plan {
+  pub readonly tariff: Tariff,
+  pub readonly tickets: List<Ticket>,
+  pub readonly trips: List<Date>,
+  pub readonly paid_with: List<Size>,
+  pub readonly total: Int,
+}
+  // Every trip has exactly one ticket, which has started and hasn't expired.
+  claim @paid_with.size == @trips.size
+  claim every trip, ticket in @paid_with {
+    ticket < @tickets.size and @tickets[ticket].works_on(@trips[trip])
+  }
+  // No ticket is used for more rides than it has.
+  claim every position, ticket in @tickets { ticket.allows(uses(@paid_with, position)) }
+  // Every ticket is bought at the railway's price, and counted once.
+  claim every ticket in @tickets { @tariff.sells(ticket.fare) }
+  claim @total == @tickets.sum(ticket => ticket.fare.price())
+
+// How many of the trips are made on one ticket.
+pub fn uses(paid_with: [Size], ticket: Int) -> Int { paid_with.count(other => other == ticket) }
+
+pub fn Plan.new(tariff: Tariff) -> Plan {
+  Plan { tariff, tickets: [], trips: [], paid_with: [], total: 0 }
+}
+
+// Returns the new ticket's position.
+pub fn Plan.buy(edit self, fare: Fare, first_day: Date) -> Size {
+  proved require @tariff.sells(fare)
+  claim uses(@paid_with, result) == 0
+
+  @tickets.push(Ticket { fare, first_day })
+  @total += fare.price()
+  @tickets.size - 1
+}
+
+pub fn Plan.ride(edit self, day: Date, ticket: Size) {
+  proved require ticket < @tickets.size and @tickets[ticket].works_on(day)
+  proved require @tickets[ticket].allows(uses(@paid_with, ticket) + 1)
+
+  @trips.push(day)
+  @paid_with.push(ticket)
+}
+
+pub fn singles_only(trips: Trips, tariff: Tariff) -> Plan {
+  claim result.trips == trips and result.tariff == tariff
+  claim result.total == trips.size * tariff.single
+
+  var plan = Plan(tariff)
+  for done, day in trips {
+    invariant plan.trips == trips[..done] and plan.tariff == tariff
+    invariant plan.total == done * tariff.single
+
+    ticket = plan.buy(:single(tariff.single), day)
+    plan.ride(day, ticket)
+  }
+
+  plan
+}
+
+// Buys a pass for the first trip, and renews it without a gap until the last trip has been made.
+// It's none if that pass isn't on sale.
+pub fn always_renewing(trips: Trips, tariff: Tariff, term: Term) -> Plan? {
+  claim (result is none) == (tariff.pass_price(term) is none)
+  claim if result is some(plan) { plan.trips == trips and plan.tariff == tariff }
+
+  fare = Fare.pass(term, try tariff.pass_price(term))
+  var plan = Plan(tariff)
+  var first_day = trips.first() else return plan
+  var pass = plan.buy(fare, first_day)
+  for done, day in trips {
+    invariant plan.trips == trips[..done] and plan.tariff == tariff
+    invariant pass < plan.tickets.size and plan.tickets[pass] == Ticket { fare, first_day }
+    invariant done == trips.size or rank(first_day) <= rank(trips[done])
+
+    while rank(day) >= fares.expiry(first_day, term.months) {
+      invariant plan.trips == trips[..done] and plan.tariff == tariff
+      invariant pass < plan.tickets.size and plan.tickets[pass] == Ticket { fare, first_day }
+      invariant rank(first_day) <= rank(day)
+
+      first_day = fares.renewal_day(first_day, term.months)
+      pass = plan.buy(fare, first_day)
+    }
+
+    plan.ride(day, pass)
+  }
+
+  plan
+}
