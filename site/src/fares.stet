@@ -48,6 +48,17 @@ pub fn Tariff.sells(self, fare: Fare) -> Bool {
   }
 }
 
+pub fn Tariff.fares(self) -> List<Fare> {
+  claim every fare: Fare { result.has(fare) == @sells(fare) }
+
+  var fares: List<Fare> = [:single(@single)]
+  if @bundle is some(bundle) { fares.push(:bundle(bundle)) }
+  if @one_month is some(price) { fares.push(:pass(:one_month, price)) }
+  if @three_months is some(price) { fares.push(:pass(:three_months, price)) }
+  if @six_months is some(price) { fares.push(:pass(:six_months, price)) }
+  fares
+}
+
 // A date's place in a calendar whose months all have 31 days. Later dates have higher ranks, and
 // adding 31 gives the same day of the next month, even where that month is too short to have it.
 pub fn rank(day: Date) -> Int { (day.year * 12 + day.month) * 31 + day.day }
