@@ -1,0 +1,40 @@
+import ./fares { Bundle }
+import ./helpers { date, trips_on }
+
+const tariff = Tariff { single: 100, one_month: 250, three_months: 700 }
+const april = ["2027-04-01", "2027-04-01", "2027-04-30"].list()
+const may = ["2027-05-01", "2027-05-01", "2027-05-31"].list()
+const june = ["2027-06-01", "2027-06-01", "2027-06-30"].list()
+
+test "a quiet month is left as a gap between two passes" {
+  advice = advise(trips_on(april + ["2027-05-15"] + june), tariff)
+  expect advice.verdict == :passes([:one_month, :one_month])
+  expect (advice.plan.total, advice.singles.total, advice.saving()) == (600, 700, some(100))
+}
+
+test "the cheapest pass is renewed when every month is busy" {
+  advice = advise(trips_on(april + may + june), tariff)
+  expect advice.verdict == :always_renew(:three_months)
+  expect advice.plan.total == 700 and advice.saving() == 0
+}
+
+test "singles win a tie with a pass or a bundle" {
+  bundle = Bundle { price: 300, rides: 3, months: 1 }
+  advice = advise(trips_on(april), Tariff { single: 100, bundle, one_month: 300 })
+  expect advice.verdict == :no_pass and advice.plan.tickets.size == 3
+}
+
+test "always renewing wins a tie with a plan that has gaps" {
+  advice = advise(trips_on(april + ["2027-05-15"] + june), Tariff { ..tariff, three_months: 600 })
+  expect advice.verdict == :always_renew(:three_months)
+}
+
+test "there's no saving to report when no pass is on sale" {
+  expect advise(trips_on(april), Tariff { single: 100 }).saving() is none
+}
+
+test "no trips need no pass" { expect advise([], tariff).verdict == :no_pass }
+
+test "a saving is used up by the trip that reaches it" {
+  expect trips_to_use_up(960, 480) == 2 and trips_to_use_up(961, 480) == 3
+}
