@@ -1,10 +1,6 @@
 // Japan's national holidays, by the law as it has stood since 2022.
 import time { Date }
 
-// The formula for the equinoxes is good until 2099.
-pub const first_year = 2022
-pub const last_year = 2099
-
 const monday = 1
 const sunday = 7
 
@@ -36,7 +32,8 @@ fn named_holiday(day: Date) -> Text? {
   try fixed_holiday(day.month, day.day)
 }
 
-// The usual approximation, counted in millionths of a day from where the equinox fell in 1980.
+// The usual approximation, which is good until 2099. It counts in millionths of a day from where
+// the equinox fell in 1980.
 fn equinox(year: time.Year, in_1980: Int) -> Int {
   years = year - 1980
   (in_1980 + 242_194 * years) / 1_000_000 - years / 4

@@ -1,0 +1,105 @@
+// When the commuter travels: her usual week, and all that interrupts it.
+import time { Date }
+import ./fares { Months, rank }
+import ./holidays
+import ./plan { Trips }
+
+pub table Weekday | label: Str {
+  monday          | "Monday"
+  tuesday         | "Tuesday"
+  wednesday       | "Wednesday"
+  thursday        | "Thursday"
+  friday          | "Friday"
+  saturday        | "Saturday"
+  sunday          | "Sunday"
+}
+
+pub fn weekday_of(day: Date) -> Weekday { Weekday.all[day.weekday() - 1] }
+
+pub fn Weekday.is_weekend(self) -> Bool { self is :saturday | :sunday }
+
+// These are the years whose national holidays are known, less one for the plan to run into.
+pub type Start = Date where 2022 <= it.year <= 2098, "Choose a date from 2022 to 2098."
+
+pub const round_trip = 2
+
+pub type TripCount = Int where 0 <= it <= round_trip
+
+// In a busy spell she goes in from Monday to Friday, as well as on her usual days.
+pub type SpellKind = time_off | busy
+pub data Spell { name: Text, kind: SpellKind, first: Date, last: Date }
+
+// `changes` has the days that she has set by hand, which overrule everything else.
+pub data Schedule {
+  start: Start,
+  months: Months = 12,
+  office_days: List<Weekday> = [],
+  skips_holidays: Bool = true,
+  spells: List<Spell> = [],
+  changes: Map<Date, TripCount> = Map(),
+}
+
+// Why a day has the trips that it has.
+pub type Reason =
+  | usual_week
+  | busy(name: Text)
+  | holiday(name: Text)
+  | time_off(name: Text)
+  | by_hand
+
+pub data Day { key date: Date, trips: TripCount, reason: Reason }
+
+pub fn Schedule.last_day(self) -> Date { fares.last_day_of(@start, @months) }
+
+pub fn Schedule.days(self) -> List<Day> { @start.through(@last_day()).map(date => @day(date)) }
+
+pub fn Schedule.day(self, date: Date) -> Day {
+  if @changes.get(date) is some(trips) {
+    Day { date, trips, reason: :by_hand }
+  } else {
+    @usual_day(date)
+  }
+}
+
+fn Schedule.usual_day(self, date: Date) -> Day {
+  if @skips_holidays and holidays.name_on(date) is some(name) {
+    return Day { date, trips: 0, reason: :holiday(name) }
+  }
+
+  if @spell_on(date, :time_off) is some(name) {
+    return Day { date, trips: 0, reason: :time_off(name) }
+  }
+
+  weekday = weekday_of(date)
+  if not weekday.is_weekend() and @spell_on(date, :busy) is some(name) {
+    return Day { date, trips: round_trip, reason: :busy(name) }
+  }
+
+  Day { date, trips: if @office_days.has(weekday) { round_trip } else { 0 }, reason: :usual_week }
+}
+
+fn Schedule.spell_on(self, date: Date, kind: SpellKind) -> Text? {
+  @spells.first_where(spell => spell.kind == kind and spell.first <= date <= spell.last)?.name
+}
+
+// A day that's set to what it would have been anyway follows the usual week again.
+pub fn Schedule.set_trips(edit self, date: Date, trips: TripCount) {
+  if trips == @usual_day(date).trips {
+    _ = @changes.swap_remove(date)
+  } else {
+    @changes[date] = trips
+  }
+}
+
+pub fn Schedule.set_office_day(edit self, weekday: Weekday, goes_in: Bool) {
+  @office_days.retain(other => other != weekday)
+  if goes_in { @office_days.push(weekday) }
+}
+
+// Lists each day's date once for each of its trips.
+pub fn trips_in(days: [Day]) -> Trips {
+  var trips = List<Date>()
+  for day in days { trips.grow_by(day.trips, day.date) }
+
+  trips
+}
