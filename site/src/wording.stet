@@ -1,0 +1,57 @@
+// How amounts, dates and tickets are written.
+import time { Date }
+import ./advice { Verdict }
+import ./fares { Term }
+import ./schedule
+
+pub fn yen(amount: Int) -> Text { "¥{amount.with_commas()}" }
+
+pub fn month_name(day: Date) -> Str { time.month_names[day.month - 1] }
+
+// As in "5 Apr".
+pub fn day_and_month(day: Date) -> Text { "{day.day} {month_name(day)[..3]}" }
+
+// As in "Mon 5 Apr 2027".
+pub fn full_date(day: Date) -> Text {
+  "{schedule.weekday_of(day).label[..3]} {day_and_month(day)} {day.year}"
+}
+
+// As in "5 Apr – 4 May 2027". The year is only given twice if it changes.
+pub fn date_range(first: Date, last: Date) -> Text {
+  end = "{day_and_month(last)} {last.year}"
+  if first == last { return end }
+  if first.year == last.year { return "{day_and_month(first)} – {end}" }
+  "{day_and_month(first)} {first.year} – {end}"
+}
+
+pub fn pass_name(term: Term) -> Text { "{term.months}-month pass" }
+
+pub fn headline(verdict: Verdict) -> Text {
+  match verdict {
+    :no_pass => "Don’t buy a pass"
+    :passes(terms) => "Buy {passes(terms)}"
+    :always_renew(term) => "Keep renewing a {pass_name(term)}"
+  }
+}
+
+// As in "one 3-month pass and two 1-month passes".
+fn passes(terms: [Term]) -> Text {
+  var parts = List<Text>()
+  for term in Term.all.reversed() {
+    count = terms.count(other => other == term)
+    if count == 0 { continue }
+    parts.push("{spelled(count)} {pass_name(term)}{if count > 1 { "es" } else { "" }}")
+  }
+
+  joined(parts)
+}
+
+const small_numbers = ["no", "one", "two", "three", "four", "five", "six", "seven", "eight", "nine"]
+
+fn spelled(count: Int) -> Text { small_numbers.get(count) else "{count}" }
+
+// As in "a, b and c".
+pub fn joined(parts: [Text]) -> Text {
+  last = parts.last() else return ""
+  if parts.size == 1 { last } else { "{parts[..parts.size - 1].join(", ")} and {last}" }
+}
