@@ -19,4 +19,36 @@ body { background: var(--paper); }
 .logo { display: grid; place-items: center; flex: none; width: 2.75rem; aspect-ratio: 1; color: #fff; background: #0d6e52; border-radius: 12px; }
 .logo svg { width: 1.55rem; height: 1.55rem; }
 
-.layout { display: grid; gap: 1.1rem; padding: 0; }
+/* On a phone the answer comes first, then the forms, and then the details. */
+.layout, .summary, .inputs, .details { display: grid; grid-template-columns: minmax(0, 1fr); align-content: start; gap: 1.1rem; }
+.layout { padding: 0; }
+
+@media screen and (min-width: 62rem) {
+  .layout { grid-template: "inputs summary" auto "inputs details" 1fr / 21rem minmax(0, 1fr); }
+  .inputs { grid-area: inputs; }
+  .summary { grid-area: summary; }
+  .details { grid-area: details; }
+}
+
+.panel {
+  display: grid;
+  grid-template-columns: minmax(0, 1fr);
+  gap: 0.9rem;
+  padding: 1.15rem clamp(0.9rem, 1.5vw, 1.35rem);
+  background: var(--panel);
+  border: 1px solid var(--border);
+  border-radius: 14px;
+}
+.panel h2 { display: flex; align-items: center; gap: 0.5rem; margin: 0; font-size: 1.05rem; }
+.panel h2 svg { color: var(--primary-text); }
+.panel p { margin: 0; }
+.form { gap: 0.75rem; }
+.pair { display: grid; grid-template-columns: minmax(0, 1.2fr) minmax(0, 1fr); gap: 0.6rem; }
+.pair :is(input, select) { width: 100%; min-width: 0; }
+
+/* Each kind of ticket has one color throughout the page, and gives it to whatever is inside. */
+.single { --fare: light-dark(#c2386b, #f58ab0); }
+.bundle { --fare: light-dark(#b06500, #f2b24c); }
+.one_month { --fare: light-dark(#1470b8, #6dbaf7); }
+.three_months { --fare: light-dark(#11814f, #58cf97); }
+.six_months { --fare: light-dark(#7048c6, #b69cf7); }

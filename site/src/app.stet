@@ -1,6 +1,9 @@
 // Finds the cheapest run of passes, ride bundles and single fares for a part-time commuter.
 import icons { Icon }
+import widgets/toasts
 import ./answer { Answer }
+import ./price_form { PriceForm }
+import ./week_form { WeekForm }
 
 view Page() {
   <div class="page">
@@ -13,6 +16,8 @@ view Page() {
     </header>
     <main class="layout">
       <div class="summary"><Answer/></div>
+      <div class="inputs"><WeekForm/><PriceForm/></div>
     </main>
+    <toasts.ToastList/>
   </div>
 }

@@ -1,7 +1,7 @@
 // All that the commuter enters, as it's saved in her browser.
 import json { Json }
 import time { Date }
-import ./fares { Bundle, Months, Price, Rides, Tariff }
+import ./fares { Bundle, Months, Price, Rides, Tariff, Term }
 import ./schedule { Schedule, Spell, SpellKind, Start }
 
 // A blank price means that the ticket isn't on sale. A bundle's terms are kept even then.
@@ -22,6 +22,14 @@ pub fn Prices.tariff(self) -> Tariff {
     one_month: @one_month,
     three_months: @three_months,
     six_months: @six_months,
+  }
+}
+
+pub fn Prices.set_pass(edit self, term: Term, price: Price?) {
+  match term {
+    :one_month => @one_month = price
+    :three_months => @three_months = price
+    :six_months => @six_months = price
   }
 }
 

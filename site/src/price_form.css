@@ -1,0 +1,9 @@
+.price {
+  grid-template-columns: 1fr 7.25rem;
+  align-items: center;
+  gap: 0.5rem;
+  padding-left: 0.65rem;
+  border-left: 4px solid var(--fare);
+}
+.price small { display: block; font-weight: 400; color: var(--muted-foreground); }
+.price input { min-width: 0; text-align: right; font-variant-numeric: tabular-nums; }
