@@ -6,6 +6,7 @@
   --radius: 8px;
   --paper: light-dark(#f5f2ea, #161715);
   --panel: light-dark(#fffefb, #20221f);
+  --hatching: repeating-linear-gradient(135deg, transparent 0 4px, #8888883d 4px 5.5px);
 }
 
 body { background: var(--paper); }
@@ -52,3 +53,9 @@ body { background: var(--paper); }
 .one_month { --fare: light-dark(#1470b8, #6dbaf7); }
 .three_months { --fare: light-dark(#11814f, #58cf97); }
 .six_months { --fare: light-dark(#7048c6, #b69cf7); }
+.gap { --fare: var(--input); }
+
+.legend { display: flex; flex-wrap: wrap; gap: 0.3rem 1rem; margin: 0; padding: 0; font-size: 0.82rem; color: var(--muted-foreground); list-style: none; }
+.legend li { display: flex; align-items: center; gap: 0.35rem; margin: 0; }
+.swatch { flex: none; width: 0.8rem; height: 0.8rem; background: var(--fare); border-radius: 4px; print-color-adjust: exact; }
+.swatch.away { background: var(--hatching); border: 1px solid var(--input); }

@@ -56,7 +56,7 @@ fn cheaper(first: Renewal?, second: Renewal?) -> Renewal? {
 }
 
 fn verdict_on(best: Plan) -> Verdict {
-  terms = best.tickets.filter_map(ticket => if ticket.fare is :pass(term, _) { term } else { none })
+  terms = best.tickets.filter_map(ticket => ticket.fare.term())
   if terms.is_empty() { :no_pass } else { :passes(terms.sorted_by(term => -term.months)) }
 }
 

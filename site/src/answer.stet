@@ -8,7 +8,7 @@ pub view Answer() {
 
   <section class="ticket" aria-label="The answer">
     <div class="face" role="status">
-      <p class="period">{wording.date_range(state.calendar.start, state.calendar.last_day())}</p>
+      <p class="period">{wording.date_range(state.schedule.start, state.schedule.last_day())}</p>
       if state.trips.is_empty() {
         <h2>"No trips to pay for"</h2>
         <p class="reason">"Choose your office days, and the cheapest tickets will show up here."</p>

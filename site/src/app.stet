@@ -1,7 +1,9 @@
 // Finds the cheapest run of passes, ride bundles and single fares for a part-time commuter.
 import icons { Icon }
 import widgets/toasts
+import widgets/tooltips
 import ./answer { Answer }
+import ./calendar { Calendar }
 import ./price_form { PriceForm }
 import ./week_form { WeekForm }
 
@@ -17,7 +19,9 @@ view Page() {
     <main class="layout">
       <div class="summary"><Answer/></div>
       <div class="inputs"><WeekForm/><PriceForm/></div>
+      <div class="details"><Calendar/></div>
     </main>
+    <tooltips.Tooltips/>
     <toasts.ToastList/>
   </div>
 }

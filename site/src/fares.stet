@@ -23,6 +23,10 @@ pub fn Fare.price(self) -> Price {
   }
 }
 
+pub fn Fare.term(self) -> Term? {
+  if self is :pass(term, _) { term } else { none }
+}
+
 // The prices on one route. Anything but a single fare may not be on sale.
 pub data Tariff {
   single: Price,

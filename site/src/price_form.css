@@ -1,5 +1,6 @@
 .price {
-  grid-template-columns: 1fr 7.25rem;
+  display: grid;
+  grid-template-columns: 1fr 6.75rem;
   align-items: center;
   gap: 0.5rem;
   padding-left: 0.65rem;

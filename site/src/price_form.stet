@@ -13,7 +13,7 @@ pub view PriceForm() {
     <label class="price single">
       <span>"Single ride"<small>"One way"</small></span>
       <span class="input">
-        "¥"
+        <span>"¥"</span>
         <input
           aria-label="Single ride"
           inputmode="numeric"
@@ -54,7 +54,7 @@ view OptionalPrice(label: Str, price: Price?, on.change: Price?) {
       }
     </span>
     <span class="input">
-      "¥"
+      <span>"¥"</span>
       <input
         aria-label={label}
         inputmode="numeric"

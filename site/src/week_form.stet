@@ -6,14 +6,14 @@ import ./schedule { Start, Weekday }
 import ./state
 
 pub view WeekForm() {
-  live calendar = state.calendar
+  live schedule = state.schedule
 
   <section class="panel form" aria-labelledby="week-title">
     <h2 id="week-title"><Icon name={icons.briefcase}/>"Your week"</h2>
     <fieldset class="weekdays">
       <legend>"Usual office days, each a round trip"</legend>
       for weekday in Weekday.all {
-        goes_in = @calendar.office_days.has(weekday)
+        goes_in = @schedule.office_days.has(weekday)
         <button
           aria-label={weekday.label}
           aria-pressed={goes_in}
@@ -24,10 +24,10 @@ pub view WeekForm() {
       }
     </fieldset>
     <div class="pair">
-      <StartField start={@calendar.start}/>
+      <StartField start={@schedule.start}/>
       <label>
         "For"
-        <select value={@calendar.months} on.change={state.change(it => it.schedule.months = value)}>
+        <select value={@schedule.months} on.change={state.change(it => it.schedule.months = value)}>
           for months in 1..=12 {
             <option value={months}>{months.with_noun("month", "months")}</option>
           }

@@ -1,7 +1,7 @@
 // How amounts, dates and tickets are written.
 import time { Date }
 import ./advice { Verdict }
-import ./fares { Term }
+import ./fares { Fare, Term }
 import ./schedule
 
 pub fn yen(amount: Int) -> Text { "¥{amount.with_commas()}" }
@@ -25,6 +25,14 @@ pub fn date_range(first: Date, last: Date) -> Text {
 }
 
 pub fn pass_name(term: Term) -> Text { "{term.months}-month pass" }
+
+pub fn fare_name(fare: Fare) -> Text {
+  match fare {
+    :single(_) => "single"
+    :bundle(bundle) => "{bundle.rides}-ride bundle"
+    :pass(term, _) => pass_name(term)
+  }
+}
 
 pub fn headline(verdict: Verdict) -> Text {
   match verdict {

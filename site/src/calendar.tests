@@ -1,0 +1,62 @@
+import test_tabs { css }
+import ./commute { Commute }
+import ./helpers { date }
+import ./pages { open_with, spring, text_of }
+import ./schedule { Spell }
+
+with test_tabs
+
+// A bundle of 14 rides covers April and May exactly, so there's only one cheapest plan.
+fn exact_spring() -> Commute {
+  var saved = spring()
+  saved.prices.bundle_rides = 14
+  saved
+}
+
+test "each day shows its trips, its ticket and what to buy" {
+  tab = open_with(exact_spring())
+  expect tab.count(css(".day")) == 91
+  expect text_of(tab, ".month h3") == "April 2027 | May 2027 | June 2027"
+  expect text_of(tab, ".day:has(.rides .bundle)") == "6 | 13 | 20 | 27 | 11 | 18 | 25"
+  expect (tab.count(css(".rides .one_month")), tab.count(css(".rides i"))) == (44, 58)
+  expect text_of(tab, ".purchase.bundle") == "6" and text_of(tab, ".purchase.one_month") == "1"
+  expect tab.count(css(".day.one_month")) == 30
+    and text_of(tab, ".pass-starts, .pass-ends") == "1 | 30"
+  expect text_of(tab, ".day.away") == "29 | 3 | 4 | 5"
+  expect text_of(tab, ".notes li") == "6 Buy 14-ride bundle | 1 Buy 1-month pass"
+}
+
+test "a day is in its weekday's column, and says all about itself" {
+  tab = open_with(exact_spring())
+  expect tab.attribute(css(".day[data-date='2027-04-01']"), "style") == "grid-column: 4;"
+  for label in [
+    "Tue 6 Apr 2027. Buy 14-ride bundle, good through 5 Jun. 2 trips by 14-ride bundle.",
+    "Tue 4 May 2027. Greenery Day. No trips.",
+    "Tue 1 Jun 2027. Audit. Buy 1-month pass, good through 30 Jun. 2 trips by 1-month pass.",
+  ] {
+    expect tab.is_visible(label)
+  }
+}
+
+test "a day on which a bundle runs out shows both of its fares" {
+  var saved = spring()
+  saved.prices.bundle_rides = 13
+  tab = open_with(saved)
+  expect tab.count(css(".rides .single")) == 1
+  expect tab.count(css(".day:has(.rides .single):has(.rides .bundle)")) == 1
+}
+
+test "the calendar says when to leave a gap, and when not to renew at all" {
+  var saved = spring()
+  saved.schedule.months = 4
+  saved.schedule.office_days = []
+  saved.schedule.spells.push(Spell {
+    name: "Move",
+    kind: :busy,
+    first: date("2027-04-05"),
+    last: date("2027-04-30"),
+  })
+
+  expect text_of(open_with(saved), ".notes li")
+    == "5 Buy 1-month pass | 5 Leave a gap, and renew on 1 Jun | 1 Buy 1-month pass | 1 Don’t renew"
+}

@@ -1,0 +1,65 @@
+// One day of the calendar.
+import ./colors
+import ./diary { Entry }
+import ./fares { Fare }
+import ./schedule { Day }
+import ./wording
+
+pub view CalendarDay(entry: Entry) {
+  date = entry.day.date
+  description = describe(entry)
+  purchase = entry.bought.last_where(ticket => ticket.fare is not :single(_))
+
+  <button
+    class="day plain {colors.of_pass(entry.pass?.fare.term())}"
+    class.travels={entry.day.trips > 0}
+    class.pass-starts={entry.pass?.first_day == date}
+    class.pass-ends={entry.pass?.last_day() == date}
+    class.away={entry.day.reason is :holiday(_) | :time_off(_)}
+    style.grid-column={date.weekday()}
+    data-date="{date}"
+    data-tip={description}
+    aria-label={description}
+  >
+    if purchase is some(ticket) {
+      <span class="date purchase {colors.of_fare(ticket.fare)}">{date.day}</span>
+    } else {
+      <span class="date">{date.day}</span>
+    }
+    <span class="rides">
+      for position, fare in entry.rides key position { <i class={colors.of_fare(fare)}></i> }
+    </span>
+  </button>
+}
+
+// As in "Tue 6 Apr 2027. Buy 10-ride bundle. 2 trips by bundle."
+fn describe(entry: Entry) -> Text {
+  var sentences: List<Text> = [wording.full_date(entry.day.date)]
+  if why(entry.day) is some(reason) { sentences.push(reason) }
+  for ticket in entry.bought {
+    if ticket.fare is :single(_) { continue }
+    sentences.push(
+      "Buy {wording.fare_name(ticket.fare)}, good through {wording.day_and_month(ticket.last_day())}"
+    )
+  }
+
+  sentences.push(describe_rides(entry.rides))
+  "{sentences.join(". ")}."
+}
+
+fn why(day: Day) -> Text? {
+  match day.reason {
+    :usual_week => none
+    :by_hand => "Changed by you"
+    :busy(name) | :holiday(name) | :time_off(name) => name
+  }
+}
+
+fn describe_rides(rides: [Fare]) -> Text {
+  first = rides.first() else return "No trips"
+  if rides.all(fare => fare == first) {
+    return "{rides.size.with_noun("trip", "trips")} by {wording.fare_name(first)}"
+  }
+
+  wording.joined(rides.map(fare => "1 trip by {wording.fare_name(fare)}"))
+}
