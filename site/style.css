@@ -6,19 +6,14 @@
   --radius: 8px;
   --paper: light-dark(#f5f2ea, #161715);
   --panel: light-dark(#fffefb, #20221f);
+  --corner: linear-gradient(45deg, transparent 50%, var(--foreground) 50%);
   --hatching: repeating-linear-gradient(135deg, transparent 0 4px, #8888883d 4px 5.5px);
 }
 
+html { scroll-padding-top: 5rem; }
 body { background: var(--paper); }
 
 .page { max-width: 84rem; margin-inline: auto; padding: 0 clamp(0.75rem, 2.5vw, 2rem) 3rem; }
-
-.masthead { display: flex; align-items: center; gap: 0.85rem; padding-block: 1.1rem; }
-.masthead hgroup { flex: 1; display: block; }
-.masthead h1 { margin: 0; font-size: clamp(1.05rem, 2.2vw, 1.4rem); line-height: 1.25; }
-.masthead p { margin: 0; color: var(--muted-foreground); }
-.logo { display: grid; place-items: center; flex: none; width: 2.75rem; aspect-ratio: 1; color: #fff; background: #0d6e52; border-radius: 12px; }
-.logo svg { width: 1.55rem; height: 1.55rem; }
 
 /* On a phone the answer comes first, then the forms, and then the details. */
 .layout, .summary, .inputs, .details { display: grid; grid-template-columns: minmax(0, 1fr); align-content: start; gap: 1.1rem; }
@@ -42,6 +37,7 @@ body { background: var(--paper); }
 }
 .panel h2 { display: flex; align-items: center; gap: 0.5rem; margin: 0; font-size: 1.05rem; }
 .panel h2 svg { color: var(--primary-text); }
+.panel > header { display: flex; flex-wrap: wrap; align-items: center; justify-content: space-between; gap: 0.5rem 1rem; }
 .panel p { margin: 0; }
 .form { gap: 0.75rem; }
 .pair { display: grid; grid-template-columns: minmax(0, 1.2fr) minmax(0, 1fr); gap: 0.6rem; }
@@ -59,3 +55,4 @@ body { background: var(--paper); }
 .legend li { display: flex; align-items: center; gap: 0.35rem; margin: 0; }
 .swatch { flex: none; width: 0.8rem; height: 0.8rem; background: var(--fare); border-radius: 4px; print-color-adjust: exact; }
 .swatch.away { background: var(--hatching); border: 1px solid var(--input); }
+.swatch.by-hand { background: var(--corner); width: 0.5rem; height: 0.5rem; border-radius: 0; }

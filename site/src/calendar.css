@@ -20,3 +20,5 @@ h3 { margin: 0 0 0.35rem; padding-bottom: 0.3rem; font-size: 0.95rem; border-bot
   print-color-adjust: exact;
 }
 .notes .gap b { color: var(--foreground); background: none; border-style: dashed; }
+
+.brush { display: flex; flex-wrap: wrap; align-items: center; gap: 0.3rem 0.6rem; font-size: 0.85rem; color: var(--muted-foreground); }

@@ -1,18 +1,62 @@
 // The plan, month by month.
 import icons { Icon }
-import time
+import time { Date }
 import ./calendar_day { CalendarDay }
 import ./colors
 import ./diary { Month, Stretch }
-import ./schedule { Weekday }
+import ./schedule { TripCount, Weekday, round_trip }
 import ./state
 import ./wording
+
+// How many trips a click gives to a day.
+var brush: TripCount = round_trip
+
+// The Tab key stops at one day only, and the arrows move on from there.
+var last_focused: Date? = none
+
+live tab_stop = if @last_focused is some(date) and is_shown(date) {
+  date
+} else {
+  state.schedule.start
+}
+
+fn is_shown(date: Date) -> Bool { state.schedule.start <= date <= state.schedule.last_day() }
+
+table days_to_move(key: Str) -> Int? {
+  "ArrowLeft"  => -1
+  "ArrowRight" => 1
+  "ArrowUp"    => -7
+  "ArrowDown"  => 7
+  else         => none
+}
+
+fn move_focus(from: Date, days: Int) {
+  if from.plus_days(days) is some(date) and is_shown(date) {
+    Window.focus("day-{date.day_number()}")
+  }
+}
+
+fn toggle(date: Date) {
+  trips = @brush
+  state.change(it => it.schedule.toggle(date, trips))
+}
 
 pub view Calendar() {
   live months = diary.months(state.entries)
 
   <section class="panel" aria-labelledby="calendar-title">
-    <h2 id="calendar-title"><Icon name={icons.calendar_days}/>"What to buy, and when"</h2>
+    <header>
+      <h2 id="calendar-title"><Icon name={icons.calendar_days}/>"What to buy, and when"</h2>
+      <div class="brush">
+        <span id="brush-label">"Click a day to add or remove a"</span>
+        <div class="segmented" role="group" aria-labelledby="brush-label">
+          <button aria-pressed={@brush == round_trip} on.click={@brush = round_trip}>
+            "Round trip"
+          </button>
+          <button aria-pressed={@brush == 1} on.click={@brush = 1}>"One-way trip"</button>
+        </div>
+      </div>
+    </header>
     <Legend/>
     <div class="months">
       for month in @months { <MonthCard month={month}/> }
@@ -26,6 +70,9 @@ view Legend() {
       <li class={colors.of_fare(fare)}><i class="swatch"></i>{wording.fare_name(fare)}</li>
     }
     <li><i class="swatch away"></i>"holiday or time off"</li>
+    if not state.schedule.changes.is_empty() {
+      <li><i class="swatch by-hand"></i>"changed by you"</li>
+    }
     <li>"Each dot is a trip."</li>
   </ul>
 }
@@ -39,7 +86,20 @@ view MonthCard(month: Month) {
       for weekday in Weekday.all {
         <span class="weekday" aria-hidden="true">{weekday.label[..1]}</span>
       }
-      for entry in month.entries key entry.day.date { <CalendarDay entry={entry}/> }
+      for entry in month.entries key entry.day.date {
+        date = entry.day.date
+        <CalendarDay
+          entry={entry}
+          tabindex={if date == @tab_stop { 0 } else { -1 }}
+          on.focus={@last_focused = date}
+          on.click={toggle(date)}
+          on.keydown={
+            days = days_to_move(event.key) else return
+            event.prevent_default()
+            move_focus(date, days)
+          }
+        />
+      }
     </div>
     <ul class="notes">
       for position, note in notes(month, state.stretches) key position {
@@ -49,7 +109,7 @@ view MonthCard(month: Month) {
   </section>
 }
 
-data Note { date: time.Date, text: Text, color: Literal }
+data Note { date: Date, text: Text, color: Literal }
 
 // Says what to buy in a month, and when not to renew. Singles are left to their dots.
 fn notes(month: Month, stretches: [Stretch]) -> List<Note> {

@@ -1,7 +1,7 @@
 import test_tabs { css }
 import ./commute { Commute }
 import ./helpers { date }
-import ./pages { open_with, spring, text_of }
+import ./pages { day, open_with, spring, text_of, total }
 import ./schedule { Spell }
 
 with test_tabs
@@ -28,7 +28,7 @@ test "each day shows its trips, its ticket and what to buy" {
 
 test "a day is in its weekday's column, and says all about itself" {
   tab = open_with(exact_spring())
-  expect tab.attribute(css(".day[data-date='2027-04-01']"), "style") == "grid-column: 4;"
+  expect tab.attribute(day("2027-04-01"), "style") == "grid-column: 4;"
   for label in [
     "Tue 6 Apr 2027. Buy 14-ride bundle, good through 5 Jun. 2 trips by 14-ride bundle.",
     "Tue 4 May 2027. Greenery Day. No trips.",
@@ -59,4 +59,42 @@ test "the calendar says when to leave a gap, and when not to renew at all" {
 
   expect text_of(open_with(saved), ".notes li")
     == "5 Buy 1-month pass | 5 Leave a gap, and renew on 1 Jun | 1 Buy 1-month pass | 1 Don’t renew"
+}
+
+test "a click adds a round trip or takes it away, and a second click puts it back" {
+  tab = open_with(spring())
+  tab.click(day("2027-05-03"))
+  expect total(tab) == "¥4,000 | for 60 trips" and text_of(tab, ".day.by-hand") == "3"
+  tab.click(day("2027-05-03"))
+  expect total(tab) == "¥3,800 | for 58 trips" and tab.count(css(".day.by-hand")) == 0
+  tab.click(day("2027-04-06"))
+  expect total(tab) == "¥3,600 | for 56 trips"
+}
+
+test "a day can have a one-way trip" {
+  tab = open_with(spring())
+  tab.click("One-way trip")
+  tab.click(day("2027-04-06"))
+  expect total(tab) == "¥3,700 | for 57 trips"
+  tab.click(day("2027-04-06"))
+  expect total(tab) == "¥3,600 | for 56 trips"
+}
+
+test "the arrows move from month to month, and stop at the ends of the period" {
+  tab = open_with(spring())
+  tab.focus(day("2027-04-01"))
+  tab.press("left")
+  expect tab.is_focused(day("2027-04-01"))
+  for key in ["down", "down", "down", "down", "right", "right", "up", "down"] { tab.press(key) }
+
+  tab.press("enter")
+  expect tab.is_focused(day("2027-05-01")) and total(tab) == "¥4,000 | for 60 trips"
+  expect text_of(tab, ".day[tabindex='0']") == "1"
+}
+
+test "Tab still reaches the calendar once the day that had the focus has gone" {
+  tab = open_with(spring())
+  tab.focus(day("2027-06-15"))
+  tab.type("For", "1 month")
+  expect tab.attribute(day("2027-04-01"), "tabindex") == "0"
 }

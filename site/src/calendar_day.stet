@@ -5,7 +5,7 @@ import ./fares { Fare }
 import ./schedule { Day }
 import ./wording
 
-pub view CalendarDay(entry: Entry) {
+pub view CalendarDay(entry: Entry, ...button) {
   date = entry.day.date
   description = describe(entry)
   purchase = entry.bought.last_where(ticket => ticket.fare is not :single(_))
@@ -15,11 +15,14 @@ pub view CalendarDay(entry: Entry) {
     class.travels={entry.day.trips > 0}
     class.pass-starts={entry.pass?.first_day == date}
     class.pass-ends={entry.pass?.last_day() == date}
+    class.by-hand={entry.day.reason is :by_hand}
     class.away={entry.day.reason is :holiday(_) | :time_off(_)}
     style.grid-column={date.weekday()}
     data-date="{date}"
     data-tip={description}
     aria-label={description}
+    id="day-{date.day_number()}"
+    ...
   >
     if purchase is some(ticket) {
       <span class="date purchase {colors.of_fare(ticket.fare)}">{date.day}</span>

@@ -41,3 +41,5 @@ pub fn open_with(saved: Commute) -> BrowserTab {
 pub fn text_of(tab: BrowserTab, selector: Str) -> Text { tab.texts(css(selector)).join(" | ") }
 
 pub fn total(tab: BrowserTab) -> Text { text_of(tab, ".total, .trips") }
+
+pub fn day(text: Str) -> Text { css(".day[data-date='{text}']") }

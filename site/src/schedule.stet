@@ -91,6 +91,11 @@ pub fn Schedule.set_trips(edit self, date: Date, trips: TripCount) {
   }
 }
 
+// Gives a day these trips, or clears it if it has them already.
+pub fn Schedule.toggle(edit self, date: Date, trips: TripCount) {
+  @set_trips(date, if @day(date).trips == trips { 0 } else { trips })
+}
+
 pub fn Schedule.set_office_day(edit self, weekday: Weekday, goes_in: Bool) {
   @office_days.retain(other => other != weekday)
   if goes_in { @office_days.push(weekday) }

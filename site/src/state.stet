@@ -2,6 +2,7 @@
 import locale
 import storage
 import time
+import extra/undo
 import ./advice
 import ./commute { Commute }
 import ./diary
@@ -9,7 +10,10 @@ import ./schedule { trips_in }
 
 var today = locale.local_date(Clock.now()) else time.date(Clock.now())
 
-live saved = storage.slot("commute", commute.example(@today))
+var history = undo.History<Commute>.new(max_steps: 200)
+
+// Undo mustn't erase what was done in another tab.
+live saved = storage.slot("commute", commute.example(@today), on.outside_change: @history.clear())
 
 pub live schedule = @saved.value.schedule
 pub live prices = @saved.value.prices
@@ -20,4 +24,21 @@ pub live best = advice.advise(@trips, @tariff)
 pub live entries = diary.entries(@days, @best.plan)
 pub live stretches = diary.stretches(@entries)
 
-pub fn change(make_change: pure fn(edit Commute)) { @saved.change(make_change) }
+pub live can_undo = @history.can_undo()
+pub live can_redo = @history.can_redo()
+
+pub fn change(make_change: pure fn(edit Commute)) {
+  before = copy @saved.value
+  @saved.change(make_change)
+  if @saved.value != before { @history.record(before) }
+}
+
+pub fn undo_change() {
+  var current = copy @saved.value
+  if @history.undo(edit current) { @saved.set(current) }
+}
+
+pub fn redo_change() {
+  var current = copy @saved.value
+  if @history.redo(edit current) { @saved.set(current) }
+}
