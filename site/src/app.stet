@@ -5,6 +5,7 @@ import ./answer { Answer }
 import ./calendar { Calendar }
 import ./masthead { Masthead }
 import ./price_form { PriceForm }
+import ./spells { Spells }
 import ./week_form { WeekForm }
 
 view Page() {
@@ -12,7 +13,7 @@ view Page() {
     <Masthead/>
     <main class="layout">
       <div class="summary"><Answer/></div>
-      <div class="inputs"><WeekForm/><PriceForm/></div>
+      <div class="inputs"><WeekForm/><PriceForm/><Spells/></div>
       <div class="details"><Calendar/></div>
     </main>
     <tooltips.Tooltips/>

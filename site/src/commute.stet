@@ -40,13 +40,14 @@ pub Commute is Json
 pub fn example(today: Date) -> Commute {
   next_month = today.with_day(1).plus_months(1) else today
   start = Start.of(next_month) else Date { year: 2027, month: 1, day: 1 }
-  spells: List<Spell> = [
+  var spells: List<Spell> = [
     next_spell(start, "Year-end close", :busy, month: 3, day: 1, days: 31),
     next_spell(start, "Obon", :time_off, month: 8, day: 9, days: 8),
     next_spell(start, "Product launch", :busy, month: 9, day: 6, days: 89),
     next_spell(start, "New Year", :time_off, month: 12, day: 29, days: 6),
   ]
 
+  spells.sort_by(spell => spell.first)
   Commute {
     schedule: Schedule { start, office_days: [:monday, :tuesday, :thursday], spells },
     prices: Prices {

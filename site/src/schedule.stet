@@ -26,7 +26,11 @@ pub const round_trip = 2
 pub type TripCount = Int where 0 <= it <= round_trip
 
 // In a busy spell she goes in from Monday to Friday, as well as on her usual days.
-pub type SpellKind = time_off | busy
+pub table SpellKind | label: Str {
+  time_off          | "Time off"
+  busy              | "Busy spell"
+}
+
 pub data Spell { name: Text, kind: SpellKind, first: Date, last: Date }
 
 // `changes` has the days that she has set by hand, which overrule everything else.
@@ -99,6 +103,16 @@ pub fn Schedule.toggle(edit self, date: Date, trips: TripCount) {
 pub fn Schedule.set_office_day(edit self, weekday: Weekday, goes_in: Bool) {
   @office_days.retain(other => other != weekday)
   if goes_in { @office_days.push(weekday) }
+}
+
+// Spells have no ids, since two that are alike can stand in for each other.
+pub fn Schedule.remove_spell(edit self, spell: Spell) {
+  if @spells.find(spell) is some(position) { _ = @spells.remove(position) }
+}
+
+pub fn Schedule.add_spell(edit self, spell: Spell) {
+  @spells.push(spell)
+  @spells.sort_by(other => other.first)
 }
 
 // Lists each day's date once for each of its trips.

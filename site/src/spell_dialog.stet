@@ -1,0 +1,69 @@
+// The form for one spell of time off or of going in every day.
+import time { Date }
+import unicode
+import widgets/dialog
+import ./schedule { Spell, SpellKind }
+import ./state
+
+// `original` is the spell that's being edited, or none for a new one.
+pub view SpellDialog(kind: SpellKind, original: Spell?, on.close) {
+  var name: Text = original?.name else ""
+  var first: Date? = original?.first
+  var last: Date? = original?.last
+  var problem = ""
+
+  fn save() {
+    from = @first else {
+      @problem = "Choose the first day."
+      return
+    }
+
+    until = @last else from
+    if until < from {
+      @problem = "The last day can’t be before the first."
+      return
+    }
+
+    typed = unicode.trim(@name)
+    store(
+      Spell {
+        name: if typed.is_empty() { kind.label } else { typed },
+        kind,
+        first: from,
+        last: until,
+      },
+      original,
+    )
+    on.close()
+  }
+
+  <dialog.Dialog aria-labelledby="spell-title" on.close={on.close()}>
+    <form on.submit={save()} on.input={@problem = ""}>
+      <h2 id="spell-title">{kind.label}</h2>
+      <p class="muted">{meaning(kind)}</p>
+      <label>"Name" <input value={edit @name} maxlength="60" placeholder={kind.label}/></label>
+      <div class="pair">
+        <label>"First day" <input type="date" value={edit @first}/></label>
+        <label>"Last day" <input type="date" value={edit @last}/></label>
+      </div>
+      <small class="muted">"For just one day, leave the last day blank."</small>
+      if not @problem.is_empty() { <p class="alert danger" role="alert">{@problem}</p> }
+      <footer>
+        <button type="button" on.click={on.close()}>"Cancel"</button>
+        <button class="primary">"Save"</button>
+      </footer>
+    </form>
+  </dialog.Dialog>
+}
+
+table meaning(kind: SpellKind) -> Str {
+  :time_off => "You won’t travel on any of these days."
+  :busy     => "You’ll go in every Monday to Friday, apart from holidays and time off."
+}
+
+fn store(spell: Spell, original: Spell?) {
+  state.change(it => {
+    if original is some(replaced) { it.schedule.remove_spell(replaced) }
+    it.schedule.add_spell(spell)
+  })
+}
