@@ -3,16 +3,21 @@ import widgets/toasts
 import widgets/tooltips
 import ./answer { Answer }
 import ./calendar { Calendar }
+import ./comparison { Comparison }
 import ./masthead { Masthead }
 import ./price_form { PriceForm }
 import ./spells { Spells }
+import ./state
 import ./week_form { WeekForm }
 
 view Page() {
   <div class="page">
     <Masthead/>
     <main class="layout">
-      <div class="summary"><Answer/></div>
+      <div class="summary">
+        <Answer/>
+        if not state.trips.is_empty() { <Comparison/> }
+      </div>
       <div class="inputs"><WeekForm/><PriceForm/><Spells/></div>
       <div class="details"><Calendar/></div>
     </main>

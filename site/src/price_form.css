@@ -8,3 +8,4 @@
 }
 .price small { display: block; font-weight: 400; color: var(--muted-foreground); }
 .price input { min-width: 0; text-align: right; font-variant-numeric: tabular-nums; }
+.price > * { grid-column: auto; }

@@ -1,0 +1,38 @@
+import test_tabs { css }
+import ./pages { open_with, spring, text_of }
+
+with test_tabs
+
+test "each way to pay has its total, from the cheapest to the dearest" {
+  tab = open_with(spring())
+  expect tab.texts(css(".way")) == [
+    "This plan 6 tickets",
+    "Singles only 58 tickets",
+    "Always renew a 3-month pass 1 ticket, and a pass runs on to 5 Jul 2027",
+    "Always renew a 1-month pass 3 tickets, and a pass runs on to 5 Jul 2027",
+    "Always renew a 6-month pass 1 ticket, and a pass runs on to 5 Oct 2027",
+  ]
+  expect text_of(tab, ".way-total") == "¥3,800 | ¥5,800 | ¥7,000 | ¥7,500 | ¥13,000"
+  expect text_of(tab, ".way-extra") == "– | +¥2,000 | +¥3,200 | +¥3,700 | +¥9,200"
+}
+
+test "the plan's line is drawn to scale" {
+  tab = open_with(spring())
+  line = css("tr:has(.chosen) .line")
+  expect tab.attribute(line, "aria-label")
+    == "No pass, 1 Apr – 31 May 2027, 14 trips. 1-month pass, 1 Jun – 30 Jun 2027, 44 trips"
+  whole = tab.bounding_box(line)
+  pass = tab.bounding_box(css("tr:has(.chosen) .stretch.one_month"))
+  expect (pass.width / whole.width * 91.0).round() == 30.0
+  expect ((pass.x - whole.x) / whole.width * 91.0).round() == 61.0
+}
+
+test "a pass that isn't sold has no row, and with no trips there's nothing to compare" {
+  var saved = spring()
+  saved.prices.three_months = none
+  saved.schedule.months = 2
+  tab = open_with(saved)
+  expect text_of(tab, ".way-total") == "¥1,300 | ¥1,400 | ¥5,000 | ¥13,000"
+  tab.click("Tuesday")
+  expect tab.count(css(".way")) == 0
+}
