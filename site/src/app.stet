@@ -8,6 +8,7 @@ import ./masthead { Masthead }
 import ./price_form { PriceForm }
 import ./spells { Spells }
 import ./state
+import ./tipping { Tipping }
 import ./week_form { WeekForm }
 
 view Page() {
@@ -19,7 +20,7 @@ view Page() {
         if not state.trips.is_empty() { <Comparison/> }
       </div>
       <div class="inputs"><WeekForm/><PriceForm/><Spells/></div>
-      <div class="details"><Calendar/></div>
+      <div class="details"><Calendar/><Tipping/></div>
     </main>
     <tooltips.Tooltips/>
     <toasts.ToastList/>

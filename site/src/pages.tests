@@ -43,3 +43,12 @@ pub fn text_of(tab: BrowserTab, selector: Str) -> Text { tab.texts(css(selector)
 pub fn total(tab: BrowserTab) -> Text { text_of(tab, ".total, .trips") }
 
 pub fn day(text: Str) -> Text { css(".day[data-date='{text}']") }
+
+// June alone, with its 5 Tuesdays. They cost ¥1,000 as singles, or a pass costs ¥1,500.
+pub fn june() -> Commute {
+  var saved = spring()
+  saved.schedule = Schedule { start: date("2027-06-01"), months: 1, office_days: [:tuesday] }
+  saved.prices.bundle = none
+  saved.prices.one_month = 1500
+  saved
+}

@@ -63,3 +63,9 @@ pub fn joined(parts: [Text]) -> Text {
   last = parts.last() else return ""
   if parts.size == 1 { last } else { "{parts[..parts.size - 1].join(", ")} and {last}" }
 }
+
+// As in "1 extra trip" or "4 fewer trips".
+pub fn more_or_fewer(change: Int, noun: Str) -> Text {
+  words = "{if change < 0 { "fewer" } else { "extra" }} {noun}"
+  change.abs().with_noun(words, "{words}s")
+}

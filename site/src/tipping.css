@@ -1,0 +1,9 @@
+.outlook { display: grid; grid-template-columns: minmax(0, 1fr); gap: 0.9rem; transition: opacity 0.2s; }
+.stale { opacity: 0.45; }
+.margin { font-size: 1rem; }
+
+.points { display: grid; grid-template-columns: repeat(auto-fit, minmax(13rem, 1fr)); gap: 0.7rem; margin: 0; padding: 0; list-style: none; }
+.point { display: grid; align-content: start; margin: 0; padding: 0.75rem 0.9rem; background: var(--paper); border-radius: 10px; }
+.point b { font-size: 1.3rem; line-height: 1.25; color: var(--primary-text); }
+.point small { color: var(--muted-foreground); }
+.point span { margin-top: 0.3rem; font-weight: 500; }

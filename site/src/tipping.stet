@@ -1,0 +1,65 @@
+// How many extra trips would change the answer.
+import icons { Icon }
+import ./advice
+import ./outlook { Outlook }
+import ./state
+import ./what_if { Outcome }
+import ./wording { yen }
+
+pub view Tipping() {
+  <section class="panel" aria-labelledby="tipping-title" aria-busy={outlook.is_stale}>
+    <h2 id="tipping-title"><Icon name={icons.git_fork}/>"What would change the answer?"</h2>
+    <Margin/>
+    if outlook.latest is some(found) {
+      <div class="outlook" class.stale={outlook.is_stale}>
+        <TippingPoints found={found}/>
+      </div>
+    } else {
+      <p class="muted">"Working it out…"</p>
+    }
+  </section>
+}
+
+view Margin() {
+  saving = state.best.saving() else return
+
+  if saving == 0 { return }
+
+  single = state.prices.single
+  count = advice.trips_to_use_up(saving, single).with_noun("surprise trip", "surprise trips")
+
+  <p class="margin">
+    "If you keep to this plan, it takes " <b>{count}</b>
+    " on days without a pass, at {yen(single)} each, to use up your {yen(saving)} saving."
+  </p>
+}
+
+view TippingPoints(found: Outlook) {
+  now = found.at(0)
+  above = what_if.change_above(found.outcomes, now.verdict)
+
+  <p class="muted">
+    "If you can see them coming, and they’re spread evenly, the answer itself changes:"
+  </p>
+  <ul class="points">
+    if what_if.change_below(found.outcomes, now.verdict) is some(below) { <Point outcome={below}/> }
+    if above is some(outcome) {
+      <Point outcome={outcome}/>
+    } else {
+      <li class="point"><b>"Any extra trips"</b>" "<span>"The answer stays the same"</span></li>
+    }
+    if what_if.renewal_point(found.outcomes) is some(outcome)
+        and outcome != now
+        and above != outcome {
+      <Point outcome={outcome}/>
+    }
+  </ul>
+}
+
+view Point(outcome: Outcome) {
+  <li class="point">
+    <b>{wording.more_or_fewer(outcome.extra_trips, "trip")}</b>
+    " " <small>{wording.more_or_fewer(outcome.extra_days, "office day")}</small>
+    " " <span>{wording.headline(outcome.verdict)}</span>
+  </li>
+}

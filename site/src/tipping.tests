@@ -1,0 +1,32 @@
+import test_tabs { css, wait }
+import ./pages { day, june, open_with, spring, text_of }
+
+with test_tabs
+
+test "the page says how many surprise trips the saving would pay for" {
+  expect text_of(open_with(spring()), ".margin")
+    == "If you keep to this plan, it takes 32 surprise trips on days without a pass, at ¥100 each, to use up your ¥3,200 saving."
+}
+
+test "the page says how many extra trips would make a pass pay, and follows a change" {
+  tab = open_with(june())
+  wait(1s)
+  expect text_of(tab, ".point") == "6 extra trips 3 extra office days Keep renewing a 1-month pass"
+  tab.click(day("2027-06-02"))
+  tab.click(day("2027-06-03"))
+  expect tab.count(css(".stale")) == 1
+  wait(1s)
+  expect text_of(tab, ".point") == "2 extra trips 1 extra office day Keep renewing a 1-month pass"
+  expect tab.count(css(".stale")) == 0
+}
+
+test "someone who should keep renewing is told how many trips she could drop" {
+  tab = open_with(june())
+  tab.click("Friday")
+  wait(1s)
+  expect tab.texts(css(".point")) == [
+    "4 fewer trips 2 fewer office days Don’t buy a pass",
+    "Any extra trips The answer stays the same",
+  ]
+  expect tab.count(css(".margin")) == 0
+}
