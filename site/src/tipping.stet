@@ -1,10 +1,20 @@
 // How many extra trips would change the answer.
 import icons { Icon }
 import ./advice
+import ./explorer { Explorer }
 import ./outlook { Outlook }
 import ./state
 import ./what_if { Outcome }
 import ./wording { yen }
+
+// Where the slider is. It counts from the calendar's own days, so it goes back when they change.
+var extra_days = 0
+
+task reset_slider {
+  restart on state.days
+
+  @extra_days = 0
+}
 
 pub view Tipping() {
   <section class="panel" aria-labelledby="tipping-title" aria-busy={outlook.is_stale}>
@@ -13,6 +23,7 @@ pub view Tipping() {
     if outlook.latest is some(found) {
       <div class="outlook" class.stale={outlook.is_stale}>
         <TippingPoints found={found}/>
+        <Explorer found={found} extra_days={edit @extra_days}/>
       </div>
     } else {
       <p class="muted">"Working it out…"</p>
@@ -41,25 +52,29 @@ view TippingPoints(found: Outlook) {
   <p class="muted">
     "If you can see them coming, and they’re spread evenly, the answer itself changes:"
   </p>
-  <ul class="points">
+  <div class="points">
     if what_if.change_below(found.outcomes, now.verdict) is some(below) { <Point outcome={below}/> }
     if above is some(outcome) {
       <Point outcome={outcome}/>
     } else {
-      <li class="point"><b>"Any extra trips"</b>" "<span>"The answer stays the same"</span></li>
+      <div class="point"><b>"Any extra trips"</b>" "<span>"The answer stays the same"</span></div>
     }
     if what_if.renewal_point(found.outcomes) is some(outcome)
         and outcome != now
         and above != outcome {
       <Point outcome={outcome}/>
     }
-  </ul>
+  </div>
 }
 
 view Point(outcome: Outcome) {
-  <li class="point">
+  <button
+    class="point plain"
+    aria-pressed={@extra_days == outcome.extra_days}
+    on.click={@extra_days = outcome.extra_days}
+  >
     <b>{wording.more_or_fewer(outcome.extra_trips, "trip")}</b>
     " " <small>{wording.more_or_fewer(outcome.extra_days, "office day")}</small>
     " " <span>{wording.headline(outcome.verdict)}</span>
-  </li>
+  </button>
 }

@@ -1,0 +1,59 @@
+// What each way to pay would cost, from no office days to a full week.
+import ./what_if { Outcome }
+import ./wording
+
+// The drawing is 100 by 100, and is stretched to fit. Its words are outside it, so they aren't.
+pub view CostChart(outcomes: List<Outcome>, now: Outcome, chosen: Outcome) {
+  live step = grid_step(outcomes.map(it => max(it.total, it.renewal else 0)).max() else 0)
+  live scale = Scale {
+    first_day: outcomes[0].extra_days,
+    days: max(outcomes.size - 1, 1),
+    top: @step * grid_lines,
+  }
+
+  <div class="chart">
+    for line in 0..=grid_lines {
+      <span class="grid" style.top="{@scale.y(line * @step)}%">
+        <span>{wording.yen(line * @step)}</span>
+      </span>
+    }
+    <svg
+      viewBox="0 0 100 100"
+      preserveAspectRatio="none"
+      role="img"
+      aria-label="Each way’s cost, by the number of trips"
+    >
+      <polyline class="singles-line" points={@scale.points(outcomes, it => it.singles)}/>
+      <polyline class="renewal-line" points={@scale.points(outcomes, it => it.renewal)}/>
+      <polyline class="plan-line" points={@scale.points(outcomes, it => it.total)}/>
+    </svg>
+    <span class="now" style.left="{@scale.x(now)}%"><span>"Now"</span></span>
+    <i class="chosen" style.left="{@scale.x(chosen)}%" style.top="{@scale.y(chosen.total)}%"></i>
+  </div>
+}
+
+const grid_lines = 4
+
+// The smallest round amount whose grid lines reach above `highest`.
+fn grid_step(highest: Int) -> Int {
+  var power = 1
+  loop {
+    for multiple in [10, 15, 20, 25, 30, 40, 50, 75] {
+      if multiple * power * grid_lines > highest { return multiple * power }
+    }
+
+    power *= 10
+  }
+}
+
+data Scale { first_day: Int, days: Int, top: Int }
+
+fn Scale.x(self, outcome: Outcome) -> F64 {
+  100.0 * F64(outcome.extra_days - @first_day) / F64(@days)
+}
+
+fn Scale.y(self, yen: Int) -> F64 { 100.0 - 100.0 * F64(yen) / F64(@top) }
+
+fn Scale.points(self, outcomes: [Outcome], cost_of: fn(Outcome) -> Int?) -> Text {
+  outcomes.filter_map(it => "{@x(it).to_fixed(2)},{@y(try cost_of(it)).to_fixed(2)}").join(" ")
+}

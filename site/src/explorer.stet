@@ -1,0 +1,62 @@
+// A slider for trying more office days or fewer, and then putting them on the calendar.
+import widgets/toasts
+import ./cost_chart { CostChart }
+import ./outlook { Outlook }
+import ./state
+import ./wording { yen }
+
+pub view Explorer(found: Outlook, edit extra_days: Int) {
+  live fewest = found.outcomes[0].extra_days
+  live most = @fewest + found.outcomes.size - 1
+  live chosen = found.at(@extra_days.clamp(@fewest, @most))
+  live amount = if @chosen.extra_days == 0 {
+    "As you travel now"
+  } else {
+    "With {wording.more_or_fewer(@chosen.extra_trips, "trip")}"
+  }
+
+  <div class="explorer">
+    <CostChart outcomes={found.outcomes} now={found.at(0)} chosen={@chosen}/>
+    <input
+      type="range"
+      aria-label="Extra office days"
+      aria-valuetext={@amount}
+      min={@fewest}
+      max={@most}
+      value={edit @extra_days}
+    />
+    <div class="ends" aria-hidden="true">
+      <span>"← Fewer trips"</span><span>"Extra trips →"</span>
+    </div>
+    <div class="readout">
+      <div>
+        <p class="verdict"><b>"{@amount}:"</b>" {wording.headline(@chosen.verdict)}"</p>
+        <ul class="legend costs">
+          <li><i class="key plan"></i>"Cheapest plan " <b>{yen(@chosen.total)}</b></li>
+          if @chosen.renewal is some(renewal) {
+            <li><i class="key renewal"></i>"Always renewing " <b>{yen(renewal)}</b></li>
+          }
+          <li><i class="key singles"></i>"Singles only " <b>{yen(@chosen.singles)}</b></li>
+        </ul>
+      </div>
+      <button
+        disabled={@chosen.extra_days == 0 or outlook.is_stale}
+        on.click={put_on_calendar(found, @chosen.extra_days)}
+      >
+        "Try it on the calendar"
+      </button>
+    </div>
+  </div>
+}
+
+fn put_on_calendar(found: Outlook, extra_days: Int) {
+  state.change(it => {
+    for (position, trips) in found.choices.changed_days(extra_days) {
+      it.schedule.set_trips(found.choices.days[position].date, trips)
+    }
+  })
+
+  toasts.show(
+    "The calendar has {wording.more_or_fewer(extra_days, "office day")}. Undo takes that back."
+  )
+}

@@ -1,0 +1,71 @@
+import test_tabs { BrowserTab, css, wait }
+import ./commute
+import ./pages { june, open_with, spring, text_of, total }
+
+with test_tabs
+
+fn readout(tab: BrowserTab) -> Text { text_of(tab, ".verdict, .costs b") }
+
+fn points(tab: BrowserTab, line: Str) -> List<Text> {
+  drawn = tab.attribute(css(line), "points") else ""
+  drawn.words().list().map(point => "{point}")
+}
+
+test "the slider shows the answer and the three costs for each number of days" {
+  tab = open_with(june())
+  wait(1s)
+  expect readout(tab) == "As you travel now: Don’t buy a pass | ¥1,000 | ¥1,500 | ¥1,000"
+  tab.type("Extra office days", "2")
+  expect readout(tab) == "With 4 extra trips: Don’t buy a pass | ¥1,400 | ¥1,500 | ¥1,400"
+  tab.click(css(".point"))
+  expect readout(tab)
+    == "With 6 extra trips: Keep renewing a 1-month pass | ¥1,500 | ¥1,500 | ¥1,600"
+  tab.type("Extra office days", "-1")
+  expect readout(tab) == "With 2 fewer trips: Don’t buy a pass | ¥800 | ¥1,500 | ¥800"
+}
+
+// The chart runs from 0 to 22 office days, and from ¥1,600 at the top to nothing at the bottom.
+test "each line of the chart is drawn from its own costs" {
+  tab = open_with(june())
+  wait(1s)
+  expect text_of(tab, ".grid") == "¥0 | ¥400 | ¥800 | ¥1,200 | ¥1,600"
+  (plan, renewal) = (points(tab, ".plan-line"), points(tab, ".renewal-line"))
+  expect (plan[0], plan[5], plan[22]) == ("0.00,100.00", "22.73,37.50", "100.00,6.25")
+  expect renewal[5] == "22.73,6.25" and points(tab, ".singles-line")[11] == "50.00,-37.50"
+}
+
+test "trying a tipping point on the calendar gives the answer that it promised" {
+  tab = open_with(spring())
+  wait(1s)
+  tab.click(css(each(".point:first-child", ".point:nth-child(2)", ".point:last-child")))
+  promised = text_of(tab, ".point[aria-pressed=true] span, .costs li:first-child b")
+  tab.click("Try it on the calendar")
+  expect text_of(tab, ".ticket h2, .total") == promised
+  expect text_of(tab, ".ticket h2") != "Buy one 1-month pass"
+  tab.click("Undo")
+  expect total(tab) == "¥3,800 | for 58 trips"
+}
+
+test "a double click adds the days once, and the slider goes back to now" {
+  tab = open_with(june())
+  wait(1s)
+  tab.type("Extra office days", "2")
+  tab.double_click("Try it on the calendar")
+  wait(1s)
+  expect total(tab) == "¥1,400 | for 14 trips" and tab.value("Extra office days") == "0"
+}
+
+test "with no pass on sale there's no line for renewing" {
+  var saved = june()
+  saved.prices = commute.Prices {
+    ..saved.prices,
+    one_month: none,
+    three_months: none,
+    six_months: none,
+  }
+
+  tab = open_with(saved)
+  wait(1s)
+  expect readout(tab) == "As you travel now: Don’t buy a pass | ¥1,000 | ¥1,000"
+  expect points(tab, ".renewal-line").is_empty()
+}
