@@ -6,6 +6,7 @@ import ./calendar { Calendar }
 import ./comparison { Comparison }
 import ./masthead { Masthead }
 import ./price_form { PriceForm }
+import ./shopping_list { ShoppingList }
 import ./spells { Spells }
 import ./state
 import ./tipping { Tipping }
@@ -20,7 +21,11 @@ view Page() {
         if not state.trips.is_empty() { <Comparison/> }
       </div>
       <div class="inputs"><WeekForm/><PriceForm/><Spells/></div>
-      <div class="details"><Calendar/><Tipping/></div>
+      <div class="details">
+        <Calendar/>
+        <Tipping/>
+        if not state.trips.is_empty() { <ShoppingList/> }
+      </div>
     </main>
     <tooltips.Tooltips/>
     <toasts.ToastList/>

@@ -1,0 +1,74 @@
+// Every ticket in the plan, with how much it's used and what it costs.
+import fields
+import icons { Icon }
+import time { Date }
+import extra/data_table
+import ./colors
+import ./purchases { Purchase }
+import ./state
+import ./wording { yen }
+
+data Line { position: Size, name: Text, dates: Text, used: Text, cost: Int }
+Line is fields.Fields
+
+live bought = purchases.list(state.best.plan)
+
+live lines = List.filled_by(@bought.size, position => {
+  purchase = @bought[position]
+  Line {
+    position,
+    name: name(purchase),
+    dates: wording.date_range(purchase.first_day, purchase.last_day),
+    used: usage(purchase, state.schedule.last_day()),
+    cost: purchase.cost(),
+  }
+})
+
+fn name(purchase: Purchase) -> Text {
+  if purchase.fare is :single(_) { return purchase.count.with_noun("single", "singles") }
+  wording.fare_name(purchase.fare)
+}
+
+// Spare rides are lost if the bundle ends within the period. Otherwise she may yet use them.
+fn usage(purchase: Purchase, period_end: Date) -> Text {
+  trips = purchase.trips.with_noun("trip", "trips")
+  :bundle(bundle) = purchase.fare else return trips
+  spare = bundle.rides - purchase.trips
+  if spare == 0 { return trips }
+  if purchase.last_day > period_end {
+    return "{trips}, {spare.with_noun("ride", "rides")} left over"
+  }
+
+  "{trips}, {spare.with_noun("ride expires", "rides expire")}"
+}
+
+pub view ShoppingList() {
+  live columns = [
+    data_table.column("name", "Ticket", sortable: false),
+    data_table.column("dates", "Dates", sortable: false),
+    data_table.column("used", "Used for", sortable: false),
+    data_table.column("cost", "Price", numeric: true),
+  ]
+  live table = data_table.table(@lines, line => "{line.position}", @columns)
+
+  <section class="panel shopping" aria-labelledby="shopping-title">
+    <header>
+      <h2 id="shopping-title"><Icon name={icons.tickets}/>"Every ticket"</h2>
+    </header>
+    <data_table.Table table={@table} label="Tickets to buy">
+      view cell(line, field) {
+        match field {
+          "name" => if @bought.get(line.position) is some(purchase) {
+            <span class="name {colors.of_fare(purchase.fare)}">
+              <i class="swatch"></i>{line.name}
+            </span>
+          }
+          "cost" => "{yen(line.cost)}"
+          else => "{@table.cell_text(line, field)}"
+        }
+      }
+    </data_table.Table>
+    if @table.page_count > 1 { <data_table.Footer table={@table}/> }
+    <p class="sum">"In all " <b>{yen(state.best.plan.total)}</b></p>
+  </section>
+}

@@ -1,0 +1,28 @@
+import test_tabs { BrowserTab }
+import ./pages { june, open_with, spring, text_of }
+
+with test_tabs
+
+fn cells(tab: BrowserTab) -> Text { text_of(tab, ".shopping tbody td") }
+
+test "each ticket has its dates, its trips and its price, and spare rides are said to expire" {
+  var saved = spring()
+  saved.prices.bundle_rides = 16
+  tab = open_with(saved)
+  expect cells(tab)
+    == "16-ride bundle | 6 Apr – 5 Jun 2027 | 14 trips, 2 rides expire | ¥900"
+      + " | 1-month pass | 1 Jun – 30 Jun 2027 | 44 trips | ¥2,500"
+  expect text_of(tab, ".sum") == "In all ¥3,400"
+}
+
+test "rides that outlast the period are left over" {
+  var saved = june()
+  saved.prices.bundle = 900
+  saved.prices.bundle_rides = 11
+  expect cells(open_with(saved))
+    == "11-ride bundle | 1 Jun – 31 Jul 2027 | 10 trips, 1 ride left over | ¥900"
+}
+
+test "a run of singles is one line" {
+  expect cells(open_with(june())) == "10 singles | 1 Jun – 29 Jun 2027 | 10 trips | ¥1,000"
+}
