@@ -3,7 +3,7 @@ import icons { Icon }
 import time { Date }
 import ./calendar_day { CalendarDay }
 import ./colors
-import ./diary { Month, Stretch }
+import ./diary { Month }
 import ./schedule { TripCount, Weekday, round_trip }
 import ./state
 import ./wording
@@ -102,39 +102,12 @@ view MonthCard(month: Month) {
       }
     </div>
     <ul class="notes">
-      for position, note in notes(month, state.stretches) key position {
-        <li class={note.color}><b>{note.date.day}</b>" {note.text}"</li>
+      for position, note in state.to_do key position {
+        if note.date.year_month() != month.first.year_month() { continue }
+        <li class={note.fare.map(colors.of_fare) else "gap"}>
+          <b>{note.date.day}</b>" {note.text}"
+        </li>
       }
     </ul>
   </section>
-}
-
-data Note { date: Date, text: Text, color: Literal }
-
-// Says what to buy in a month, and when not to renew. Singles are left to their dots.
-fn notes(month: Month, stretches: [Stretch]) -> List<Note> {
-  var found = List<Note>()
-  for entry in month.entries {
-    date = entry.day.date
-    if stretches.find_where(it => it.first == date and it.term is none) is some(position)
-        and position > 0 {
-      found.push(Note { date, text: gap_note(stretches, position), color: "gap" })
-    }
-
-    for ticket in entry.bought {
-      if ticket.fare is :single(_) { continue }
-      found.push(Note {
-        date,
-        text: "Buy {wording.fare_name(ticket.fare)}",
-        color: colors.of_fare(ticket.fare),
-      })
-    }
-  }
-
-  found
-}
-
-fn gap_note(stretches: [Stretch], gap: Size) -> Text {
-  next = stretches.get(gap + 1) else return "Don’t renew"
-  "Leave a gap, and renew on {wording.day_and_month(next.first)}"
 }

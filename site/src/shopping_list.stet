@@ -1,10 +1,12 @@
 // Every ticket in the plan, with how much it's used and what it costs.
+import browser
 import fields
 import icons { Icon }
 import time { Date }
 import extra/data_table
 import ./colors
 import ./purchases { Purchase }
+import ./reminders
 import ./state
 import ./wording { yen }
 
@@ -42,6 +44,11 @@ fn usage(purchase: Purchase, period_end: Date) -> Text {
   "{trips}, {spare.with_noun("ride expires", "rides expire")}"
 }
 
+fn download_reminders() {
+  text = reminders.calendar_file(state.to_do, Clock.now())
+  Files.download(File([text], "commute-reminders.ics"))
+}
+
 pub view ShoppingList() {
   live columns = [
     data_table.column("name", "Ticket", sortable: false),
@@ -54,6 +61,12 @@ pub view ShoppingList() {
   <section class="panel shopping" aria-labelledby="shopping-title">
     <header>
       <h2 id="shopping-title"><Icon name={icons.tickets}/>"Every ticket"</h2>
+      <div class="row">
+        <button disabled={state.to_do.is_empty()} on.click={download_reminders()}>
+          <Icon name={icons.calendar_plus}/>"Download reminders"
+        </button>
+        <button on.click={Window.print()}><Icon name={icons.printer}/>"Print"</button>
+      </div>
     </header>
     <data_table.Table table={@table} label="Tickets to buy">
       view cell(line, field) {

@@ -26,3 +26,13 @@ test "rides that outlast the period are left over" {
 test "a run of singles is one line" {
   expect cells(open_with(june())) == "10 singles | 1 Jun – 29 Jun 2027 | 10 trips | ¥1,000"
 }
+
+test "the reminders download as a calendar file, unless there are none" {
+  tab = open_with(june())
+  expect tab.is_disabled("Download reminders")
+  tab.click("Friday")
+  tab.click("Download reminders")
+  [file] = tab.downloads() else panic("there should be one file")
+  expect file.name == "commute-reminders.ics"
+  expect file.text().contains("DATE:20270601\r\nSUMMARY:Commute: Buy 1-month pass\r\n")
+}

@@ -6,6 +6,7 @@ import extra/undo
 import ./advice
 import ./commute { Commute }
 import ./diary
+import ./reminders
 import ./schedule { trips_in }
 
 var today = locale.local_date(Clock.now()) else time.date(Clock.now())
@@ -22,7 +23,7 @@ pub live days = @schedule.days()
 pub live trips = trips_in(@days)
 pub live best = advice.advise(@trips, @tariff)
 pub live entries = diary.entries(@days, @best.plan)
-pub live stretches = diary.stretches(@entries)
+pub live to_do = reminders.list(@best.plan.tickets, diary.stretches(@entries))
 
 pub live can_undo = @history.can_undo()
 pub live can_redo = @history.can_redo()
