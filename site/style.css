@@ -21,7 +21,8 @@ body { background: var(--paper); }
 
 @media screen and (min-width: 62rem) {
   .layout { grid-template: "inputs summary" auto "inputs details" 1fr / 21rem minmax(0, 1fr); }
-  .inputs { grid-area: inputs; }
+  /* The forms scroll with the page until their end shows, and then stay beside the details. */
+  .inputs { grid-area: inputs; position: sticky; bottom: 1rem; align-self: end; min-height: calc(100dvh - 5.5rem); }
   .summary { grid-area: summary; }
   .details { grid-area: details; }
 }
@@ -56,3 +57,23 @@ body { background: var(--paper); }
 .swatch { flex: none; width: 0.8rem; height: 0.8rem; background: var(--fare); border-radius: 4px; print-color-adjust: exact; }
 .swatch.away { background: var(--hatching); border: 1px solid var(--input); }
 .swatch.by-hand { background: var(--corner); width: 0.5rem; height: 0.5rem; border-radius: 0; }
+
+/* On a phone a table's four cells are set out in a small grid, which each table names for itself. */
+@media (max-width: 40rem) {
+  .two-line-rows :is(table, tbody) { display: block; min-width: 0; }
+  .two-line-rows thead { display: none; }
+  .two-line-rows tbody tr { display: grid; column-gap: 0.75rem; padding: 0.55rem 0.6rem; background: var(--row-background); border-top: 1px solid var(--border); }
+  .two-line-rows td { display: block; height: auto; padding: 0; overflow: visible; white-space: normal; border: 0; box-shadow: none; }
+  .two-line-rows td:nth-child(1) { grid-area: first; }
+  .two-line-rows td:nth-child(2) { grid-area: second; }
+  .two-line-rows td:nth-child(3) { grid-area: third; }
+  .two-line-rows td:nth-child(4) { grid-area: fourth; }
+}
+
+@media print {
+  :root { --paper: #fff; --panel: #fff; }
+  .inputs, .panel > header > div { display: none; }
+  .layout, .summary, .details { display: block; }
+  .layout .panel { display: block; margin-top: 1rem; padding: 0; border: 0; }
+  .panel > * + * { margin-top: 0.6rem; }
+}

@@ -1,28 +1,57 @@
 // The answer at the top of the page, which is drawn as a ticket with a stub.
 import ./advice { Advice }
+import ./outlook
+import ./schedule { Schedule, Weekday }
 import ./state
+import ./what_if
 import ./wording { yen }
 
 pub view Answer() {
   live best = state.best
 
   <section class="ticket" aria-label="The answer">
-    <div class="face" role="status">
-      <p class="period">{wording.date_range(state.schedule.start, state.schedule.last_day())}</p>
+    <div class="face">
+      <p class="basis">
+        <span class="period">
+          {wording.date_range(state.schedule.start, state.schedule.last_day())}
+        </span>
+        " " <span class="pattern">{pattern(state.schedule)}</span>
+      </p>
       if state.trips.is_empty() {
         <h2>"No trips to pay for"</h2>
         <p class="reason">"Choose your office days, and the cheapest tickets will show up here."</p>
       } else {
-        <h2>{wording.headline(@best.verdict)}</h2>
+        <h2 aria-live="polite">{wording.headline(@best.verdict)}</h2>
         <p class="reason">{reason(@best)}</p>
+        <a class="next-change" href="#tipping-title">{next_change()}</a>
       }
     </div>
     <div class="stub">
+      if state.is_example { <span class="example">"Example"</span> }
       <span>"Total"</span>
       <strong class="total">{yen(@best.plan.total)}</strong>
       <span class="trips">"for {state.trips.size.with_noun("trip", "trips")}"</span>
     </div>
   </section>
+}
+
+// The spells are named here because they move the answer from far down the page.
+fn pattern(week: Schedule) -> Text {
+  days = Weekday.all.filter(day => week.office_days.has(day)).map(day => day.label[..3]).join(", ")
+  busy = week.spells.count(spell => spell.kind is :busy and week.includes(spell))
+  if busy == 0 { return days }
+  "{days}{if days.is_empty() { "" } else { " + " }}{busy.with_noun("busy spell", "busy spells")}"
+}
+
+fn next_change() -> Text {
+  if not outlook.is_stale and outlook.latest is some(found) {
+    change = what_if.change_above(found.outcomes, state.best.verdict)
+      else return "Extra trips wouldn’t change this answer"
+
+    return "{wording.more_or_fewer(change.extra_trips, "trip")} would change this answer"
+  }
+
+  "What would change this answer?"
 }
 
 fn reason(best: Advice) -> Text {

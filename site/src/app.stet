@@ -16,12 +16,10 @@ view Page() {
   <div class="page">
     <Masthead/>
     <main class="layout">
-      <div class="summary">
-        <Answer/>
-        if not state.trips.is_empty() { <Comparison/> }
-      </div>
+      <div class="summary"><Answer/></div>
       <div class="inputs"><WeekForm/><PriceForm/><Spells/></div>
       <div class="details">
+        if not state.trips.is_empty() { <Comparison/> }
         <Calendar/>
         <Tipping/>
         if not state.trips.is_empty() { <ShoppingList/> }

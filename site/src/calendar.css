@@ -22,3 +22,7 @@ h3 { margin: 0 0 0.35rem; padding-bottom: 0.3rem; font-size: 0.95rem; border-bot
 .notes .gap b { color: var(--foreground); background: none; border-style: dashed; }
 
 .brush { display: flex; flex-wrap: wrap; align-items: center; gap: 0.3rem 0.6rem; font-size: 0.85rem; color: var(--muted-foreground); }
+
+@media print {
+  .months { grid-template-columns: repeat(3, 1fr); gap: 0.8rem 1.2rem; }
+}

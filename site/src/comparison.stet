@@ -63,7 +63,7 @@ pub view Comparison() {
 
   <section class="panel comparison" aria-labelledby="comparison-title">
     <h2 id="comparison-title"><Icon name={icons.scale}/>"Compared with always renewing"</h2>
-    <data_table.Table table={@table} label="Ways to pay">
+    <data_table.Table table={@table} label="Ways to pay" cards={false} class="two-line-rows">
       view cell(way, field) {
         match field {
           "name" => <span class="way" class.chosen={way.position == 0}>

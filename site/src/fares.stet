@@ -1,8 +1,12 @@
 // What the railway sells, and how long each ticket lasts.
 import time { Date }
 
-pub type Price = Int where 1 <= it <= 9_999_999, "Enter a price from ¥1 to ¥9,999,999."
-pub type Rides = Int where 2 <= it <= 100, "A bundle has from 2 to 100 rides."
+pub const max_price = 9_999_999
+pub const max_rides = 100
+
+// Money is always a whole number of yen.
+pub type Price = Int where 1 <= it <= max_price
+pub type Rides = Int where 2 <= it <= max_rides
 pub type Months = Int where 1 <= it <= 12
 
 pub table Term | months: Months {

@@ -8,7 +8,9 @@ pub view Masthead() {
     <span class="logo"><Icon name={icons.train_front}/></span>
     <hgroup>
       <h1>"Commuter Pass or Single Fares?"</h1>
-      <p class="wide-only">"The cheapest tickets for the days that you really go in."</p>
+      <p class="wide-only">
+        "Put in your own days and fares. They’re kept in this browser, and go nowhere else."
+      </p>
     </hgroup>
     <p class="running-total"><small>"Cheapest"</small>" {wording.yen(state.best.plan.total)}"</p>
     <div class="history">

@@ -9,4 +9,4 @@
 .stop.single { width: 1px; height: 10px; background: var(--fare); }
 
 .scale { height: 1rem; margin-top: 3px; font-size: 0.66rem; line-height: 1rem; color: var(--muted-foreground); }
-.scale span { position: absolute; padding-left: 2px; border-left: 1px solid var(--border); }
+.scale span { position: absolute; padding-left: 2px; white-space: nowrap; border-left: 1px solid var(--border); }

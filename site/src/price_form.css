@@ -7,5 +7,5 @@
   border-left: 4px solid var(--fare);
 }
 .price small { display: block; font-weight: 400; color: var(--muted-foreground); }
-.price input { min-width: 0; text-align: right; font-variant-numeric: tabular-nums; }
+.price :global(input) { min-width: 0; text-align: right; font-variant-numeric: tabular-nums; }
 .price > * { grid-column: auto; }

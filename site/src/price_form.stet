@@ -1,79 +1,81 @@
 // The prices on her route.
 import icons { Icon }
 import ./advice
-import ./fares { Price, Term }
+import ./colors
+import ./fares { Price, Term, max_price, max_rides }
+import ./number_field { Limits, NumberField }
 import ./state
 import ./wording
 
 pub view PriceForm() {
-  live prices = state.prices
-
   <section class="panel form" aria-labelledby="prices-title">
     <h2 id="prices-title"><Icon name={icons.japanese_yen}/>"Your fares"</h2>
-    <label class="price single">
-      <span>"Single ride"<small>"One way"</small></span>
-      <span class="input">
-        <span>"¥"</span>
-        <input
-          aria-label="Single ride"
-          inputmode="numeric"
-          value={@prices.single}
-          on.change={state.change(it => it.prices.single = value)}
-        />
-      </span>
-    </label>
+    <PriceRow
+      label="Single ride"
+      color="single"
+      price={state.prices.single}
+      is_optional={false}
+      on.enter={if value is some(price) { state.change(it => it.prices.single = price) }}
+    />
     for term in Term.all {
-      price = state.tariff.pass_price(term)
-      <div class={term.name}>
-        <OptionalPrice
-          label={wording.pass_name(term)}
-          price={price}
-          on.change={state.change(it => it.prices.set_pass(term, value))}
-        />
-      </div>
-    }
-    <div class="bundle">
-      <OptionalPrice
-        label="Ride bundle"
-        price={@prices.bundle}
-        on.change={state.change(it => it.prices.bundle = value)}
+      <PriceRow
+        label={wording.pass_name(term)}
+        color={colors.of_pass(term)}
+        price={state.tariff.pass_price(term)}
+        on.enter={state.change(it => it.prices.set_pass(term, value))}
       />
-    </div>
-    if @prices.bundle is not none { <BundleTerms/> }
+    }
+    <PriceRow
+      label="Ride bundle"
+      color="bundle"
+      price={state.prices.bundle}
+      on.enter={state.change(it => it.prices.bundle = value)}
+    />
+    if state.prices.bundle is not none { <BundleTerms/> }
     <small class="muted">"Leave a price blank if your railway doesn’t sell that ticket."</small>
   </section>
 }
 
-view OptionalPrice(label: Str, price: Price?, on.change: Price?) {
-  <label class="price">
+view PriceRow(
+  label: Str,
+  color: Literal,
+  price: Price?,
+  is_optional: Bool = true,
+  on.enter: Price?,
+) {
+  <label class="price {color}">
     <span>
       {label}
-      if price is some(amount) {
-        singles = advice.trips_to_use_up(amount, state.prices.single)
-        <small>"Breaks even at {singles.with_noun("trip", "trips")}"</small>
-      }
+      <small>
+        if is_optional { "{break_even(price, state.prices.single)}" } else { "One way" }
+      </small>
     </span>
     <span class="input">
       <span>"¥"</span>
-      <input
-        aria-label={label}
-        inputmode="numeric"
-        placeholder="Not sold"
-        value={price}
-        on.change={on.change(value)}
+      <NumberField
+        label={label}
+        number={price}
+        limits={Limits { least: 1, most: max_price, may_be_blank: is_optional }}
+        on.enter={on.enter(value.map(amount => Price(amount)))}
       />
     </span>
   </label>
+}
+
+fn break_even(price: Price?, single: Price) -> Text {
+  amount = price else return "Not sold"
+  "Breaks even at {advice.trips_to_use_up(amount, single).with_noun("trip", "trips")}"
 }
 
 view BundleTerms() {
   <div class="pair">
     <label>
       "Rides in a bundle"
-      <input
-        inputmode="numeric"
-        value={state.prices.bundle_rides}
-        on.change={state.change(it => it.prices.bundle_rides = value)}
+      <NumberField
+        label="Rides in a bundle"
+        number={state.prices.bundle_rides}
+        limits={Limits { least: 2, most: max_rides }}
+        on.enter={if value is some(rides) { state.change(it => it.prices.bundle_rides = rides) }}
       />
     </label>
     <label>

@@ -1,4 +1,4 @@
-import test_tabs { BrowserTab }
+import test_tabs { BrowserTab, css }
 import ./pages { open_with, spring, text_of, total }
 
 with test_tabs
@@ -48,8 +48,12 @@ test "a price that isn't a whole number of yen is turned down, and the old one s
   tab = open_with(spring())
   field = each("Single ride", "1-month pass", "Rides in a bundle")
   before = tab.value(field)
-  enter(tab, field, each("0", "-5", "12.5", "cheap", "99999999999999999999"))
-  expect tab.value(field) == before and total(tab) == "¥3,800 | for 58 trips"
+  for text in ["0", "-5", "12.5", "cheap", "10000000", "99999999999999999999"] {
+    enter(tab, field, text)
+    expect tab.value(field) == before and total(tab) == "¥3,800 | for 58 trips"
+  }
+
+  expect tab.is_disabled("Undo") and text_of(tab, ".toast").contains("{field} needs a whole number")
 }
 
 test "the single fare can't be left blank" {
@@ -63,4 +67,17 @@ test "each ticket says how many singles it's worth, rounded up" {
   enter(tab, "Ride bundle", "901")
   expect text_of(tab, ".price small")
     == "One way | Breaks even at 25 trips | Breaks even at 70 trips | Breaks even at 130 trips | Breaks even at 10 trips"
+}
+
+test "the page follows each key, and one Undo takes back the whole price" {
+  tab = open_with(spring())
+  tab.type("1-month pass", "2")
+  for key in ["0", "0", "0"] { tab.press(key) }
+
+  expect total(tab) == "¥3,300 | for 58 trips"
+  tab.press("x")
+  expect total(tab) == "¥3,800 | for 58 trips" and tab.count(css("[aria-invalid=true]")) == 1
+  tab.press("backspace")
+  tab.click("Undo")
+  expect tab.value("1-month pass") == "2,500" and tab.is_disabled("Undo")
 }

@@ -1,6 +1,6 @@
 // When the commuter travels: her usual week, and all that interrupts it.
 import time { Date }
-import ./fares { Months, rank }
+import ./fares { Months }
 import ./holidays
 import ./plan { Trips }
 
@@ -19,7 +19,7 @@ pub fn weekday_of(day: Date) -> Weekday { Weekday.all[day.weekday() - 1] }
 pub fn Weekday.is_weekend(self) -> Bool { self is :saturday | :sunday }
 
 // These are the years whose national holidays are known, less one for the plan to run into.
-pub type Start = Date where 2022 <= it.year <= 2098, "Choose a date from 2022 to 2098."
+pub type Start = Date where 2022 <= it.year <= 2098
 
 pub const round_trip = 2
 
@@ -54,6 +54,11 @@ pub type Reason =
 pub data Day { key date: Date, trips: TripCount, reason: Reason }
 
 pub fn Schedule.last_day(self) -> Date { fares.last_day_of(@start, @months) }
+
+// Whether any of a spell is within the period.
+pub fn Schedule.includes(self, spell: Spell) -> Bool {
+  spell.last >= @start and spell.first <= @last_day()
+}
 
 pub fn Schedule.days(self) -> List<Day> { @start.through(@last_day()).map(date => @day(date)) }
 

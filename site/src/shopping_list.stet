@@ -68,7 +68,7 @@ pub view ShoppingList() {
         <button on.click={Window.print()}><Icon name={icons.printer}/>"Print"</button>
       </div>
     </header>
-    <data_table.Table table={@table} label="Tickets to buy">
+    <data_table.Table table={@table} label="Tickets to buy" cards={false} class="two-line-rows">
       view cell(line, field) {
         match field {
           "name" => if @bought.get(line.position) is some(purchase) {

@@ -55,8 +55,6 @@ pub view Spells() {
 }
 
 view SpellRow(spell: Spell, on.open) {
-  is_outside = spell.last < state.schedule.start or spell.first > state.schedule.last_day()
-
   <li class="spell">
     <button class="plain" aria-label="Edit {spell.name}" on.click={on.open()}>
       <span class="kind" class.away={spell.kind is :time_off} data-tip={spell.kind.label}>
@@ -66,7 +64,7 @@ view SpellRow(spell: Spell, on.open) {
         {spell.name}
         <small>
           {wording.date_range(spell.first, spell.last)}
-          if is_outside { ", outside the plan" }
+          if not state.schedule.includes(spell) { ", outside the plan" }
         </small>
       </span>
     </button>

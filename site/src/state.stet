@@ -13,9 +13,12 @@ var today = locale.local_date(Clock.now()) else time.date(Clock.now())
 
 var history = undo.History<Commute>.new(max_steps: 200)
 
-// Undo mustn't erase what was done in another tab.
-live saved = storage.slot("commute", commute.example(@today), on.outside_change: @history.clear())
+// All that's typed in one visit to a field is one step in the history.
+var before_typing: Commute? = none
 
+live saved = storage.slot("commute", commute.example(@today), on.outside_change: forget_history())
+
+pub live is_example = @saved.found is none
 pub live schedule = @saved.value.schedule
 pub live prices = @saved.value.prices
 pub live tariff = @prices.tariff()
@@ -25,16 +28,39 @@ pub live best = advice.advise(@trips, @tariff)
 pub live entries = diary.entries(@days, @best.plan)
 pub live to_do = reminders.list(@best.plan.tickets, diary.stretches(@entries))
 
-pub live can_undo = @history.can_undo()
+pub live can_undo =
+  @history.can_undo() or (@before_typing is some(before) and before != @saved.value)
+
 pub live can_redo = @history.can_redo()
 
 pub fn change(make_change: pure fn(edit Commute)) {
   before = copy @saved.value
   @saved.change(make_change)
+  if @before_typing is none { record(before) }
+}
+
+fn record(before: Commute) {
   if @saved.value != before { @history.record(before) }
 }
 
+pub fn begin_typing() { @before_typing = @saved.value }
+
+pub fn take_back_typing() {
+  if @before_typing is some(before) and before != @saved.value { @saved.set(before) }
+}
+
+pub fn end_typing() {
+  if replace(edit @before_typing, none) is some(before) { record(before) }
+}
+
+// Undo mustn't erase what was done in another tab.
+fn forget_history() {
+  @history.clear()
+  if @before_typing is not none { begin_typing() }
+}
+
 pub fn undo_change() {
+  end_typing()
   var current = copy @saved.value
   if @history.undo(edit current) { @saved.set(current) }
 }

@@ -19,7 +19,6 @@ task reset_slider {
 pub view Tipping() {
   <section class="panel" aria-labelledby="tipping-title" aria-busy={outlook.is_stale}>
     <h2 id="tipping-title"><Icon name={icons.git_fork}/>"What would change the answer?"</h2>
-    <Margin/>
     if outlook.latest is some(found) {
       <div class="outlook" class.stale={outlook.is_stale}>
         <TippingPoints found={found}/>
@@ -28,6 +27,7 @@ pub view Tipping() {
     } else {
       <p class="muted">"Working it out…"</p>
     }
+    <Margin/>
   </section>
 }
 
@@ -40,8 +40,8 @@ view Margin() {
   count = advice.trips_to_use_up(saving, single).with_noun("surprise trip", "surprise trips")
 
   <p class="margin">
-    "If you keep to this plan, it takes " <b>{count}</b>
-    " on days without a pass, at {yen(single)} each, to use up your {yen(saving)} saving."
+    "If you buy the tickets in your plan anyway, it takes " <b>{count}</b>
+    " on days without a pass, at {yen(single)} each, to use up the {yen(saving)} that you save over always renewing."
   </p>
 }
 
@@ -50,7 +50,7 @@ view TippingPoints(found: Outlook) {
   above = what_if.change_above(found.outcomes, now.verdict)
 
   <p class="muted">
-    "If you can see them coming, and they’re spread evenly, the answer itself changes:"
+    "Here office days are added or dropped evenly over the period, and the plan is worked out afresh."
   </p>
   <div class="points">
     if what_if.change_below(found.outcomes, now.verdict) is some(below) { <Point outcome={below}/> }

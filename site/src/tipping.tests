@@ -5,16 +5,18 @@ with test_tabs
 
 test "the page says how many surprise trips the saving would pay for" {
   expect text_of(open_with(spring()), ".margin")
-    == "If you keep to this plan, it takes 32 surprise trips on days without a pass, at ¥100 each, to use up your ¥3,200 saving."
+    == "If you buy the tickets in your plan anyway, it takes 32 surprise trips on days without a pass, at ¥100 each, to use up the ¥3,200 that you save over always renewing."
 }
 
 test "the page says how many extra trips would make a pass pay, and follows a change" {
   tab = open_with(june())
   wait(1s)
   expect text_of(tab, ".point") == "6 extra trips 3 extra office days Keep renewing a 1-month pass"
+  expect text_of(tab, ".next-change") == "6 extra trips would change this answer"
   tab.click(day("2027-06-02"))
   tab.click(day("2027-06-03"))
   expect tab.count(css(".stale")) == 1
+  expect text_of(tab, ".next-change") == "What would change this answer?"
   wait(1s)
   expect text_of(tab, ".point") == "2 extra trips 1 extra office day Keep renewing a 1-month pass"
   expect tab.count(css(".stale")) == 0
@@ -29,4 +31,5 @@ test "someone who should keep renewing is told how many trips she could drop" {
     "Any extra trips The answer stays the same",
   ]
   expect tab.count(css(".margin")) == 0
+  expect text_of(tab, ".next-change") == "Extra trips wouldn’t change this answer"
 }

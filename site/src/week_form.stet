@@ -38,27 +38,38 @@ pub view WeekForm() {
   </section>
 }
 
-// A date is typed a piece at a time, and the page follows each valid date on the way. If the last
-// one isn't valid, the date goes back to what it was before the typing began.
+// A date is typed a piece at a time, and passes through years such as 0020. While it isn't valid,
+// the start is what it was before the typing.
 view StartField(start: Start) {
   var typed: time.Date? = start
-  var before_typing = start
+  var has_focus = false
 
   task follow_saved_date {
+    run while not @has_focus
     restart on start
 
     @typed = start
   }
 
-  fn store(date: Start) { state.change(it => it.schedule.start = date) }
-
   fn valid_entry() -> Start? { Start.of(try @typed) }
 
-  fn finish_typing() {
-    if valid_entry() is not none { return }
-    @typed = @before_typing
-    store(@before_typing)
-    toasts.show("Choose a date from 2022 to 2098.", kind: :warning)
+  fn enter() {
+    @has_focus = true
+    state.begin_typing()
+  }
+
+  fn store() {
+    date = valid_entry() else return state.take_back_typing()
+    state.change(it => it.schedule.start = date)
+  }
+
+  fn leave() {
+    if valid_entry() is none {
+      toasts.show("Choose a date from 2022 to 2098.", kind: :warning)
+    }
+
+    @has_focus = false
+    state.end_typing()
   }
 
   <label>
@@ -68,9 +79,9 @@ view StartField(start: Start) {
       min="2022-01-01"
       max="2098-12-31"
       value={edit @typed}
-      on.focus={@before_typing = start}
-      on.change={if valid_entry() is some(date) { store(date) }}
-      on.blur={finish_typing()}
+      on.focus={enter()}
+      on.change={store()}
+      on.blur={leave()}
     />
   </label>
 }
