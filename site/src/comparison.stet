@@ -5,7 +5,7 @@ import extra/data_table
 import ./advice { Advice }
 import ./diary
 import ./fares { Term }
-import ./plan { Plan }
+import ./plan { Plan, Trips }
 import ./plan_line { MonthScale, PlanLine }
 import ./state
 import ./wording { yen }
@@ -13,13 +13,13 @@ import ./wording { yen }
 data Way { name: Text, detail: Text, total: Int, extra: Int, position: Size }
 Way is fields.Fields
 
-live plans = named_plans(state.best)
+live plans = named_plans(state.best, state.trips)
 
 // The suggested plan comes first.
-fn named_plans(best: Advice) -> List<(Text, Plan)> {
+fn named_plans(best: Advice, trips: Trips) -> List<(Text, Plan)> {
   var found: List<(Text, Plan)> = [("This plan", best.plan), ("Singles only", best.singles)]
   for term in Term.all {
-    renewing = plan.always_renewing(best.singles.trips, best.plan.tariff, term) else continue
+    renewing = plan.always_renewing(trips, best.plan.tariff, term) else continue
     found.push(("Always renew a {wording.pass_name(term)}", renewing))
   }
 

@@ -49,6 +49,29 @@ pub fn Plan.ride(edit self, day: Date, ticket: Size) {
   @paid_with.push(ticket)
 }
 
+// Buys a ticket that starts with the first of some trips, and makes all of them on it.
+pub fn Plan.buy_for(edit self, fare: Fare, days: [Date]) {
+  proved require @tariff.sells(fare) and days.size > 0
+  spec ticket = Ticket { fare, first_day: days[0] }
+  proved require ticket.allows(days.size) and every day in days { ticket.works_on(day) }
+  claim @trips == old @trips + days and @tickets == old @tickets + [ticket]
+  claim @total == old @total + fare.price() and @tariff == old @tariff
+  claim uses(@paid_with, old @tickets.size) == days.size
+  claim every other in 0..old @tickets.size {
+    uses(@paid_with, other) == uses(old @paid_with, other)
+  }
+
+  position = @buy(fare, days[0])
+  for done, day in days {
+    invariant @trips == old @trips + days[..done] and @tickets == old @tickets + [ticket]
+    invariant @total == old @total + fare.price() and @tariff == old @tariff
+    invariant uses(@paid_with, position) == done
+    invariant every other in 0..position { uses(@paid_with, other) == uses(old @paid_with, other) }
+
+    @ride(day, position)
+  }
+}
+
 pub fn singles_only(trips: Trips, tariff: Tariff) -> Plan {
   claim result.trips == trips and result.tariff == tariff
   claim result.total == trips.size * tariff.single

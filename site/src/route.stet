@@ -1,0 +1,51 @@
+// A run of moves from the first trip, and the plan that it stands for.
+import ./fares { rank }
+import ./moves { Move, Position, Problem }
+import ./plan { Plan }
+
+// Routes that began alike share their past, so one is cheap to extend.
+pub data Route { position: Position, cost: Int, past: Past }
+pub type Past = start | moved(from: Frozen<Route>, move: Move)
+
+// Each of its moves was allowed, and together they give its position and its cost.
+pub spec fn is_real(route: Route, problem: Problem) -> Bool {
+  claim if result { problem.is_sound(route.position) }
+
+  :moved(from, move) =
+    route.past else return route.position == Position { trip: 0 } and route.cost == 0
+  is_real(from, problem)
+    and problem.allows(from.position, move)
+    and route.position == problem.after(from.position, move)
+    and route.cost == from.cost + move.price()
+}
+
+// Buys the tickets along a route. It also returns the position of the latest bundle among them.
+pub fn follow(route: Route, problem: Problem) -> (Plan, Size) {
+  proved require is_real(route, problem)
+  claim result.0.trips == problem.trips[..route.position.trip] and result.0.tariff == problem.tariff
+  claim result.0.total == route.cost
+  claim route.position.rides_left == 0 or has_rides(result.0, result.1, route.position, problem)
+
+  :moved(from, move) = route.past else return (Plan(problem.tariff), 0)
+  var (plan, bundle) = follow(from, problem)
+  (first, end) = (from.position.trip, route.position.trip)
+  match move {
+    :use_bundle => plan.ride(problem.trips[first], bundle)
+    :buy(fare) => {
+      if fare is :bundle(_) { bundle = plan.tickets.size }
+      plan.buy_for(fare, problem.trips[first..end])
+    }
+  }
+
+  (plan, bundle)
+}
+
+// One of a plan's tickets is the bundle that a position speaks of.
+pub spec fn has_rides(bought: Plan, ticket: Size, here: Position, problem: Problem) -> Bool {
+  ticket < bought.tickets.size
+    and here.trip < problem.trips.size
+    and bought.tickets[ticket].fare is :bundle(bundle)
+    and plan.uses(bought.paid_with, ticket) + here.rides_left <= bundle.rides
+    and rank(bought.tickets[ticket].first_day) <= rank(problem.trips[here.trip])
+    and fares.expiry(bought.tickets[ticket].first_day, bundle.months) == here.expiry
+}
