@@ -4,9 +4,12 @@
 // could still turn out best. The cheapest way so far isn't enough, since a dearer one may have
 // rides left in a bundle. Those can even outlast a pass that's bought in the meantime.
 import ./fares { Tariff, Term }
+import ./least_cost { is_best, is_best_pass, least_from }
 import ./moves { Move, Position, Problem }
 import ./plan { Plan, Trips }
 import ./route { Route, follow, is_real }
+
+part proofs/search
 
 pub fn cheapest(trips: Trips, tariff: Tariff) -> Plan {
   claim result.trips == trips and result.tariff == tariff
@@ -19,42 +22,40 @@ pub fn cheapest(trips: Trips, tariff: Tariff) -> Plan {
 // For each trip, the routes that have paid for all the trips before it.
 type Arrivals = List<List<Route>>
 
-spec fn are_real(routes: [Route], trip: Int, problem: Problem) -> Bool {
-  every route in routes { is_real(route, problem) and route.position.trip == trip }
-}
-
-spec fn is_in_order(arrivals: Arrivals, problem: Problem) -> Bool {
-  arrivals.size == problem.trips.size + 1
-    and every trip, routes in arrivals { are_real(routes, trip, problem) }
-}
-
 fn cheapest_route(problem: Problem) -> Route {
   claim is_real(result, problem) and result.position.trip == problem.trips.size
+  claim is_on_track(result, problem)
 
   var arrivals = List.filled(problem.trips.size + 1, List<Route>())
   arrivals[0].push(Route { position: Position { trip: 0 }, cost: 0, past: :start })
+  prove is_on_track(arrivals[0][0], problem)
   for trip in 0..problem.trips.size {
-    invariant is_in_order(arrivals, problem)
+    invariant is_in_order(arrivals, problem) and has_best_from(arrivals, trip, problem)
 
     routes = copy arrivals[trip]
-    for route in routes {
+    for done, route in routes {
       invariant is_in_order(arrivals, problem)
+      invariant has_best(routes[done..], problem) or has_best_from(arrivals, trip + 1, problem)
 
       branch_out(edit arrivals, route, problem)
     }
   }
 
-  arrivals[problem.trips.size].min_by(route => route.cost)
-    else panic("singles always reach the end")
+  finished = arrivals[problem.trips.size]
+  finished.min_by(route => route.cost) else panic("singles always reach the end")
 }
 
 // Tries each move that could be best. While a bundle has rides, a single or a new bundle can wait.
 fn branch_out(edit arrivals: Arrivals, route: Route, problem: Problem) {
-  proved require is_in_order(arrivals, problem)
-    and is_real(route, problem)
-    and route.position.trip < problem.trips.size
+  proved require is_in_order(arrivals, problem) and is_real(route, problem)
+  proved require route.position.trip < problem.trips.size
+  spec next = route.position.trip + 1
   claim is_in_order(arrivals, problem)
+  claim if is_on_track(route, problem) or has_best_from(old arrivals, next, problem) {
+    has_best_from(arrivals, next, problem)
+  }
 
+  proof least_cost.some_move_is_best(problem, route.position)
   (from, tariff) = (Frozen.of(route), problem.tariff)
   if route.position.rides_left > 0 {
     try_move(edit arrivals, from, :use_bundle, problem)
@@ -65,20 +66,28 @@ fn branch_out(edit arrivals: Arrivals, route: Route, problem: Problem) {
     }
   }
 
-  for term in Term.all {
-    invariant is_in_order(arrivals, problem)
+  if tariff.one_month is some(price) {
+    try_move(edit arrivals, from, :buy(:pass(:one_month, price)), problem)
+  }
 
-    if tariff.pass_price(term) is some(price) {
-      try_move(edit arrivals, from, :buy(:pass(term, price)), problem)
-    }
+  if tariff.three_months is some(price) {
+    try_move(edit arrivals, from, :buy(:pass(:three_months, price)), problem)
+  }
+
+  if tariff.six_months is some(price) {
+    try_move(edit arrivals, from, :buy(:pass(:six_months, price)), problem)
   }
 }
 
 fn try_move(edit arrivals: Arrivals, from: Frozen<Route>, move: Move, problem: Problem) {
-  proved require is_in_order(arrivals, problem)
-    and is_real(from, problem)
-    and problem.allows(from.position, move)
+  proved require is_in_order(arrivals, problem) and is_real(from, problem)
+  proved require problem.allows(from.position, move)
+  spec next = from.position.trip + 1
   claim is_in_order(arrivals, problem)
+  claim if has_best_from(old arrivals, next, problem)
+      or (is_on_track(from, problem) and is_best(problem, from.position, move)) {
+    has_best_from(arrivals, next, problem)
+  }
 
   position = problem.after(from.position, move)
   route = Route { position, cost: from.cost + move.price(), past: :moved(from, move) }
@@ -88,6 +97,16 @@ fn try_move(edit arrivals: Arrivals, from: Frozen<Route>, move: Move, problem: P
 fn keep_if_promising(edit routes: List<Route>, take route: Route, problem: Problem) {
   proved require are_real(routes, route.position.trip, problem) and is_real(route, problem)
   claim are_real(routes, route.position.trip, problem)
+  claim if has_best(old routes, problem) or is_on_track(route, problem) {
+    has_best(routes, problem)
+  }
+
+  prove every other in routes {
+    loses_nothing(other, route, problem) and loses_nothing(route, other, problem)
+  } by {
+    outdoing_is_safe(other, route, problem)
+    outdoing_is_safe(route, other, problem)
+  }
 
   if routes.any(other => outdoes(other, route, problem.tariff)) { return }
   routes.retain(other => not outdoes(route, other, problem.tariff))
