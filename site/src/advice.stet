@@ -14,6 +14,13 @@ pub data Advice { plan: Plan, verdict: Verdict, singles: Plan, renewal: Renewal?
 // If singles or always renewing is as cheap as anything, that's suggested, since it's less bother.
 pub fn advise(trips: Trips, tariff: Tariff) -> Advice {
   claim result.plan.trips == trips and result.plan.tariff == tariff
+
+  // No other way of paying for the same trips costs less.
+  claim every rival: Plan {
+    if rival.trips == trips and rival.tariff == tariff { result.plan.total <= rival.total }
+  }
+
+  // So, in particular, neither singles alone nor always renewing does.
   claim result.plan.total <= trips.size * tariff.single
   claim every term: Term {
     if plan.always_renewing(trips, tariff, term) returns some(renewing) {

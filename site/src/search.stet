@@ -5,6 +5,7 @@
 // rides left in a bundle. Those can even outlast a pass that's bought in the meantime.
 import ./fares { Tariff, Term }
 import ./least_cost { is_best, is_best_pass, least_from }
+import ./lower_bound
 import ./moves { Move, Position, Problem }
 import ./plan { Plan, Trips }
 import ./route { Route, follow, is_real }
@@ -13,9 +14,18 @@ part proofs/search
 
 pub fn cheapest(trips: Trips, tariff: Tariff) -> Plan {
   claim result.trips == trips and result.tariff == tariff
+  claim every rival: Plan {
+    if rival.trips == trips and rival.tariff == tariff { result.total <= rival.total }
+  }
 
   problem = Problem { trips, tariff }
   (plan, _) = follow(cheapest_route(problem), problem)
+  prove every rival: Plan {
+    if rival.trips == trips and rival.tariff == tariff { plan.total <= rival.total }
+  } by {
+    lower_bound.no_plan_costs_less(problem, rival)
+  }
+
   plan
 }
 

@@ -1,0 +1,91 @@
+// Shows that no plan at all costs less than `least_cost`, even one that starts its tickets on other
+// days, or holds several passes and bundles at once. Nothing here runs.
+//
+// The proof shadows a rival plan trip by trip. Where the rival uses a single or a pass, the shadow
+// buys the same that day. Where it uses any of its bundles, the shadow rides on its own one bundle,
+// and buys another when that's empty or has expired. The hard part is that the shadow never buys
+// more bundles than the rival has, which is shown by counting rides.
+import ./fares { Bundle, rank }
+import ./least_cost { least_cost }
+import ./moves { Problem }
+import ./plan { Plan }
+
+part proofs/lower_bound
+
+pub proof fn no_plan_costs_less(problem: Problem, rival: Plan) {
+  require is_for(rival, problem)
+  claim least_cost(problem, 0, 0, 0) <= rival.total
+
+  bundle = problem.tariff.bundle else Bundle { price: 1, rides: 2, months: 1 }
+  shadow(problem, rival, bundle, 0, 0, 0, 0, 0)
+  total_covers(rival, bundle, rival.tickets.size)
+}
+
+spec fn is_for(rival: Plan, problem: Problem) -> Bool {
+  rival.trips == problem.trips and rival.tariff == problem.tariff
+}
+
+// The shadow has bought `bought` bundles before `trip`, and the last has `rides` left until
+// `expiry`. The latest of its bundles that ran out of time did so at `lapsed`.
+proof fn shadow(
+  problem: Problem,
+  rival: Plan,
+  bundle: Bundle,
+  trip: Int,
+  bought: Int,
+  rides: Int,
+  expiry: Int,
+  lapsed: Int,
+) {
+  spec all = rival.tickets.size
+
+  require is_for(rival, problem)
+    and (problem.tariff.bundle is none or problem.tariff.bundle == some(bundle))
+  require 0 <= trip <= problem.trips.size and rides >= 0
+  require trip == problem.trips.size or lapsed <= rank(problem.trips[trip])
+  require bought <= bundles_ending_by(rival, expiry, all)
+  require bought * bundle.rides - rides <= rides_gone(rival, trip, lapsed, all)
+
+  claim least_cost(problem, trip, rides, expiry) + bought * bundle.price
+    <= still_needed(rival, trip, all) + bundles(rival, all) * bundle.price
+
+  decreases problem.trips.size - trip
+
+  if trip < problem.trips.size {
+    today = problem.trips[trip]
+    ticket = rival.paid_with[trip]
+    match rival.tickets[ticket].fare {
+      :single(_) => {
+        single_is_used_once(rival, trip)
+        needs_less(rival, trip, trip + 1, ticket, all)
+        rides_stay_gone(rival, trip, trip + 1, lapsed, all)
+        shadow(problem, rival, bundle, trip + 1, bought, rides, expiry, lapsed)
+      }
+      :pass(term, _) => {
+        end = problem.end_of_pass(trip, term.months)
+        prove not is_needed(rival, ticket, end)
+        needs_less(rival, trip, end, ticket, all)
+        rides_stay_gone(rival, trip, end, lapsed, all)
+        shadow(problem, rival, bundle, end, bought, rides, expiry, lapsed)
+      }
+      :bundle(_) => {
+        needs_less(rival, trip, trip + 1, ticket, all)
+        if rides > 0 and rank(today) < expiry {
+          a_ride_goes(rival, trip, lapsed, all)
+          shadow(problem, rival, bundle, trip + 1, bought, rides - 1, expiry, lapsed)
+        } else {
+          latest = if rides > 0 { expiry } else { lapsed }
+          fresh = fares.expiry(today, bundle.months)
+          lapsed_rides_are_gone(rival, bundle, trip, expiry, all)
+          prove bought * bundle.rides <= rides_gone(rival, trip, latest, all)
+          a_ride_goes(rival, trip, latest, all)
+          gone_rides_had_bundles(problem, rival, bundle, trip, latest, all)
+          prove bought < bundles_ending_by(rival, fresh, all)
+          shadow(problem, rival, bundle, trip + 1, bought + 1, bundle.rides - 1, fresh, latest)
+        }
+      }
+    }
+  } else {
+    some_of_the_bundles(rival, expiry, all)
+  }
+}
