@@ -24,6 +24,21 @@ pub type Plan {
   claim every ticket in @tickets { @tariff.sells(ticket.fare) }
   claim @total == @tickets.sum(ticket => ticket.fare.price())
 
+// The harm that must never happen, in the calendar's own terms: she reaches the gate with a bundle
+// that has run out of time or of rides.
+pub proof fn no_ride_is_from_a_spent_bundle(any_plan: Plan, trip: Size) {
+  require trip < any_plan.trips.size
+
+  spec day = any_plan.trips[trip]
+  spec ticket = any_plan.tickets[any_plan.paid_with[trip]]
+  spec bought = ticket.first_day
+  spec months_on = (day.year - bought.year) * 12 + day.month - bought.month
+  claim if ticket.fare is :bundle(bundle) {
+    (0 <= months_on < bundle.months or (months_on == bundle.months and day.day < bought.day))
+      and any_plan.paid_with.count(other => other == any_plan.paid_with[trip]) <= bundle.rides
+  }
+}
+
 // How many of the trips are made on one ticket.
 pub fn uses(paid_with: [Size], ticket: Int) -> Int { paid_with.count(other => other == ticket) }
 

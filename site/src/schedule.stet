@@ -122,8 +122,20 @@ pub fn Schedule.add_spell(edit self, spell: Spell) {
 
 // Lists each day's date once for each of its trips.
 pub fn trips_in(days: [Day]) -> Trips {
+  claim every date: Date {
+    result.count(trip => trip == date)
+      == days.sum(day => if day.date == date { day.trips } else { 0 })
+  }
+
   var trips = List<Date>()
-  for day in days { trips.grow_by(day.trips, day.date) }
+  for done, day in days {
+    invariant every date: Date {
+      trips.count(trip => trip == date)
+        == days[..done].sum(it => if it.date == date { it.trips } else { 0 })
+    }
+
+    trips.grow_by(day.trips, day.date)
+  }
 
   trips
 }
