@@ -16,6 +16,7 @@ pub proof fn no_plan_costs_less(problem: Problem, rival: Plan) {
   require is_for(rival, problem)
   claim least_cost(problem, 0, 0, 0) <= rival.total
 
+  // If none is sold, the rival has no bundles, and any will do here.
   bundle = problem.tariff.bundle else Bundle { price: 1, rides: 2, months: 1 }
   shadow(problem, rival, bundle, 0, 0, 0, 0, 0)
   total_covers(rival, bundle, rival.tickets.size)
@@ -77,15 +78,17 @@ proof fn shadow(
           latest = if rides > 0 { expiry } else { lapsed }
           fresh = fares.expiry(today, bundle.months)
           lapsed_rides_are_gone(rival, bundle, trip, expiry, all)
+
+          // The rival has used or lost as many rides as all of the shadow's bundles held.
           prove bought * bundle.rides <= rides_gone(rival, trip, latest, all)
           a_ride_goes(rival, trip, latest, all)
           gone_rides_had_bundles(problem, rival, bundle, trip, latest, all)
+
+          // Today it takes one more, so it has at least one bundle more than the shadow.
           prove bought < bundles_ending_by(rival, fresh, all)
           shadow(problem, rival, bundle, trip + 1, bought + 1, bundle.rides - 1, fresh, latest)
         }
       }
     }
-  } else {
-    some_of_the_bundles(rival, expiry, all)
   }
 }

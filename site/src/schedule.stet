@@ -128,14 +128,7 @@ pub fn trips_in(days: [Day]) -> Trips {
   }
 
   var trips = List<Date>()
-  for done, day in days {
-    invariant every date: Date {
-      trips.count(trip => trip == date)
-        == days[..done].sum(it => if it.date == date { it.trips } else { 0 })
-    }
-
-    trips.grow_by(day.trips, day.date)
-  }
+  for day in days { trips.grow_by(day.trips, day.date) }
 
   trips
 }

@@ -38,13 +38,11 @@ fn cheapest_route(problem: Problem) -> Route {
 
   var arrivals = List.filled(problem.trips.size + 1, List<Route>())
   arrivals[0].push(Route { position: Position { trip: 0 }, cost: 0, past: :start })
-  prove is_on_track(arrivals[0][0], problem)
   for trip in 0..problem.trips.size {
     invariant is_in_order(arrivals, problem) and has_best_from(arrivals, trip, problem)
 
     routes = copy arrivals[trip]
     for done, route in routes {
-      invariant is_in_order(arrivals, problem)
       invariant has_best(routes[done..], problem) or has_best_from(arrivals, trip + 1, problem)
 
       branch_out(edit arrivals, route, problem)
@@ -114,6 +112,7 @@ fn keep_if_promising(edit routes: List<Route>, take route: Route, problem: Probl
   prove every other in routes {
     loses_nothing(other, route, problem) and loses_nothing(route, other, problem)
   } by {
+    // A route is only dropped for one that can finish as cheaply, whichever of them came first.
     outdoing_is_safe(other, route, problem)
     outdoing_is_safe(route, other, problem)
   }

@@ -64,10 +64,6 @@ proof fn total_covers(rival: Plan, bundle: Bundle, count: Int) {
   if count > 0 { total_covers(rival, bundle, count - 1) }
 }
 
-proof fn some_of_the_bundles(rival: Plan, expiry: Int, count: Int) {
-  claim bundles_ending_by(rival, expiry, count) <= bundles(rival, count)
-}
-
 proof fn needs_less(rival: Plan, trip: Int, later: Int, ticket: Int, count: Int) {
   require trip <= later and 0 <= count <= rival.tickets.size and 0 <= ticket < rival.tickets.size
 
@@ -89,13 +85,6 @@ proof fn uses_only_grow(rival: Plan, ticket: Int, trip: Int, later: Int) {
   if trip < later { uses_only_grow(rival, ticket, trip, later - 1) }
 }
 
-proof fn counts_uses(rival: Plan, ticket: Int, trip: Int) {
-  require 0 <= trip <= rival.trips.size
-  claim used_before(rival, ticket, trip) == rival.paid_with[..trip].count(other => other == ticket)
-
-  if trip > 0 { counts_uses(rival, ticket, trip - 1) }
-}
-
 proof fn uses_are_limited(rival: Plan, ticket: Int, trip: Int) {
   require 0 <= trip <= rival.trips.size and 0 <= ticket < rival.tickets.size
   claim if rival.tickets[ticket].fare is :single(_) { used_before(rival, ticket, trip) <= 1 }
@@ -104,7 +93,6 @@ proof fn uses_are_limited(rival: Plan, ticket: Int, trip: Int) {
   }
 
   uses_only_grow(rival, ticket, trip, rival.trips.size)
-  counts_uses(rival, ticket, rival.trips.size)
 }
 
 proof fn single_is_used_once(rival: Plan, trip: Int) {
@@ -115,21 +103,13 @@ proof fn single_is_used_once(rival: Plan, trip: Int) {
   require rival.tickets[ticket].fare is :single(_)
 
   claim not is_needed(rival, ticket, trip + 1)
-
-  prove every later in trip + 1..rival.trips.size { rival.paid_with[later] != ticket } by {
-    uses_only_grow(rival, ticket, trip + 1, later)
-    uses_are_limited(rival, ticket, later + 1)
-  }
 }
 
 proof fn rides_stay_gone(rival: Plan, trip: Int, later: Int, lapsed: Int, count: Int) {
   require 0 <= trip <= later <= rival.trips.size and 0 <= count <= rival.tickets.size
   claim rides_gone(rival, trip, lapsed, count) <= rides_gone(rival, later, lapsed, count)
 
-  if count > 0 {
-    uses_only_grow(rival, count - 1, trip, later)
-    rides_stay_gone(rival, trip, later, lapsed, count - 1)
-  }
+  if count > 0 { rides_stay_gone(rival, trip, later, lapsed, count - 1) }
 }
 
 proof fn a_ride_goes(rival: Plan, trip: Int, lapsed: Int, count: Int) {
