@@ -46,9 +46,9 @@ fn pattern(week: Schedule) -> Text {
 fn next_change() -> Text {
   if not outlook.is_stale and outlook.latest is some(found) {
     change = what_if.change_above(found.outcomes, state.best.verdict)
-      else return "Extra trips wouldn’t change this answer"
+      else return "Extra trips, spread evenly, wouldn’t change this answer"
 
-    return "{wording.more_or_fewer(change.extra_trips, "trip")} would change this answer"
+    return "{wording.more_or_fewer(change.extra_trips, "trip")}, spread evenly, would change this answer"
   }
 
   "What would change this answer?"

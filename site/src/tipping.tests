@@ -12,7 +12,7 @@ test "the page says how many extra trips would make a pass pay, and follows a ch
   tab = open_with(june())
   wait(1s)
   expect text_of(tab, ".point") == "6 extra trips 3 extra office days Keep renewing a 1-month pass"
-  expect text_of(tab, ".next-change") == "6 extra trips would change this answer"
+  expect text_of(tab, ".next-change") == "6 extra trips, spread evenly, would change this answer"
   tab.click(day("2027-06-02"))
   tab.click(day("2027-06-03"))
   expect tab.count(css(".stale")) == 1
@@ -31,5 +31,5 @@ test "someone who should keep renewing is told how many trips she could drop" {
     "Any extra trips The answer stays the same",
   ]
   expect tab.count(css(".margin")) == 0
-  expect text_of(tab, ".next-change") == "Extra trips wouldn’t change this answer"
+  expect text_of(tab, ".next-change") == "Extra trips, spread evenly, wouldn’t change this answer"
 }

@@ -72,12 +72,16 @@ pub fn Choices.outcome(self, extra_days: Int, tariff: Tariff) -> Outcome {
 }
 
 // Which outcome to work out after those that are `done`, if any. They run from no office days to
-// every weekday, and then on through the weekends for as long as renewing has yet to win.
+// every weekday, and then on through the other days for as long as there's something left to find.
 pub fn Choices.next_after(self, done: [Outcome]) -> Int? {
   last = done.last() else return -@to_drop.size
   next = last.extra_days + 1
-  is_settled = next > @free_weekdays and (last.renewal is none or renewal_point(done) is not none)
-  if is_settled or next > @to_add.size { none } else { next }
+  if next > @to_add.size { return none }
+  if next <= @free_weekdays { return next }
+  now = done[@to_drop.size]
+  has_found_both = change_above(done, now.verdict) is not none and renewal_point(done) is not none
+  is_pass_on_sale = now.renewal is not none
+  if is_pass_on_sale and not has_found_both { next } else { none }
 }
 
 // The smallest increase that calls for other passes than `now` does.

@@ -1,5 +1,5 @@
 import ./helpers { date }
-import ./schedule { Schedule, Weekday }
+import ./schedule { Schedule, Spell, Weekday }
 
 // June 2027 has no holidays. It has 22 weekdays, of which 5 are Tuesdays.
 fn june(office_days: List<Weekday>) -> Choices {
@@ -54,4 +54,20 @@ test "extra days are spread over the whole year" {
       year.to_add[..count].count(position => (year.days[position].date.month - 1) / 3 == quarter)
     expect (added - count / 4).abs() <= 1 + count / 25
   }
+}
+
+test "someone who goes in every weekday is still told when trips in her time off would matter" {
+  away = Spell {
+    name: "Leave",
+    kind: :time_off,
+    first: date("2027-05-01"),
+    last: date("2027-05-31"),
+  }
+
+  office_days = Weekday.all[..5].list()
+  options =
+    choices(Schedule { start: date("2027-05-01"), months: 2, office_days, spells: [away] }.days())
+  outcomes = all_outcomes(options, Tariff { single: 100, one_month: 1500 })
+  expect options.free_weekdays == 0 and renewal_point(outcomes)?.extra_days == 0
+  expect change_above(outcomes, :always_renew(:one_month))?.verdict == :passes([:one_month])
 }
