@@ -1,6 +1,9 @@
 import test_tabs { css, open_tab, wait }
 import ./commute
+import ./fares
+import ./helpers { date }
 import ./pages { open_with, spring, text_of, total }
+import ./schedule { Schedule, Weekday }
 
 with test_tabs
 
@@ -43,4 +46,32 @@ test "nothing that someone clicks or types breaks the page" {
   set_time_limit(120s)
 
   open_with(spring()).run_random_steps(120)
+}
+
+// The year from 1 April 2027 has a leap day, and so 732 trips.
+fn every_day(bundle: Int, rides: Int) -> commute.Commute {
+  var saved = spring()
+  saved.schedule = Schedule {
+    start: date("2027-04-01"),
+    office_days: Weekday.all.list(),
+    skips_holidays: false,
+  }
+
+  saved.prices.bundle = bundle
+  saved.prices.bundle_rides = rides
+  saved.prices.bundle_months = 12
+  saved
+}
+
+test "the longest plan lists every one of its tickets" {
+  var saved = every_day(150, 2)
+  for term in fares.Term.all { saved.prices.set_pass(term, none) }
+
+  tab = open_with(saved)
+  expect total(tab) == "¥54,900 | for 732 trips" and tab.count(css(".shopping .name")) == 366
+}
+
+test "the largest bundle is weighed against passes over the longest period" {
+  // 7 bundles leave 32 trips, for which a ¥2,500 pass beats an eighth bundle or singles.
+  expect total(open_with(every_day(3000, 100))) == "¥23,500 | for 732 trips"
 }

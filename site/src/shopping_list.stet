@@ -56,7 +56,11 @@ pub view ShoppingList() {
     data_table.column("used", "Used for", sortable: false),
     data_table.column("cost", "Price", numeric: true),
   ]
-  live table = data_table.table(@lines, line => "{line.position}", @columns)
+
+  // No plan has this many lines, so they're all on one page, and all get printed.
+  var query = data_table.Query { page_size: 1000 }
+  live table =
+    data_table.table(@lines, line => "{line.position}", @columns, @query, on.query: @query = value)
 
   <section class="panel shopping" aria-labelledby="shopping-title">
     <header>
@@ -81,7 +85,6 @@ pub view ShoppingList() {
         }
       }
     </data_table.Table>
-    if @table.page_count > 1 { <data_table.Footer table={@table}/> }
     <p class="sum">"In all " <b>{yen(state.best.plan.total)}</b></p>
   </section>
 }

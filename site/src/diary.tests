@@ -1,0 +1,20 @@
+import ./advice
+import ./commute
+import ./helpers { date }
+import ./schedule { Weekday, trips_in }
+
+test "the calendar shows each trip and each ticket once" (office_days: List<Weekday>, offset: u8) {
+  var saved = commute.example(date("2027-03-15"))
+  saved.schedule.office_days = office_days
+  saved.schedule.start = date("2027-04-01").plus_days(offset) else panic("too late")
+  days = saved.schedule.days()
+  best = advice.advise(trips_in(days), saved.prices.tariff()).plan
+  diary = entries(days, best)
+  expect diary.all(entry => entry.rides.size == entry.day.trips)
+  expect diary.flat_map(entry => entry.bought) == best.tickets
+
+  // No trip is paid for in another way while she holds a pass.
+  expect diary.all(entry => entry.rides.all(fare => fare.term() == entry.pass?.fare.term()))
+  runs = stretches(diary)
+  expect (runs.sum(it => it.days), runs.sum(it => it.trips)) == (days.size, best.trips.size)
+}
