@@ -43,7 +43,8 @@ test "a day on which a bundle runs out shows both of its fares" {
   saved.prices.bundle_rides = 13
   tab = open_with(saved)
   expect tab.count(css(".rides .single")) == 1
-  expect tab.count(css(".day:has(.rides .single):has(.rides .bundle)")) == 1
+  expect tab.name_of(css(".day:has(.rides .single):has(.rides .bundle)"))
+    == "Tue 25 May 2027. 1 trip by 13-ride bundle and 1 trip by single."
 }
 
 test "the calendar says when to leave a gap, and when not to renew at all" {

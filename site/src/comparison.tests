@@ -36,3 +36,14 @@ test "a pass that isn't sold has no row, and with no trips there's nothing to co
   tab.click("Tuesday")
   expect tab.count(css(".way")) == 0
 }
+
+test "the bundle's stop and the months' names are at their own days" {
+  var saved = spring()
+  saved.prices.bundle_rides = 14
+  tab = open_with(saved)
+  whole = tab.bounding_box(css("tr:has(.chosen) .line"))
+  marks = tab.bounding_boxes(css("tr:has(.chosen) .stop, .scale span"))
+  expect marks.map(mark => ((mark.x + 1.5 - whole.x) / whole.width * 91.0).round())
+    == [5.0, 0.0, 30.0, 61.0]
+  expect text_of(tab, ".scale span") == "Apr | May | Jun"
+}

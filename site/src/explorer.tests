@@ -37,7 +37,10 @@ test "each line of the chart is drawn from its own costs" {
 test "trying a tipping point on the calendar gives the answer that it promised" {
   tab = open_with(spring())
   wait(1s)
-  tab.click(css(each(".point:first-child", ".point:nth-child(2)", ".point:last-child")))
+
+  // With 50 trips before June, five bundles and June's pass cost as much as a 3-month pass.
+  expect text_of(tab, ".point:last-child b") == "36 extra trips"
+  tab.click(css(each(".point:first-child", ".point:last-child")))
   promised = text_of(tab, ".point[aria-pressed=true] span, .costs li:first-child b")
   tab.click("Try it on the calendar")
   expect text_of(tab, ".ticket h2, .total") == promised
@@ -68,4 +71,36 @@ test "with no pass on sale there's no line for renewing" {
   wait(1s)
   expect readout(tab) == "As you travel now: Don’t buy a pass | ¥1,000 | ¥1,000"
   expect points(tab, ".renewal-line").is_empty()
+}
+
+test "the dot follows the slider along the plan's line, and Now stays where it is" {
+  tab = open_with(june())
+  wait(1s)
+  tab.type("Extra office days", "6")
+  (chart, dot) = (tab.bounding_box(css(".chart")), tab.bounding_box(css(".chart .chosen")))
+  expect ((dot.x + dot.width / 2.0 - chart.x) / chart.width * 22.0).round() == 11.0
+  expect ((dot.y + dot.height / 2.0 - chart.y) / chart.height * 16.0).round() == 1.0
+  expect ((tab.bounding_box(css(".now")).x - chart.x) / chart.width * 22.0).round() == 5.0
+}
+
+test "each tipping point is the first day on which its answer applies" {
+  // At these prices a second 1-month pass pays before always renewing does.
+  var saved = spring()
+  saved.prices.one_month = 1500
+  saved.prices.three_months = 4400
+  tab = open_with(saved)
+  wait(1s)
+  [below, above, renewing] = tab.texts(css(".point span")) else panic("there should be three")
+  expect renewing.starts_with("Keep renewing") and not above.starts_with("Keep renewing")
+  for (position, answer, step_back) in [
+    (1, below, "right"),
+    (2, above, "left"),
+    (3, renewing, "left"),
+  ] {
+    tab.click(css(".point:nth-child({position})"))
+    expect text_of(tab, ".verdict").ends_with(answer)
+    tab.press_in("Extra office days", step_back)
+    expect not text_of(tab, ".verdict").ends_with(answer)
+    expect position == 3 or text_of(tab, ".verdict").ends_with(": Buy one 1-month pass")
+  }
 }

@@ -81,3 +81,10 @@ test "the page follows each key, and one Undo takes back the whole price" {
   tab.click("Undo")
   expect tab.value("1-month pass") == "2,500" and tab.is_disabled("Undo")
 }
+
+test "a pass that only matches the singles isn't suggested, and the page says that it's a tie" {
+  tab = open_with(pages.june())
+  enter(tab, "1-month pass", "1000")
+  expect text_of(tab, ".ticket h2, .reason")
+    == "Don’t buy a pass | Pay with 10 singles. Always renewing would cost the same."
+}

@@ -33,3 +33,11 @@ test "someone who should keep renewing is told how many trips she could drop" {
   expect tab.count(css(".margin")) == 0
   expect text_of(tab, ".next-change") == "Extra trips, spread evenly, wouldn’t change this answer"
 }
+
+test "the tipping point follows a new price" {
+  tab = open_with(june())
+  wait(1s)
+  tab.type("1-month pass", "1900")
+  wait(1s)
+  expect text_of(tab, ".point b") == "10 extra trips"
+}

@@ -48,15 +48,17 @@ fn passes(terms: [Term]) -> Text {
   for term in Term.all.reversed() {
     count = terms.count(other => other == term)
     if count == 0 { continue }
-    parts.push("{spelled(count)} {pass_name(term)}{if count > 1 { "es" } else { "" }}")
+    parts.push("{small_numbers[count]} {pass_name(term)}{if count > 1 { "es" } else { "" }}")
   }
 
   joined(parts)
 }
 
-const small_numbers = ["no", "one", "two", "three", "four", "five", "six", "seven", "eight", "nine"]
-
-fn spelled(count: Int) -> Text { small_numbers.get(count) else "{count}" }
+// No plan is longer than a year, so none has more passes than this.
+const small_numbers = [
+  "no", "one", "two", "three", "four", "five", "six", "seven", "eight", "nine", "ten", "eleven",
+  "twelve",
+]
 
 // As in "a, b and c".
 pub fn joined(parts: [Text]) -> Text {
