@@ -16,13 +16,24 @@ body { background: var(--paper); }
 .page { max-width: 84rem; margin-inline: auto; padding: 0 clamp(0.75rem, 2.5vw, 2rem) 3rem; }
 
 /* On a phone the answer comes first, then the forms, and then the details. */
-.layout, .summary, .inputs, .details { display: grid; grid-template-columns: minmax(0, 1fr); align-content: start; gap: 1.1rem; }
+.layout, .summary, .inputs, .details {
+  display: grid;
+  grid-template-columns: minmax(0, 1fr);
+  align-content: start;
+  gap: 1.1rem;
+}
 .layout { padding: 0; }
 
 @media screen and (min-width: 62rem) {
   .layout { grid-template: "inputs summary" auto "inputs details" 1fr / 21rem minmax(0, 1fr); }
   /* The forms scroll with the page until their end shows, and then stay beside the details. */
-  .inputs { grid-area: inputs; position: sticky; bottom: 1rem; align-self: end; min-height: calc(100dvh - 5.5rem); }
+  .inputs {
+    grid-area: inputs;
+    position: sticky;
+    bottom: 1rem;
+    align-self: end;
+    min-height: calc(100dvh - 5.5rem);
+  }
   .summary { grid-area: summary; }
   .details { grid-area: details; }
 }
@@ -38,7 +49,13 @@ body { background: var(--paper); }
 }
 .panel h2 { display: flex; align-items: center; gap: 0.5rem; margin: 0; font-size: 1.05rem; }
 .panel h2 svg { color: var(--primary-text); }
-.panel > header { display: flex; flex-wrap: wrap; align-items: center; justify-content: space-between; gap: 0.5rem 1rem; }
+.panel > header {
+  display: flex;
+  flex-wrap: wrap;
+  align-items: center;
+  justify-content: space-between;
+  gap: 0.5rem 1rem;
+}
 .panel p { margin: 0; }
 .form { gap: 0.75rem; }
 .pair { display: grid; grid-template-columns: minmax(0, 1.2fr) minmax(0, 1fr); gap: 0.6rem; }
@@ -52,9 +69,25 @@ body { background: var(--paper); }
 .six_months { --fare: light-dark(#7048c6, #b69cf7); }
 .gap { --fare: var(--input); }
 
-.legend { display: flex; flex-wrap: wrap; gap: 0.3rem 1rem; margin: 0; padding: 0; font-size: 0.82rem; color: var(--muted-foreground); list-style: none; }
+.legend {
+  display: flex;
+  flex-wrap: wrap;
+  gap: 0.3rem 1rem;
+  margin: 0;
+  padding: 0;
+  font-size: 0.82rem;
+  color: var(--muted-foreground);
+  list-style: none;
+}
 .legend li { display: flex; align-items: center; gap: 0.35rem; margin: 0; }
-.swatch { flex: none; width: 0.8rem; height: 0.8rem; background: var(--fare); border-radius: 4px; print-color-adjust: exact; }
+.swatch {
+  flex: none;
+  width: 0.8rem;
+  height: 0.8rem;
+  background: var(--fare);
+  border-radius: 4px;
+  print-color-adjust: exact;
+}
 .swatch.away { background: var(--hatching); border: 1px solid var(--input); }
 .swatch.by-hand { background: var(--corner); width: 0.5rem; height: 0.5rem; border-radius: 0; }
 
@@ -62,8 +95,22 @@ body { background: var(--paper); }
 @media (max-width: 40rem) {
   .two-line-rows :is(table, tbody) { display: block; min-width: 0; }
   .two-line-rows thead { display: none; }
-  .two-line-rows tbody tr { display: grid; column-gap: 0.75rem; padding: 0.55rem 0.6rem; background: var(--row-background); border-top: 1px solid var(--border); }
-  .two-line-rows td { display: block; height: auto; padding: 0; overflow: visible; white-space: normal; border: 0; box-shadow: none; }
+  .two-line-rows tbody tr {
+    display: grid;
+    column-gap: 0.75rem;
+    padding: 0.55rem 0.6rem;
+    background: var(--row-background);
+    border-top: 1px solid var(--border);
+  }
+  .two-line-rows td {
+    display: block;
+    height: auto;
+    padding: 0;
+    overflow: visible;
+    white-space: normal;
+    border: 0;
+    box-shadow: none;
+  }
   .two-line-rows td:nth-child(1) { grid-area: first; }
   .two-line-rows td:nth-child(2) { grid-area: second; }
   .two-line-rows td:nth-child(3) { grid-area: third; }

@@ -70,9 +70,9 @@ fn verdict_on(best: Plan) -> Verdict {
 // What the plan saves over always renewing, or none if no pass is on sale.
 pub fn Advice.saving(self) -> Int? { (try @renewal).plan.total - @plan.total }
 
-// The fewest unplanned trips, each paid for with a single, that would use up a saving.
-pub fn trips_to_use_up(saving: Int, single: fares.Price) -> Int {
-  claim (result - 1) * single < saving <= result * single
+// The fewest trips, each paid for with a single, that would use up a saving or match a price.
+pub fn singles_to_reach(amount: Int, single: fares.Price) -> Int {
+  claim (result - 1) * single < amount <= result * single
 
-  saving.ceil_div(single)
+  amount.ceil_div(single)
 }

@@ -36,5 +36,5 @@ test "there's no saving to report when no pass is on sale" {
 test "no trips need no pass" { expect advise([], tariff).verdict == :no_pass }
 
 test "a saving is used up by the trip that reaches it" {
-  expect trips_to_use_up(960, 480) == 2 and trips_to_use_up(961, 480) == 3
+  expect singles_to_reach(960, 480) == 2 and singles_to_reach(961, 480) == 3
 }

@@ -11,14 +11,42 @@
 
 .face { display: grid; gap: 0.5rem; align-content: center; padding: 1.35rem 1.9rem; }
 .face > * { margin: 0; }
-.basis { display: flex; flex-wrap: wrap; gap: 0 1.1rem; font-size: 0.78rem; font-weight: 600; letter-spacing: 0.09em; text-transform: uppercase; color: #b9efd6; }
+.basis {
+  display: flex;
+  flex-wrap: wrap;
+  gap: 0 1.1rem;
+  font-size: 0.78rem;
+  font-weight: 600;
+  letter-spacing: 0.09em;
+  text-transform: uppercase;
+  color: #b9efd6;
+}
 h2 { font-size: clamp(1.4rem, 2.5vw, 2rem); line-height: 1.15; color: inherit; text-wrap: balance; }
 .reason { font-size: 1.02rem; color: #e2f7ed; }
-.next-change { justify-self: start; font-size: 0.92rem; color: #fff; text-decoration: underline dotted; text-underline-offset: 0.25em; }
+.next-change {
+  justify-self: start;
+  font-size: 0.92rem;
+  color: #fff;
+  text-decoration: underline dotted;
+  text-underline-offset: 0.25em;
+}
 .next-change:focus-visible { outline-color: #fff; }
 
 /* A rubber stamp, which takes no room, so that nothing moves when it goes. */
-.example { position: absolute; top: 0.9rem; right: 0.9rem; padding: 0 0.5rem; font-size: 0.75rem; font-weight: 700; letter-spacing: 0.1em; text-transform: uppercase; color: #ffd98a; border: 2px solid; border-radius: 5px; rotate: 6deg; }
+.example {
+  position: absolute;
+  top: 0.9rem;
+  right: 0.9rem;
+  padding: 0 0.5rem;
+  font-size: 0.75rem;
+  font-weight: 700;
+  letter-spacing: 0.1em;
+  text-transform: uppercase;
+  color: #ffd98a;
+  border: 2px solid;
+  border-radius: 5px;
+  rotate: 6deg;
+}
 
 .stub {
   position: relative;
@@ -50,8 +78,21 @@ h2 { font-size: clamp(1.4rem, 2.5vw, 2rem); line-height: 1.15; color: inherit; t
 @media (max-width: 40rem) {
   .ticket { grid-template-columns: 1fr; }
   .face { padding: 1.25rem; }
-  .stub { display: flex; gap: 0.6rem; align-items: baseline; min-width: 0; padding: 0.8rem; border-left: 0; border-top: 2px dashed #ffffff59; }
-  .stub::after { top: calc(-1 * var(--notch)); bottom: auto; left: auto; right: calc(-1 * var(--notch)); }
+  .stub {
+    display: flex;
+    gap: 0.6rem;
+    align-items: baseline;
+    min-width: 0;
+    padding: 0.8rem;
+    border-left: 0;
+    border-top: 2px dashed #ffffff59;
+  }
+  .stub::after {
+    top: calc(-1 * var(--notch));
+    bottom: auto;
+    left: auto;
+    right: calc(-1 * var(--notch));
+  }
   .example { top: -0.85rem; right: 1.2rem; font-size: 0.65rem; background: #0d6e52; }
   .total { font-size: 1.7rem; }
 }

@@ -22,7 +22,15 @@
 .pass-ends { border-start-end-radius: 12px; border-end-end-radius: 12px; }
 .away { background-image: var(--hatching); }
 .travels { font-weight: 700; color: var(--foreground); }
-.by-hand::after { content: ""; position: absolute; top: 1px; right: 1px; width: 6px; height: 6px; background: var(--corner); }
+.by-hand::after {
+  content: "";
+  position: absolute;
+  top: 1px;
+  right: 1px;
+  width: 6px;
+  height: 6px;
+  background: var(--corner);
+}
 
 .date { width: 1.6rem; line-height: 1.25rem; text-align: center; }
 .purchase { color: var(--panel); background: var(--fare); border-radius: 6px; }

@@ -9,6 +9,8 @@
 
 @media (max-width: 40rem) {
   .comparison :global(.line-cell) { width: auto; }
-  .comparison :global(tbody tr) { grid-template: "first third" "first fourth" "second second" / minmax(0, 1fr) auto; }
+  .comparison :global(tbody tr) {
+    grid-template: "first third" "first fourth" "second second" / minmax(0, 1fr) auto;
+  }
   .comparison :global(td:nth-child(2)) { padding-top: 0.35rem; }
 }

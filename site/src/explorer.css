@@ -9,9 +9,22 @@
 
 /* The slider's thumb lines up with the dot on the chart. */
 input { width: auto; margin: 0.6rem 0 0 calc(var(--axis-width) - 0.5rem); }
-.ends { display: flex; justify-content: space-between; margin-left: var(--axis-width); font-size: 0.75rem; color: var(--muted-foreground); }
+.ends {
+  display: flex;
+  justify-content: space-between;
+  margin-left: var(--axis-width);
+  font-size: 0.75rem;
+  color: var(--muted-foreground);
+}
 
-.readout { display: flex; flex-wrap: wrap; align-items: center; justify-content: space-between; gap: 0.7rem 1rem; margin-top: 0.8rem; }
+.readout {
+  display: flex;
+  flex-wrap: wrap;
+  align-items: center;
+  justify-content: space-between;
+  gap: 0.7rem 1rem;
+  margin-top: 0.8rem;
+}
 .readout > div { flex: 1 1 24rem; }
 .costs { margin-top: 0.25rem; }
 .costs b { color: var(--foreground); font-variant-numeric: tabular-nums; }

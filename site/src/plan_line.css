@@ -1,12 +1,38 @@
 .line, .scale { position: relative; width: 100%; print-color-adjust: exact; }
 .line { display: flex; height: 14px; }
 
-.stretch { flex-basis: 0; min-width: 0; background: var(--fare); border-radius: 7px; box-shadow: inset 0 0 0 1px var(--panel); }
-.stretch.gap { background: repeating-linear-gradient(90deg, var(--fare) 0 2px, transparent 2px 5px) center / 100% 2px no-repeat; }
+.stretch {
+  flex-basis: 0;
+  min-width: 0;
+  background: var(--fare);
+  border-radius: 7px;
+  box-shadow: inset 0 0 0 1px var(--panel);
+}
+.stretch.gap {
+  background: repeating-linear-gradient(90deg, var(--fare) 0 2px, transparent 2px 5px) center / 100% 2px no-repeat;
+}
 
 .stop { position: absolute; top: 50%; translate: 0 -50%; pointer-events: none; }
-.stop.bundle { width: 9px; height: 9px; margin-left: -3px; background: var(--panel); border: 2.5px solid var(--fare); border-radius: 50%; }
+.stop.bundle {
+  width: 9px;
+  height: 9px;
+  margin-left: -3px;
+  background: var(--panel);
+  border: 2.5px solid var(--fare);
+  border-radius: 50%;
+}
 .stop.single { width: 1px; height: 10px; background: var(--fare); }
 
-.scale { height: 1rem; margin-top: 3px; font-size: 0.66rem; line-height: 1rem; color: var(--muted-foreground); }
-.scale span { position: absolute; padding-left: 2px; white-space: nowrap; border-left: 1px solid var(--border); }
+.scale {
+  height: 1rem;
+  margin-top: 3px;
+  font-size: 0.66rem;
+  line-height: 1rem;
+  color: var(--muted-foreground);
+}
+.scale span {
+  position: absolute;
+  padding-left: 2px;
+  white-space: nowrap;
+  border-left: 1px solid var(--border);
+}

@@ -64,7 +64,7 @@ view PriceRow(
 
 fn break_even(price: Price?, single: Price) -> Text {
   amount = price else return "Not sold"
-  "Breaks even at {advice.trips_to_use_up(amount, single).with_noun("trip", "trips")}"
+  "Breaks even at {advice.singles_to_reach(amount, single).with_noun("trip", "trips")}"
 }
 
 view BundleTerms() {

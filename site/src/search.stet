@@ -4,7 +4,7 @@
 // could still turn out best. The cheapest way so far isn't enough, since a dearer one may have
 // rides left in a bundle. Those can even outlast a pass that's bought in the meantime.
 import ./fares { Tariff, Term }
-import ./least_cost { is_best, is_best_pass, least_from }
+import ./least_cost { is_best, least_from }
 import ./lower_bound
 import ./moves { Move, Position, Problem }
 import ./plan { Plan, Trips }

@@ -66,6 +66,7 @@ pub fn undo_change() {
 }
 
 pub fn redo_change() {
+  end_typing()
   var current = copy @saved.value
   if @history.redo(edit current) { @saved.set(current) }
 }

@@ -37,7 +37,7 @@ view Margin() {
   if saving == 0 { return }
 
   single = state.prices.single
-  count = advice.trips_to_use_up(saving, single).with_noun("surprise trip", "surprise trips")
+  count = advice.singles_to_reach(saving, single).with_noun("surprise trip", "surprise trips")
 
   <p class="margin">
     "If you buy the tickets in your plan anyway, it takes " <b>{count}</b>
