@@ -51,7 +51,7 @@ fn next_change() -> Text {
     return "{wording.more_or_fewer(change.extra_trips, "trip")}, spread evenly, would change this answer"
   }
 
-  "What would change this answer?"
+  "Counting the extra trips that would change this answer…"
 }
 
 fn reason(best: Advice) -> Text {

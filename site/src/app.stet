@@ -19,7 +19,7 @@ view Page() {
       <div class="summary"><Answer/></div>
       <div class="inputs"><WeekForm/><PriceForm/><Spells/></div>
       <div class="details">
-        if not state.trips.is_empty() { <Comparison/> }
+        <Comparison/>
         <Calendar/>
         <Tipping/>
         if not state.trips.is_empty() { <ShoppingList/> }

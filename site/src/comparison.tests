@@ -27,14 +27,14 @@ test "the plan's line is drawn to scale" {
   expect ((pass.x - whole.x) / whole.width * 91.0).round() == 61.0
 }
 
-test "a pass that isn't sold has no row, and with no trips there's nothing to compare" {
+test "a pass that isn't sold has no row, and with no trips every way is free" {
   var saved = spring()
   saved.prices.three_months = none
   saved.schedule.months = 2
   tab = open_with(saved)
   expect text_of(tab, ".way-total") == "¥1,300 | ¥1,400 | ¥5,000 | ¥13,000"
   tab.click("Tuesday")
-  expect tab.count(css(".way")) == 0
+  expect text_of(tab, ".way-total") == "¥0 | ¥0 | ¥0 | ¥0"
 }
 
 test "the bundle's stop and the months' names are at their own days" {

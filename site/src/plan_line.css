@@ -36,3 +36,9 @@
   white-space: nowrap;
   border-left: 1px solid var(--border);
 }
+
+/* Where a long period's months would run together, every other one is named. */
+.scale { container-type: inline-size; }
+@container (max-width: 19rem) {
+  .scale:has(span:nth-child(7)) span:nth-child(even) { display: none; }
+}

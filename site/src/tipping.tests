@@ -16,7 +16,7 @@ test "the page says how many extra trips would make a pass pay, and follows a ch
   tab.click(day("2027-06-02"))
   tab.click(day("2027-06-03"))
   expect tab.count(css(".stale")) == 1
-  expect text_of(tab, ".next-change") == "What would change this answer?"
+  expect text_of(tab, ".next-change") == "Counting the extra trips that would change this answer…"
   wait(1s)
   expect text_of(tab, ".point") == "2 extra trips 1 extra office day Keep renewing a 1-month pass"
   expect tab.count(css(".stale")) == 0
