@@ -2,6 +2,8 @@
 import time { Date }
 import ./fares { Fare, Tariff, Term, Ticket, rank }
 
+part proofs/plan
+
 // The date of each one-way trip, in order. A round trip's date is here twice.
 pub type Trips = List<Date> where it.is_sorted_by(rank)
 
@@ -90,6 +92,7 @@ pub fn Plan.buy_for(edit self, fare: Fare, days: [Date]) {
 pub fn singles_only(trips: Trips, tariff: Tariff) -> Plan {
   claim result.trips == trips and result.tariff == tariff
   claim result.total == trips.size * tariff.single
+  claim every ticket in result.tickets { ticket.fare is :single(_) }
 
   var plan = Plan(tariff)
   for done, day in trips {
@@ -103,11 +106,49 @@ pub fn singles_only(trips: Trips, tariff: Tariff) -> Plan {
   plan
 }
 
+// What "always renewing" means: nothing but passes of one term, back to back. The first starts with
+// the first trip, and the last is the one that's needed for the last trip.
+pub spec fn Plan.renews(self, term: Term) -> Bool {
+  if @trips.is_empty() { return @tickets.is_empty() }
+  are_back_to_back(@tickets, term)
+    and @tickets.first()?.first_day == @trips[0]
+    and @tickets[@tickets.size - 1].works_on(@trips[@trips.size - 1])
+}
+
+spec fn are_back_to_back(passes: [Ticket], term: Term) -> Bool {
+  (every pass in passes { pass.fare.term() == term })
+    and every next in 1..passes.size { takes_over(passes[next - 1], passes[next]) }
+}
+
+// The days before the next pass starts are just those before this one has run out.
+spec fn takes_over(pass: Ticket, next: Ticket) -> Bool {
+  every day: Date {
+    (rank(day) < rank(next.first_day)) == (rank(day) < rank(pass.first_day) or pass.works_on(day))
+  }
+}
+
+// The harms: a gap would make renewing look cheaper than it is, and an overlap or a spare pass
+// would puff up the saving.
+pub proof fn renewing_has_no_gap_or_overlap(habit: Plan, term: Term, day: Date) {
+  require habit.renews(term) and habit.trips.size > 0
+  require rank(habit.trips[0]) <= rank(day) <= rank(habit.trips[habit.trips.size - 1])
+  claim habit.tickets.count(pass => pass.works_on(day)) == 1
+  claim every pass in habit.tickets {
+    rank(habit.trips[0]) <= rank(pass.first_day) <= rank(habit.trips[habit.trips.size - 1])
+  }
+
+  one_pass_at_a_time(habit.tickets, term, day, habit.tickets.size)
+}
+
 // Buys a pass for the first trip, and renews it without a gap until the last trip has been made.
 // It's none if that pass isn't on sale.
 pub fn always_renewing(trips: Trips, tariff: Tariff, term: Term) -> Plan? {
   claim (result is none) == (tariff.pass_price(term) is none)
   claim if result is some(plan) { plan.trips == trips and plan.tariff == tariff }
+  claim if result is some(plan) { plan.renews(term) }
+  claim if result is some(plan) and tariff.pass_price(term) is some(price) {
+    plan.total == plan.tickets.size * price
+  }
 
   fare = Fare.pass(term, try tariff.pass_price(term))
   var plan = Plan(tariff)
@@ -117,11 +158,16 @@ pub fn always_renewing(trips: Trips, tariff: Tariff, term: Term) -> Plan? {
     invariant plan.trips == trips[..done] and plan.tariff == tariff
     invariant pass < plan.tickets.size and plan.tickets[pass] == Ticket { fare, first_day }
     invariant done == trips.size or rank(first_day) <= rank(trips[done])
+    invariant are_back_to_back(plan.tickets, term) and plan.tickets[0].first_day == trips[0]
+    invariant pass == plan.tickets.size - 1 and plan.total == plan.tickets.size * fare.price()
+    invariant done == 0 or plan.tickets[pass].works_on(trips[done - 1])
 
     while rank(day) >= fares.expiry(first_day, term.months) {
       invariant plan.trips == trips[..done] and plan.tariff == tariff
       invariant pass < plan.tickets.size and plan.tickets[pass] == Ticket { fare, first_day }
       invariant rank(first_day) <= rank(day)
+      invariant are_back_to_back(plan.tickets, term) and plan.tickets[0].first_day == trips[0]
+      invariant pass == plan.tickets.size - 1 and plan.total == plan.tickets.size * fare.price()
 
       first_day = fares.renewal_day(first_day, term.months)
       pass = plan.buy(fare, first_day)

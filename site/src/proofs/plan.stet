@@ -1,0 +1,18 @@
+// The induction behind the claims about always renewing.
+part of plan
+
+// Of the first `count` passes, one works on any day from the first's start to the last's end.
+proof fn one_pass_at_a_time(passes: [Ticket], term: Term, day: Date, count: Int) {
+  require are_back_to_back(passes, term) and 0 < count <= passes.size
+
+  spec (first, last) = (passes[0].first_day, passes[count - 1].first_day)
+  claim every pass in passes[..count] { rank(first) <= rank(pass.first_day) <= rank(last) }
+  claim passes[..count].count(pass => pass.works_on(day))
+    == Int(rank(first) <= rank(day) < fares.expiry(last, term.months))
+
+  if count > 1 {
+    one_pass_at_a_time(passes, term, day, count - 1)
+    prove takes_over(passes[count - 2], passes[count - 1])
+    prove rank(last) >= fares.expiry(passes[count - 2].first_day, term.months)
+  }
+}
