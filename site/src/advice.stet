@@ -8,6 +8,34 @@ pub data Renewal { term: Term, plan: Plan }
 // The answer in brief. For `passes`, it has the term of each pass to buy, longest first.
 pub type Verdict = no_pass | passes(List<Term>) | always_renew(Term)
 
+// A verdict names just the passes that a plan has, each as often as it's bought.
+pub spec fn Verdict.describes(self, best: Plan) -> Bool {
+  match self {
+    :no_pass => every ticket in best.tickets { ticket.fare is not :pass(_, _) }
+    :passes(terms) => terms.size > 0
+      and (every term: Term {
+        terms.count(it => it == term) == best.tickets.count(it => it.fare.term() == term)
+      })
+      and every next in 1..terms.size { terms[next - 1].months >= terms[next].months }
+    :always_renew(term) => best.renews(term) and best.tickets.size > 0
+  }
+}
+
+// It renews a pass for just these trips, and renewing no other pass would cost less. It's none only
+// if no pass is on sale.
+pub spec fn is_cheapest_renewal(renewal: Renewal?, trips: Trips, tariff: Tariff) -> Bool {
+  best = renewal else return every term: Term { tariff.pass_price(term) is none }
+  best.plan.trips == trips
+    and best.plan.tariff == tariff
+    and tariff.pass_price(best.term) is not none
+    and best.plan.renews(best.term)
+    and every term: Term {
+      if plan.always_renewing(trips, tariff, term) returns some(other) {
+        best.plan.total <= other.total
+      }
+    }
+}
+
 // `renewal` is the cheapest way to hold a pass all the time, or none if no pass is on sale.
 pub data Advice { plan: Plan, verdict: Verdict, singles: Plan, renewal: Renewal? }
 
@@ -28,6 +56,21 @@ pub fn advise(trips: Trips, tariff: Tariff) -> Advice {
     }
   }
 
+  // What it's compared with is real: the same trips on singles, and on the cheapest pass to renew.
+  claim result.singles.trips == trips and result.singles.tariff == tariff
+  claim result.singles.total == trips.size * tariff.single
+  claim every ticket in result.singles.tickets { ticket.fare is :single(_) }
+  claim is_cheapest_renewal(result.renewal, trips, tariff)
+
+  // The headline is true of the plan.
+  claim result.verdict.describes(result.plan)
+
+  // Ties go to singles, and then to always renewing.
+  spec singles_tie = result.plan.total == trips.size * tariff.single
+  spec renewal_ties = result.renewal?.plan.total == result.plan.total
+  claim if singles_tie { result.plan == result.singles }
+  claim (result.verdict is :always_renew(_)) == (renewal_ties and not singles_tie)
+
   singles = plan.singles_only(trips, tariff)
   renewal = cheapest_renewal(trips, tariff)
   found = search.cheapest(trips, tariff)
@@ -42,12 +85,7 @@ pub fn advise(trips: Trips, tariff: Tariff) -> Advice {
 }
 
 fn cheapest_renewal(trips: Trips, tariff: Tariff) -> Renewal? {
-  claim if result is some(best) { best.plan.trips == trips and best.plan.tariff == tariff }
-  claim every term: Term {
-    if plan.always_renewing(trips, tariff, term) returns some(renewing) {
-      result is some(best) and best.plan.total <= renewing.total
-    }
-  }
+  claim is_cheapest_renewal(result, trips, tariff)
 
   longer = cheaper(renewing(trips, tariff, :six_months), renewing(trips, tariff, :three_months))
   cheaper(longer, renewing(trips, tariff, :one_month))
@@ -63,12 +101,31 @@ fn cheaper(first: Renewal?, second: Renewal?) -> Renewal? {
 }
 
 fn verdict_on(best: Plan) -> Verdict {
+  claim result.describes(best) and result is not :always_renew(_)
+
   terms = best.tickets.filter_map(ticket => ticket.fare.term())
+  prove every term: Term {
+    terms.count(it => it == term) == best.tickets.count(it => it.fare.term() == term)
+  }
+
   if terms.is_empty() { :no_pass } else { :passes(terms.sorted_by(term => -term.months)) }
 }
 
 // What the plan saves over always renewing, or none if no pass is on sale.
-pub fn Advice.saving(self) -> Int? { (try @renewal).plan.total - @plan.total }
+pub fn Advice.saving(self) -> Int? {
+  claim (result is none) == (@renewal is none)
+  claim if result is some(saving) { @renewal?.plan.total == @plan.total + saving }
+
+  (try @renewal).plan.total - @plan.total
+}
+
+// The harm: she's promised a saving that she wouldn't get, because some pass is cheaper to renew.
+pub proof fn the_saving_is_real(trips: Trips, tariff: Tariff, term: Term) {
+  claim if advise(trips, tariff) returns advice
+      and plan.always_renewing(trips, tariff, term) returns some(renewing) {
+    advice.saving() is some(saving) and 0 <= saving <= renewing.total - advice.plan.total
+  }
+}
 
 // The fewest trips, each paid for with a single, that would use up a saving or match a price.
 pub fn singles_to_reach(amount: Int, single: fares.Price) -> Int {
