@@ -1,10 +1,14 @@
 // Japan's national holidays, by the law as it has stood since 2022.
 import time { Date }
+import ./fares
 
 const monday = 1
 const sunday = 7
 
 pub fn name_on(day: Date) -> Text? {
+  claim never panics except ["deep recursion"]
+  claim terminates
+
   if named_holiday(day) is some(name) { return name }
   if is_substitute(day) { return "Substitute holiday" }
   if follows_holiday(day, 1) and follows_holiday(day, -1) { return "Citizens’ holiday" }
@@ -17,6 +21,8 @@ fn follows_holiday(day: Date, days: Int) -> Bool {
 
 // A holiday that falls on a Sunday is made up for on the next day that isn't one.
 fn is_substitute(day: Date) -> Bool {
+  decreases fares.rank(day)
+
   yesterday = day.plus_days(-1) else return false
   named_holiday(yesterday) is not none
     and (yesterday.weekday() == sunday or is_substitute(yesterday))

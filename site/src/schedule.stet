@@ -1,6 +1,6 @@
 // When the commuter travels: her usual week, and all that interrupts it.
 import time { Date }
-import ./fares { Months }
+import ./fares { Months, rank }
 import ./holidays
 import ./plan { Trips }
 
@@ -53,6 +53,34 @@ pub type Reason =
 
 pub data Day { key date: Date, trips: TripCount, reason: Reason }
 
+// Which days have trips. A day that she set by hand overrules holidays and time off, and those
+// overrule both a busy spell and her usual week.
+pub spec fn Schedule.trips_on(self, date: Date) -> Int {
+  if @changes.has(date) { return @changes[date] }
+  is_away = (@skips_holidays and holidays.name_on(date) is not none) or @is_in(:time_off, date)
+  is_expected = (any weekday in @office_days { Int(weekday) + 1 == date.weekday() })
+    or (date.weekday() <= 5 and @is_in(:busy, date))
+  if is_expected and not is_away { 2 } else { 0 }
+}
+
+spec fn Schedule.is_in(self, kind: SpellKind, date: Date) -> Bool {
+  any spell in @spells {
+    spell.kind == kind and rank(spell.first) <= rank(date) <= rank(spell.last)
+  }
+}
+
+// The period lasts as long as a ticket for that many months would.
+pub spec fn Schedule.spans(self, date: Date) -> Bool {
+  rank(@start) <= rank(date) < fares.expiry(@start, @months)
+}
+
+// The harms: she's sold tickets for a trip that she won't make, or none for one that she will.
+pub proof fn the_trips_are_hers(week: Schedule, date: Date) {
+  claim if week.days() returns days and trips_in(days) returns trips {
+    trips.count(trip => trip == date) == if week.spans(date) { week.trips_on(date) } else { 0 }
+  }
+}
+
 pub fn Schedule.last_day(self) -> Date { fares.last_day_of(@start, @months) }
 
 // Whether any of a spell is within the period.
@@ -60,9 +88,24 @@ pub fn Schedule.includes(self, spell: Spell) -> Bool {
   spell.last >= @start and spell.first <= @last_day()
 }
 
-pub fn Schedule.days(self) -> List<Day> { @start.through(@last_day()).map(date => @day(date)) }
+// Each day follows the one before it.
+pub spec fn are_in_a_row(days: [Day]) -> Bool {
+  every position, day in days {
+    day.date.day_number() == days[0].date.day_number() + position
+  }
+}
+
+pub fn Schedule.days(self) -> List<Day> {
+  claim are_in_a_row(result)
+  claim every date: Date { result.any(day => day.date == date) == @spans(date) }
+  claim every day in result { day.trips == @trips_on(day.date) }
+
+  @start.through(@last_day()).map(date => @day(date))
+}
 
 pub fn Schedule.day(self, date: Date) -> Day {
+  claim result.date == date and result.trips == @trips_on(date)
+
   if @changes.get(date) is some(trips) {
     Day { date, trips, reason: :by_hand }
   } else {
@@ -93,6 +136,13 @@ fn Schedule.spell_on(self, date: Date, kind: SpellKind) -> Text? {
 
 // A day that's set to what it would have been anyway follows the usual week again.
 pub fn Schedule.set_trips(edit self, date: Date, trips: TripCount) {
+  claim @trips_on(date) == trips
+  claim every other: Date {
+    other == date or @trips_on(other) == (old self).trips_on(other)
+  }
+
+  claim identical(self, Schedule { ..old self, changes: @changes })
+
   if trips == @usual_day(date).trips {
     _ = @changes.swap_remove(date)
   } else {
@@ -102,10 +152,19 @@ pub fn Schedule.set_trips(edit self, date: Date, trips: TripCount) {
 
 // Gives a day these trips, or clears it if it has them already.
 pub fn Schedule.toggle(edit self, date: Date, trips: TripCount) {
+  claim @trips_on(date) == if (old self).trips_on(date) == trips { 0 } else { trips }
+  claim every other: Date {
+    other == date or @trips_on(other) == (old self).trips_on(other)
+  }
+
   @set_trips(date, if @day(date).trips == trips { 0 } else { trips })
 }
 
 pub fn Schedule.set_office_day(edit self, weekday: Weekday, goes_in: Bool) {
+  claim every other: Weekday {
+    @office_days.has(other) == if other == weekday { goes_in } else { old @office_days.has(other) }
+  }
+
   @office_days.retain(other => other != weekday)
   if goes_in { @office_days.push(weekday) }
 }
