@@ -1,12 +1,10 @@
 // Japan's national holidays, by the law as it has stood since 2022.
 import time { Date }
-import ./fares
 
 const monday = 1
-const sunday = 7
 
 pub fn name_on(day: Date) -> Text? {
-  claim never panics except ["deep recursion"]
+  claim never panics
   claim terminates
 
   if named_holiday(day) is some(name) { return name }
@@ -21,11 +19,12 @@ fn follows_holiday(day: Date, days: Int) -> Bool {
 
 // A holiday that falls on a Sunday is made up for on the next day that isn't one.
 fn is_substitute(day: Date) -> Bool {
-  decreases fares.rank(day)
+  days_since_sunday = day.weekday()
+  for days_ago in 1..=days_since_sunday {
+    if not follows_holiday(day, days_ago) { return false }
+  }
 
-  yesterday = day.plus_days(-1) else return false
-  named_holiday(yesterday) is not none
-    and (yesterday.weekday() == sunday or is_substitute(yesterday))
+  true
 }
 
 fn named_holiday(day: Date) -> Text? {
