@@ -41,6 +41,9 @@ pub data Advice { plan: Plan, verdict: Verdict, singles: Plan, renewal: Renewal?
 
 // If singles or always renewing is as cheap as anything, that's suggested, since it's less bother.
 pub fn advise(trips: Trips, tariff: Tariff) -> Advice {
+  // There's always an answer. The one recursion is no deeper than the number of trips.
+  claim never panics except ["deep recursion"]
+  claim terminates
   claim result.plan.trips == trips and result.plan.tariff == tariff
 
   // No other way of paying for the same trips costs less.

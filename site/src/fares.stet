@@ -71,6 +71,9 @@ pub fn Tariff.fares(self) -> List<Fare> {
 // adding 31 gives the same day of the next month, even where that month is too short to have it.
 pub fn rank(day: Date) -> Int { (day.year * 12 + day.month) * 31 + day.day }
 
+// Dates end with the year 9999, and a ticket can last for a year.
+pub fn can_start_a_ticket(day: Date) -> Bool { day.year < 9999 }
+
 // The lowest rank on which a ticket that lasts for some months no longer works.
 pub fn expiry(first_day: Date, months: Months) -> Int { rank(first_day) + months * 31 }
 
@@ -87,6 +90,8 @@ pub fn last_day_of(first_day: Date, months: Months) -> Date {
 
 // The day on which the next ticket has to start, if there's to be neither a gap nor an overlap.
 pub fn renewal_day(first_day: Date, months: Months) -> Date {
+  proved require can_start_a_ticket(first_day)
+  claim never panics
   claim every day: Date {
     (rank(day) < rank(result)) == (rank(day) < expiry(first_day, months))
   }
@@ -95,7 +100,7 @@ pub fn renewal_day(first_day: Date, months: Months) -> Date {
   if same_day.day == first_day.day { same_day } else { months_after(same_day, 1).with_day(1) }
 }
 
-fn months_after(day: Date, months: Int) -> Date {
+inline fn months_after(day: Date, months: Int) -> Date {
   day.plus_months(months) else panic("the date is beyond the year 9999")
 }
 

@@ -4,8 +4,12 @@ import ./fares { Fare, Tariff, Term, Ticket, rank }
 
 part proofs/plan
 
+// No commute comes near this, and below it no total can overflow.
+pub const max_trips = 1_000_000_000
+
 // The date of each one-way trip, in order. A round trip's date is here twice.
-pub type Trips = List<Date> where it.is_sorted_by(rank)
+pub type Trips = List<Date>
+  where it.is_sorted_by(rank) and it.size <= max_trips and it.all(fares.can_start_a_ticket)
 
 // `paid_with` has the position in `tickets` of the ticket that's used for each trip.
 pub type Plan {
@@ -50,7 +54,8 @@ pub fn Plan.new(tariff: Tariff) -> Plan {
 
 // Returns the new ticket's position.
 pub fn Plan.buy(edit self, fare: Fare, first_day: Date) -> Size {
-  proved require @tariff.sells(fare)
+  proved require @tariff.sells(fare) and @total + fare.price() <= Int.max_value()
+  claim never panics
   claim uses(@paid_with, result) == 0
 
   @tickets.push(Ticket { fare, first_day })
@@ -68,7 +73,9 @@ pub fn Plan.ride(edit self, day: Date, ticket: Size) {
 
 // Buys a ticket that starts with the first of some trips, and makes all of them on it.
 pub fn Plan.buy_for(edit self, fare: Fare, days: [Date]) {
-  proved require @tariff.sells(fare) and days.size > 0
+  proved require @tariff.sells(fare) and @total + fare.price() <= Int.max_value()
+  proved require days.size > 0
+  claim never panics
   spec ticket = Ticket { fare, first_day: days[0] }
   proved require ticket.allows(days.size) and every day in days { ticket.works_on(day) }
   claim @trips == old @trips + days and @tickets == old @tickets + [ticket]
@@ -90,6 +97,7 @@ pub fn Plan.buy_for(edit self, fare: Fare, days: [Date]) {
 }
 
 pub fn singles_only(trips: Trips, tariff: Tariff) -> Plan {
+  claim never panics
   claim result.trips == trips and result.tariff == tariff
   claim result.total == trips.size * tariff.single
   claim every ticket in result.tickets { ticket.fare is :single(_) }
@@ -143,6 +151,8 @@ pub proof fn renewing_has_no_gap_or_overlap(habit: Plan, term: Term, day: Date) 
 // Buys a pass for the first trip, and renews it without a gap until the last trip has been made.
 // It's none if that pass isn't on sale.
 pub fn always_renewing(trips: Trips, tariff: Tariff, term: Term) -> Plan? {
+  claim never panics
+  claim terminates
   claim (result is none) == (tariff.pass_price(term) is none)
   claim if result is some(plan) { plan.trips == trips and plan.tariff == tariff }
   claim if result is some(plan) { plan.renews(term) }
@@ -160,12 +170,15 @@ pub fn always_renewing(trips: Trips, tariff: Tariff, term: Term) -> Plan? {
     invariant done == trips.size or rank(first_day) <= rank(trips[done])
     invariant are_back_to_back(plan.tickets, term) and plan.tickets[0].first_day == trips[0]
     invariant pass == plan.tickets.size - 1 and plan.total == plan.tickets.size * fare.price()
+    invariant plan.total <= rank(first_day) * fares.max_price
     invariant done == 0 or plan.tickets[pass].works_on(trips[done - 1])
 
     while rank(day) >= fares.expiry(first_day, term.months) {
       invariant plan.trips == trips[..done] and plan.tariff == tariff
       invariant pass < plan.tickets.size and plan.tickets[pass] == Ticket { fare, first_day }
       invariant rank(first_day) <= rank(day)
+      invariant plan.total <= rank(first_day) * fares.max_price
+      decreases rank(day) - rank(first_day)
       invariant are_back_to_back(plan.tickets, term) and plan.tickets[0].first_day == trips[0]
       invariant pass == plan.tickets.size - 1 and plan.total == plan.tickets.size * fare.price()
 

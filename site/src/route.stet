@@ -10,6 +10,7 @@ pub type Past = start | moved(from: Frozen<Route>, move: Move)
 // Each of its moves was allowed, and together they give its position and its cost.
 pub spec fn is_real(route: Route, problem: Problem) -> Bool {
   claim if result { problem.is_sound(route.position) }
+  claim if result { 0 <= route.cost <= route.position.trip * fares.max_price }
 
   :moved(from, move) =
     route.past else return route.position == Position { trip: 0 } and route.cost == 0
