@@ -80,6 +80,8 @@ pub fn expiry(first_day: Date, months: Months) -> Int { rank(first_day) + months
 // Japanese tickets follow article 143 of the Civil Code. One that starts on 15 April ends on 14
 // May, and one that starts on 31 January ends with February.
 pub fn last_day_of(first_day: Date, months: Months) -> Date {
+  require can_start_a_ticket(first_day)
+  claim never panics
   claim every day: Date {
     (rank(day) <= rank(result)) == (rank(day) < expiry(first_day, months))
   }
@@ -90,7 +92,7 @@ pub fn last_day_of(first_day: Date, months: Months) -> Date {
 
 // The day on which the next ticket has to start, if there's to be neither a gap nor an overlap.
 pub fn renewal_day(first_day: Date, months: Months) -> Date {
-  proved require can_start_a_ticket(first_day)
+  require can_start_a_ticket(first_day)
   claim never panics
   claim every day: Date {
     (rank(day) < rank(result)) == (rank(day) < expiry(first_day, months))

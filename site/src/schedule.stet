@@ -53,6 +53,14 @@ pub type Reason =
 
 pub data Day { key date: Date, trips: TripCount, reason: Reason }
 
+// The days of a period, each following the one before it.
+pub type Days = List<Day>
+  where 1 <= it.size <= 366
+    and it.all(day => fares.can_start_a_ticket(day.date))
+    and every position in 0..it.size {
+      it[position].date.day_number() == it[0].date.day_number() + position
+    }
+
 // Which days have trips. A day that she set by hand overrules holidays and time off, and those
 // overrule both a busy spell and her usual week.
 pub spec fn Schedule.trips_on(self, date: Date) -> Int {
@@ -76,9 +84,8 @@ pub spec fn Schedule.spans(self, date: Date) -> Bool {
 
 // The harms: she's sold tickets for a trip that she won't make, or none for one that she will.
 pub proof fn the_trips_are_hers(week: Schedule, date: Date) {
-  claim if week.days() returns days and trips_in(days) returns trips {
-    trips.count(trip => trip == date) == if week.spans(date) { week.trips_on(date) } else { 0 }
-  }
+  claim trips_in(week.days()).count(trip => trip == date)
+    == if week.spans(date) { week.trips_on(date) } else { 0 }
 }
 
 pub fn Schedule.last_day(self) -> Date { fares.last_day_of(@start, @months) }
@@ -88,18 +95,17 @@ pub fn Schedule.includes(self, spell: Spell) -> Bool {
   spell.last >= @start and spell.first <= @last_day()
 }
 
-// Each day follows the one before it.
-pub spec fn are_in_a_row(days: [Day]) -> Bool {
-  every position, day in days {
-    day.date.day_number() == days[0].date.day_number() + position
-  }
-}
-
-pub fn Schedule.days(self) -> List<Day> {
-  claim are_in_a_row(result)
+pub fn Schedule.days(self) -> Days {
+  claim never panics
   claim every date: Date { result.any(day => day.date == date) == @spans(date) }
   claim every day in result { day.trips == @trips_on(day.date) }
 
+  spec last = @last_day()
+  prove rank(@start) <= rank(last) < rank(@start) + 12 * 31
+  prove last.year <= 2099
+  prove time.epoch_day(@start) <= time.epoch_day(last)
+  prove time.epoch_day(last) - time.epoch_day(@start) < 366
+  prove every date in @start.through(last) { date.year <= 2099 }
   @start.through(@last_day()).map(date => @day(date))
 }
 
@@ -180,7 +186,8 @@ pub fn Schedule.add_spell(edit self, spell: Spell) {
 }
 
 // Lists each day's date once for each of its trips.
-pub fn trips_in(days: [Day]) -> Trips {
+pub fn trips_in(days: Days) -> Trips {
+  claim never panics
   claim every date: Date {
     result.count(trip => trip == date)
       == days.sum(day => if day.date == date { day.trips } else { 0 })
