@@ -116,6 +116,8 @@ pub fn Ticket.works_on(self, day: Date) -> Bool {
   }
 }
 
+pub spec fn Ticket.is_pass_for(self, day: Date) -> Bool { @fare is :pass(_, _) and @works_on(day) }
+
 // The last day that the page shows for a ticket is the last on which a plan can use it.
 pub fn Ticket.last_day(self) -> Date {
   claim every day: Date {

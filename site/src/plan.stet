@@ -45,6 +45,10 @@ pub proof fn no_ride_is_from_a_spent_bundle(any_plan: Plan, trip: Size) {
   }
 }
 
+pub spec fn Plan.has_pass_for(self, day: Date) -> Bool {
+  any ticket in @tickets { ticket.is_pass_for(day) }
+}
+
 // How many of the trips are made on one ticket.
 pub fn uses(paid_with: [Size], ticket: Int) -> Int { paid_with.count(other => other == ticket) }
 

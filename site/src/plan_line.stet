@@ -1,10 +1,10 @@
 // A plan drawn like a railway line. A pass is a solid stretch, and each other ticket is a stop.
 import ./colors
-import ./diary { Entry, Stretch }
+import ./diary { Diary, Stretch }
 import ./schedule { Day }
 import ./wording
 
-pub view PlanLine(entries: List<Entry>) {
+pub view PlanLine(entries: Diary) {
   live stretches = diary.stretches(entries)
 
   <div class="line" role="img" aria-label={@stretches.map(describe).join(". ")}>
