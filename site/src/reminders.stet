@@ -1,16 +1,117 @@
 // What she has to do and when: buy a pass or a bundle, or let a pass lapse. Singles need no
 // reminder.
 import time { Date }
-import ./diary { Stretch }
+import ./diary { Diary, Stretch }
 import ./fares { Fare, Ticket }
+import ./plan { Plan }
+import ./schedule { Days }
 import ./wording
+
+part proofs/reminders
 
 // `fare` is what to buy, or none at the start of a gap.
 pub data Reminder { date: Date, text: Text, fare: Fare? }
 
+// The harms: she renews out of habit, or lets a pass lapse that she needs. She's told to stop on
+// just the days that have no pass and follow a day that has one.
+pub proof fn each_lapse_has_one_reminder(days: Days, best: Plan, position: Size) {
+  require position < days.size
+
+  spec date = days[position].date
+  spec entries = diary.entries(days, best)
+  spec lapses =
+    position > 0 and best.has_pass_for(days[position - 1].date) and not best.has_pass_for(date)
+  claim list(best.tickets, diary.stretches(entries))
+      .count(it => it.fare is none and it.date == date)
+    == Int(lapses)
+
+  spec runs = diary.stretches(entries)
+  prove entries[position].is_true_to(best) and diary.position_of(date, entries) == position
+  prove position == 0 or entries[position - 1].is_true_to(best)
+  prove every entry in entries { (entry.pass is none) == (entry.pass?.fare.term() is none) }
+  count_gaps(entries, runs, position, runs.size)
+}
+
+// A gap's reminder names the first day on which she needs a pass again, or says that there's none.
+pub proof fn a_gap_ends_when_it_says(days: Days, best: Plan, reminder: Reminder, next_pass: Size) {
+  spec entries = diary.entries(days, best)
+  spec runs = diary.stretches(entries)
+
+  require list(best.tickets, runs).has(reminder) and reminder.fare is none
+  require next_pass <= days.size
+  require next_pass == days.size
+    or (reminder.date <= days[next_pass].date and best.has_pass_for(days[next_pass].date))
+  require every day in days[..next_pass] {
+    day.date < reminder.date or not best.has_pass_for(day.date)
+  }
+
+  claim reminder.text
+    == if days.get(next_pass) is some(day) {
+      "Leave a gap, and renew on {wording.day_and_month(day.date)}"
+    } else {
+      "Don’t renew"
+    }
+
+  prove every position, gap in runs {
+    if gap.term is none and gap.first == reminder.date {
+      runs.get(position + 1)?.first == days.get(next_pass)?.date
+    }
+  } by {
+    spec from = diary.position_of(gap.first, entries)
+    spec to = diary.position_of(gap.last, entries) + 1
+    prove gap.is_true_to(entries)
+    prove entries[from].is_true_to(best) and entries[from].pass is none
+    prove next_pass == days.size or entries[next_pass].is_true_to(best)
+    prove to <= next_pass
+    prove if position + 1 < runs.size {
+      runs[position + 1].is_true_to(entries)
+        and diary.position_of(runs[position + 1].first, entries) == to
+    }
+
+    prove if to < days.size {
+      entries[to].is_true_to(best) and entries[to].pass is not none
+    }
+
+    prove to == next_pass
+  }
+}
+
 pub fn list(tickets: [Ticket], stretches: [Stretch]) -> List<Reminder> {
+  claim never panics
+  claim every next in 1..result.size { result[next - 1].date <= result[next].date }
+
+  // Each pass and bundle gets one reminder, on its first day, and she's told to buy nothing else.
+  claim every ticket: Ticket {
+    result.count(it => it.fare == ticket.fare and it.date == ticket.first_day)
+      == if ticket.fare is :single(_) { 0 } else { tickets.count(it => it == ticket) }
+  }
+
+  claim every reminder in result {
+    if reminder.fare is some(fare) { reminder.text == "Buy {wording.fare_name(fare)}" }
+  }
+
+  // So does each gap, unless the period begins with it.
+  claim every date: Date {
+    result.count(it => it.fare is none and it.date == date)
+      == stretches[min(1, stretches.size)..].count(it => it.term is none and it.first == date)
+  }
+
+  claim every reminder in result {
+    reminder.fare is not none or any position, gap in stretches {
+      gap.term is none
+        and gap.first == reminder.date
+        and reminder.text == gap_text(stretches.get(position + 1))
+    }
+  }
+
   var found = List<Reminder>()
   for position, stretch in stretches {
+    invariant every reminder in found { reminder.fare is none }
+    invariant every date: Date {
+      found.count(it => it.fare is none and it.date == date)
+        == stretches[min(1, position)..position].count(it => it.term is none and it.first == date)
+    }
+
     if position == 0 or stretch.term is not none { continue }
     found.push(Reminder {
       date: stretch.first,
@@ -19,7 +120,18 @@ pub fn list(tickets: [Ticket], stretches: [Stretch]) -> List<Reminder> {
     })
   }
 
-  for ticket in tickets {
+  spec gaps = found
+  for done, ticket in tickets {
+    invariant every date: Date {
+      found.count(it => it.fare is none and it.date == date)
+        == gaps.count(it => it.fare is none and it.date == date)
+    }
+
+    invariant every other: Ticket {
+      found.count(it => it.fare == other.fare and it.date == other.first_day)
+        == if other.fare is :single(_) { 0 } else { tickets[..done].count(it => it == other) }
+    }
+
     if ticket.fare is :single(_) { continue }
     text = "Buy {wording.fare_name(ticket.fare)}"
     found.push(Reminder { date: ticket.first_day, text, fare: ticket.fare })
