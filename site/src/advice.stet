@@ -29,6 +29,7 @@ pub spec fn is_cheapest_renewal(renewal: Renewal?, trips: Trips, tariff: Tariff)
     and best.plan.tariff == tariff
     and tariff.pass_price(best.term) is not none
     and best.plan.renews(best.term)
+    and best.plan.is_tidy()
     and every term: Term {
       if plan.always_renewing(trips, tariff, term) returns some(other) {
         best.plan.total <= other.total
@@ -45,6 +46,7 @@ pub fn advise(trips: Trips, tariff: Tariff) -> Advice {
   claim never panics except ["deep recursion"]
   claim terminates
   claim result.plan.trips == trips and result.plan.tariff == tariff
+  claim result.plan.is_tidy()
 
   // No other way of paying for the same trips costs less.
   claim every rival: Plan {

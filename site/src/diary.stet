@@ -38,6 +38,22 @@ spec fn fares_on(best: Plan, date: Date, count: Int) -> [Fare] {
   earlier + [best.tickets[best.paid_with[count - 1]].fare]
 }
 
+// The harm: a ticket that she needs is on no day of the calendar.
+pub proof fn every_ticket_is_shown(days: Days, best: Plan, ticket: Ticket) {
+  require best.trips == schedule.trips_in(days) and best.is_tidy() and best.tickets.has(ticket)
+
+  spec diary = entries(days, best)
+  claim any entry in diary {
+    entry.day.date == ticket.first_day and entry.bought.has(ticket)
+  }
+
+  spec position = position_of(ticket.first_day, diary)
+  prove days[0].date <= best.trips[0]
+    and best.trips[best.trips.size - 1] <= days[days.size - 1].date
+  prove 0 <= position < days.size and diary[position].day.date == ticket.first_day
+  prove diary[position].is_true_to(best)
+}
+
 pub fn entries(days: Days, best: Plan) -> Diary {
   claim never panics
   claim result.size == days.size

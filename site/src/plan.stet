@@ -49,6 +49,23 @@ pub spec fn Plan.has_pass_for(self, day: Date) -> Bool {
   any ticket in @tickets { ticket.is_pass_for(day) }
 }
 
+// Nothing is bought before the first trip or after the last, where the calendar might not show it,
+// and no pass starts until those before it have run out.
+pub spec fn Plan.is_tidy(self) -> Bool {
+  (every ticket in @tickets {
+    @trips.size > 0 and rank(@trips[0]) <= rank(ticket.first_day) <= rank(@trips[@trips.size - 1])
+  })
+    and every later, ticket in @tickets {
+      ticket.fare is not :pass(_, _) or passes_end_by(@tickets[..later], ticket.first_day)
+    }
+}
+
+pub spec fn passes_end_by(tickets: [Ticket], day: Date) -> Bool {
+  every ticket in tickets {
+    if ticket.fare is :pass(term, _) { fares.expiry(ticket.first_day, term.months) <= rank(day) }
+  }
+}
+
 // How many of the trips are made on one ticket.
 pub fn uses(paid_with: [Size], ticket: Int) -> Int { paid_with.count(other => other == ticket) }
 
@@ -105,11 +122,15 @@ pub fn singles_only(trips: Trips, tariff: Tariff) -> Plan {
   claim result.trips == trips and result.tariff == tariff
   claim result.total == trips.size * tariff.single
   claim every ticket in result.tickets { ticket.fare is :single(_) }
+  claim result.is_tidy()
 
   var plan = Plan(tariff)
   for done, day in trips {
     invariant plan.trips == trips[..done] and plan.tariff == tariff
     invariant plan.total == done * tariff.single
+    invariant every ticket in plan.tickets {
+      rank(trips[0]) <= rank(ticket.first_day) <= rank(trips[done - 1])
+    }
 
     ticket = plan.buy(:single(tariff.single), day)
     plan.ride(day, ticket)
@@ -159,7 +180,7 @@ pub fn always_renewing(trips: Trips, tariff: Tariff, term: Term) -> Plan? {
   claim terminates
   claim (result is none) == (tariff.pass_price(term) is none)
   claim if result is some(plan) { plan.trips == trips and plan.tariff == tariff }
-  claim if result is some(plan) { plan.renews(term) }
+  claim if result is some(plan) { plan.renews(term) and plan.is_tidy() }
   claim if result is some(plan) and tariff.pass_price(term) is some(price) {
     plan.total == plan.tickets.size * price
   }
@@ -193,5 +214,6 @@ pub fn always_renewing(trips: Trips, tariff: Tariff, term: Term) -> Plan? {
     plan.ride(day, pass)
   }
 
+  proof renewing_is_tidy(plan, term)
   plan
 }

@@ -1,7 +1,7 @@
 // A run of moves from the first trip, and the plan that it stands for.
 import ./fares { rank }
 import ./moves { Move, Position, Problem }
-import ./plan { Plan }
+import ./plan { Plan, passes_end_by }
 
 // Routes that began alike share their past, so one is cheap to extend.
 pub data Route { position: Position, cost: Int, past: Past }
@@ -24,7 +24,11 @@ pub spec fn is_real(route: Route, problem: Problem) -> Bool {
 pub fn follow(route: Route, problem: Problem) -> (Plan, Size) {
   proved require is_real(route, problem)
   claim result.0.trips == problem.trips[..route.position.trip] and result.0.tariff == problem.tariff
-  claim result.0.total == route.cost
+  claim result.0.total == route.cost and result.0.is_tidy()
+  claim if problem.trips.get(route.position.trip) is some(next) {
+    passes_end_by(result.0.tickets, next)
+  }
+
   claim route.position.rides_left == 0 or has_rides(result.0, result.1, route.position, problem)
 
   :moved(from, move) = route.past else return (Plan(problem.tariff), 0)

@@ -13,7 +13,7 @@ import ./route { Route, follow, is_real }
 part proofs/search
 
 pub fn cheapest(trips: Trips, tariff: Tariff) -> Plan {
-  claim result.trips == trips and result.tariff == tariff
+  claim result.trips == trips and result.tariff == tariff and result.is_tidy()
   claim every rival: Plan {
     if rival.trips == trips and rival.tariff == tariff { result.total <= rival.total }
   }

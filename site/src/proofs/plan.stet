@@ -16,3 +16,17 @@ proof fn one_pass_at_a_time(passes: [Ticket], term: Term, day: Date, count: Int)
     prove rank(last) >= fares.expiry(passes[count - 2].first_day, term.months)
   }
 }
+
+proof fn renewing_is_tidy(habit: Plan, term: Term) {
+  require habit.renews(term) and habit.trips.size > 0
+  claim habit.is_tidy()
+
+  passes = habit.tickets
+  one_pass_at_a_time(passes, term, habit.trips[0], passes.size)
+  prove every later in 1..passes.size {
+    passes_end_by(passes[..later], passes[later].first_day)
+  } by {
+    one_pass_at_a_time(passes, term, habit.trips[0], later)
+    prove takes_over(passes[later - 1], passes[later])
+  }
+}
