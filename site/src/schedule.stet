@@ -188,6 +188,7 @@ pub fn Schedule.add_spell(edit self, spell: Spell) {
 // Lists each day's date once for each of its trips.
 pub fn trips_in(days: Days) -> Trips {
   claim never panics
+  claim result.size == days.sum(day => day.trips)
   claim every trip in result { days[0].date <= trip <= days[days.size - 1].date }
   claim every date: Date {
     result.count(trip => trip == date)

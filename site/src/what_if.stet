@@ -4,13 +4,30 @@
 // them spread evenly over the period. The whole plan is then worked out again.
 import ./advice { Verdict }
 import ./fares { Tariff }
-import ./schedule { Day, round_trip }
+import ./schedule { Day, Days, round_trip, trips_in }
 
 // `to_add` and `to_drop` are positions in `days`. The first `free_weekdays` of those to add are
 // ordinary weekdays at home, and the rest are weekends, holidays and days that she has cleared.
-pub data Choices { days: List<Day>, to_add: List<Size>, free_weekdays: Size, to_drop: List<Size> }
+pub type Choices {
+  pub readonly days: Days,
+  pub readonly to_add: List<Size>,
+  pub readonly free_weekdays: Size,
+  pub readonly to_drop: List<Size>,
+}
+  // Every day at home can be added, and every office day dropped, just once.
+  claim lists_once(@to_add, @days, day => day.trips == 0)
+  claim lists_once(@to_drop, @days, day => day.trips > 0)
+  claim @free_weekdays <= @to_add.size
 
-pub fn choices(days: [Day]) -> Choices {
+spec fn lists_once(positions: [Size], days: [Day], is_wanted: fn(Day) -> Bool) -> Bool {
+  (every position in positions { position < days.size and is_wanted(days[position]) })
+    and every position, day in days { positions.count(it => it == position) == Int(is_wanted(day)) }
+}
+
+pub fn choices(days: Days) -> Choices {
+  claim never panics
+  claim result.days == days
+
   weekdays = spread(days, day => day.trips == 0 and is_ordinary(day))
   others = spread(days, day => day.trips == 0 and not is_ordinary(day))
   to_drop = spread(days, day => day.trips > 0)
@@ -23,15 +40,27 @@ fn is_ordinary(day: Day) -> Bool {
 
 // Sorts by the fractions of multiples of the golden ratio, so that the first few are always far
 // apart.
-fn spread(days: [Day], is_wanted: fn(Day) -> Bool) -> List<Size> {
+fn spread(days: Days, is_wanted: fn(Day) -> Bool) -> List<Size> {
+  claim lists_once(result, days, is_wanted)
+
   var keyed = List<(Int, Size)>()
   for position, day in days {
+    invariant keyed.size <= position
+    invariant every pair in keyed { pair.1 < position and is_wanted(days[pair.1]) }
+    invariant every other, it in days {
+      keyed.count(pair => pair.1 == other) == Int(other < position and is_wanted(it))
+    }
+
     if is_wanted(day) {
       keyed.push(((keyed.size + 1) * 618_034 % 1_000_000, position))
     }
   }
 
   keyed.sorted().map(((_, position)) => position)
+}
+
+pub spec fn Choices.allows(self, extra_days: Int) -> Bool {
+  -@to_drop.size <= extra_days <= @to_add.size
 }
 
 // The days that differ with this many more office days, or fewer if it's negative.
@@ -41,6 +70,41 @@ pub fn Choices.changed_days(self, extra_days: Int) -> List<(Size, schedule.TripC
   }
 
   @to_drop[..-extra_days].map(position => (position, 0))
+}
+
+// The period as it would be with this many more office days, or fewer.
+pub fn Choices.days_with(self, extra_days: Int) -> Days {
+  proved require @allows(extra_days)
+  claim never panics
+  claim result.size == @days.size
+  claim every position, day in result {
+    day
+      == if @to_add[..max(extra_days, 0)].has(position) {
+        Day { ..@days[position], trips: 2 }
+      } else if @to_drop[..max(-extra_days, 0)].has(position) {
+        Day { ..@days[position], trips: 0 }
+      } else {
+        @days[position]
+      }
+  }
+
+  var days: List<Day> = @days
+  spec chosen = if extra_days >= 0 { @to_add[..extra_days] } else { @to_drop[..-extra_days] }
+  for done, (position, trips) in @changed_days(extra_days) {
+    invariant days.size == @days.size
+    invariant every other, day in days {
+      day
+        == if chosen[..done].has(other) {
+          Day { ..@days[other], trips: if extra_days >= 0 { 2 } else { 0 } }
+        } else {
+          @days[other]
+        }
+    }
+
+    days[position].trips = trips
+  }
+
+  days
 }
 
 // The best that she could do with more office days, or fewer.
@@ -54,16 +118,23 @@ pub data Outcome {
 }
 
 pub fn Choices.outcome(self, extra_days: Int, tariff: Tariff) -> Outcome {
-  var days = @days, extra_trips = 0
-  for (position, trips) in @changed_days(extra_days) {
-    extra_trips += trips - days[position].trips
-    days[position].trips = trips
-  }
+  proved require @allows(extra_days)
+  claim never panics except ["deep recursion"]
+  claim terminates
 
-  best = advice.advise(schedule.trips_in(days), tariff)
+  // It's the answer that the page would give for those days.
+  spec changed = trips_in(@days_with(extra_days))
+  claim result.extra_days == extra_days
+    and result.extra_trips == changed.size - @days.sum(day => day.trips)
+  spec answer = advice.advise(changed, tariff)
+  claim result.verdict == answer.verdict and result.total == answer.plan.total
+  claim result.singles == answer.singles.total and result.renewal == answer.renewal?.plan.total
+
+  trips = trips_in(@days_with(extra_days))
+  best = advice.advise(trips, tariff)
   Outcome {
     extra_days,
-    extra_trips,
+    extra_trips: trips.size - @days.sum(day => day.trips),
     verdict: best.verdict,
     total: best.plan.total,
     singles: best.singles.total,
