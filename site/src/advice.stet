@@ -24,7 +24,7 @@ pub spec fn Verdict.describes(self, best: Plan) -> Bool {
 // It renews a pass for just these trips, and renewing no other pass would cost less. It's none only
 // if no pass is on sale.
 pub spec fn is_cheapest_renewal(renewal: Renewal?, trips: Trips, tariff: Tariff) -> Bool {
-  best = renewal else return every term: Term { tariff.pass_price(term) is none }
+  best = renewal else return tariff.sells_no_pass()
   best.plan.trips == trips
     and best.plan.tariff == tariff
     and tariff.pass_price(best.term) is not none
@@ -69,6 +69,7 @@ pub fn advise(trips: Trips, tariff: Tariff) -> Advice {
 
   // The headline is true of the plan.
   claim result.verdict.describes(result.plan)
+  claim if tariff.sells_no_pass() { result.verdict == :no_pass }
 
   // Ties go to singles, and then to always renewing.
   spec singles_tie = result.plan.total == trips.size * tariff.single
@@ -107,6 +108,7 @@ fn cheaper(first: Renewal?, second: Renewal?) -> Renewal? {
 
 fn verdict_on(best: Plan) -> Verdict {
   claim result.describes(best) and result is not :always_renew(_)
+  claim if best.tariff.sells_no_pass() { result == :no_pass }
 
   terms = best.tickets.filter_map(ticket => ticket.fare.term())
   prove every term: Term {

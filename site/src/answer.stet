@@ -3,7 +3,6 @@ import ./advice { Advice }
 import ./outlook
 import ./schedule { Schedule, Weekday }
 import ./state
-import ./what_if
 import ./wording { yen }
 
 pub view Answer() {
@@ -45,8 +44,8 @@ fn pattern(week: Schedule) -> Text {
 
 fn next_change() -> Text {
   if not outlook.is_stale and outlook.latest is some(found) {
-    change = what_if.change_above(found.outcomes, state.best.verdict)
-      else return "Extra trips, spread evenly, wouldn’t change this answer"
+    change =
+      found.change_above() else return "Extra trips, spread evenly, wouldn’t change this answer"
 
     return "{wording.more_or_fewer(change.extra_trips, "trip")}, spread evenly, would change this answer"
   }

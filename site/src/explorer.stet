@@ -1,8 +1,9 @@
 // A slider for trying more office days or fewer, and then putting them on the calendar.
 import widgets/toasts
 import ./cost_chart { CostChart }
-import ./outlook { Outlook }
+import ./outlook
 import ./state
+import ./tipping_points { Outlook }
 import ./wording { yen }
 
 pub view Explorer(found: Outlook, edit extra_days: Int) {

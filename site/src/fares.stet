@@ -56,6 +56,10 @@ pub fn Tariff.sells(self, fare: Fare) -> Bool {
   }
 }
 
+pub spec fn Tariff.sells_no_pass(self) -> Bool {
+  @one_month is none and @three_months is none and @six_months is none
+}
+
 pub fn Tariff.fares(self) -> List<Fare> {
   claim every fare: Fare { result.has(fare) == @sells(fare) }
 

@@ -2,8 +2,9 @@
 import icons { Icon }
 import ./advice
 import ./explorer { Explorer }
-import ./outlook { Outlook }
+import ./outlook
 import ./state
+import ./tipping_points { Outlook }
 import ./what_if { Outcome }
 import ./wording { yen }
 
@@ -47,21 +48,19 @@ view Margin() {
 
 view TippingPoints(found: Outlook) {
   now = found.at(0)
-  above = what_if.change_above(found.outcomes, now.verdict)
+  above = found.change_above()
 
   <p class="muted">
     "Here office days are added or dropped evenly over the period, and the plan is worked out afresh."
   </p>
   <div class="points">
-    if what_if.change_below(found.outcomes, now.verdict) is some(below) { <Point outcome={below}/> }
+    if found.change_below() is some(below) { <Point outcome={below}/> }
     if above is some(outcome) {
       <Point outcome={outcome}/>
     } else {
       <div class="point"><b>"Any extra trips"</b>" "<span>"The answer stays the same"</span></div>
     }
-    if what_if.renewal_point(found.outcomes) is some(outcome)
-        and outcome != now
-        and above != outcome {
+    if found.renewal_point() is some(outcome) and outcome != now and above != outcome {
       <Point outcome={outcome}/>
     }
   </div>

@@ -77,6 +77,11 @@ pub fn Choices.days_with(self, extra_days: Int) -> Days {
   proved require @allows(extra_days)
   claim never panics
   claim result.size == @days.size
+  claim if extra_days == 0 { result == @days }
+  claim if extra_days >= 0 {
+    result.sum(day => day.trips) == @days.sum(day => day.trips) + 2 * extra_days
+  }
+
   claim every position, day in result {
     day
       == if @to_add[..max(extra_days, 0)].has(position) {
@@ -92,6 +97,10 @@ pub fn Choices.days_with(self, extra_days: Int) -> Days {
   spec chosen = if extra_days >= 0 { @to_add[..extra_days] } else { @to_drop[..-extra_days] }
   for done, (position, trips) in @changed_days(extra_days) {
     invariant days.size == @days.size
+    invariant if extra_days >= 0 {
+      days.sum(day => day.trips) == @days.sum(day => day.trips) + 2 * done
+    }
+
     invariant every other, day in days {
       day
         == if chosen[..done].has(other) {
@@ -130,6 +139,11 @@ pub fn Choices.outcome(self, extra_days: Int, tariff: Tariff) -> Outcome {
   claim result.verdict == answer.verdict and result.total == answer.plan.total
   claim result.singles == answer.singles.total and result.renewal == answer.renewal?.plan.total
 
+  // More days are always round trips, and can't call for a pass if none is on sale.
+  claim if extra_days >= 0 { result.extra_trips == 2 * extra_days }
+  claim (result.renewal is none) == tariff.sells_no_pass()
+  claim if tariff.sells_no_pass() { result.verdict == :no_pass }
+
   trips = trips_in(@days_with(extra_days))
   best = advice.advise(trips, tariff)
   Outcome {
@@ -140,32 +154,4 @@ pub fn Choices.outcome(self, extra_days: Int, tariff: Tariff) -> Outcome {
     singles: best.singles.total,
     renewal: best.renewal?.plan.total,
   }
-}
-
-// Which outcome to work out after those that are `done`, if any. They run from no office days to
-// every weekday, and then on through the other days for as long as there's something left to find.
-pub fn Choices.next_after(self, done: [Outcome]) -> Int? {
-  last = done.last() else return -@to_drop.size
-  next = last.extra_days + 1
-  if next > @to_add.size { return none }
-  if next <= @free_weekdays { return next }
-  now = done[@to_drop.size]
-  has_found_both = change_above(done, now.verdict) is not none and renewal_point(done) is not none
-  is_pass_on_sale = now.renewal is not none
-  if is_pass_on_sale and not has_found_both { next } else { none }
-}
-
-// The smallest increase that calls for other passes than `now` does.
-pub fn change_above(outcomes: [Outcome], now: Verdict) -> Outcome? {
-  outcomes.first_where(it => it.extra_days > 0 and it.verdict != now)
-}
-
-// The smallest decrease that does.
-pub fn change_below(outcomes: [Outcome], now: Verdict) -> Outcome? {
-  outcomes.last_where(it => it.extra_days < 0 and it.verdict != now)
-}
-
-// The smallest increase at which always renewing is the answer. It may be no increase at all.
-pub fn renewal_point(outcomes: [Outcome]) -> Outcome? {
-  outcomes.first_where(it => it.extra_days >= 0 and it.verdict is :always_renew(_))
 }
