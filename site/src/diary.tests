@@ -1,5 +1,6 @@
 import ./advice
 import ./commute
+import ./drawn
 import ./helpers { date }
 import ./schedule { Weekday, trips_in }
 
@@ -7,6 +8,14 @@ test "the calendar shows each trip and each ticket once" (office_days: List<Week
   var saved = commute.example(date("2027-03-15"))
   saved.schedule.office_days = office_days
   saved.schedule.start = date("2027-04-01").plus_days(offset) else panic("too late")
+  expect_a_true_calendar(saved)
+}
+
+test "it does so for any prices, spells and period" (_seed: u32) {
+  expect_a_true_calendar(drawn.commute(12))
+}
+
+fn expect_a_true_calendar(saved: commute.Commute) {
   days = saved.schedule.days()
   best = advice.advise(trips_in(days), saved.prices.tariff()).plan
   diary = entries(days, best)
@@ -17,4 +26,5 @@ test "the calendar shows each trip and each ticket once" (office_days: List<Week
   expect diary.all(entry => entry.rides.all(fare => fare.term() == entry.pass?.fare.term()))
   runs = stretches(diary)
   expect (runs.sum(it => it.days), runs.sum(it => it.trips)) == (days.size, best.trips.size)
+  expect months(diary).flat_map(month => month.entries) == diary
 }

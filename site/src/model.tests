@@ -41,3 +41,28 @@ fn on_sale(tariff: Tariff) -> List<(Int, Int, Int)> {
   if tariff.six_months is some(price) { found.push((price, 999, 6)) }
   found
 }
+
+// What she pays if she buys just what her reminders name. At the gate she shows a pass if she has
+// one, or else the oldest bundle that still works, or else buys a single.
+pub fn cost_of_following(reminders: [(Date, Text)], trips: [Date], tariff: Tariff) -> Int {
+  var cost = 0, passes = List<(Date, Date)>(), bundles = List<(Date, Held)>()
+  for (day, text) in reminders {
+    for (price, rides, months) in on_sale(tariff) {
+      if rides == 999 and text == "Buy {months}-month pass" {
+        passes.push((day, last_day(day, months)))
+        cost += price
+      } else if text == "Buy {rides}-ride bundle" {
+        bundles.push((day, Held { last_day: last_day(day, months), rides }))
+        cost += price
+      }
+    }
+  }
+
+  for today in trips {
+    if passes.any(((first, last)) => first <= today <= last) { continue }
+    usable = bundles.find_where(((first, held)) => held.rides > 0 and first <= today <= held.last_day)
+    if usable is some(oldest) { bundles[oldest].1.rides -= 1 } else { cost += tariff.single }
+  }
+
+  cost
+}

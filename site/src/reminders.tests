@@ -1,5 +1,8 @@
+import ./advice
+import ./drawn
 import ./fares { Bundle }
 import ./helpers { date }
+import ./model
 
 test "a reminder is an all-day event, with its comma escaped" {
   gap = Reminder { date: date("2027-05-05"), text: "Leave a gap, and renew on 1 Jun", fare: none }
@@ -31,4 +34,29 @@ test "reminders are in date order, with a gap before what's bought in it" {
   ]
   expect list(tickets, runs).map(it => it.text)
     == ["Buy 1-month pass", "Don’t renew", "Buy 10-ride bundle"]
+}
+
+// Reads back the day and the words of each event in a calendar file.
+fn events(file: Str) -> List<(Date, Text)> {
+  lines = file.split_text("\r\n").list()
+  days = lines.filter_map(line => {
+    digits = try line.strip_prefix("DTSTART;VALUE=DATE:")
+    date("{digits[..4]}-{digits[4..6]}-{digits[6..]}")
+  })
+
+  words = lines.filter_map(line => (try line.strip_prefix("SUMMARY:Commute: ")).replace("\\,", ","))
+  List.filled_by(days.size, position => (days[position], words[position]))
+}
+
+test "someone who does just what the calendar file says pays the plan's total" (_seed: u32) {
+  saved = drawn.commute(12)
+  (days, tariff) = (saved.schedule.days(), saved.prices.tariff())
+  best = advice.advise(schedule.trips_in(days), tariff).plan
+  file = calendar_file(list(best.tickets, diary.stretches(diary.entries(days, best))), Clock.now())
+  expect model.cost_of_following(events(file), best.trips, tariff) == best.total
+
+  // A calendar app keeps one event for each id, and RFC 5545 limits a line to 75 bytes.
+  ids = file.split_text("\r\n").list().filter(line => line.starts_with("UID:"))
+  expect Set.of(ids).size == events(file).size
+  expect file.split_text("\r\n").list().all(line => line.size <= 75)
 }

@@ -1,0 +1,53 @@
+// Whole commutes, drawn so that every kind of ticket, and a tie between them, is often best.
+import sim { Sim }
+import time { Date }
+import ./commute { Commute, Prices }
+import ./fares { Price }
+import ./helpers { date }
+import ./schedule { Schedule, Spell, SpellKind, Weekday }
+
+// Tickets that start late in a month end in odd ways, and the last two reach the limits of a plan.
+const starts = ["2027-04-01", "2027-01-27", "2028-01-29", "2027-08-31", "2022-01-01", "2098-12-28"]
+
+pub fn commute(max_months: Int) -> Commute {
+  Commute { schedule: week(max_months), prices: prices() }
+}
+
+fn week(max_months: Int) -> Schedule {
+  start = some_day_from(date(starts[Sim.below(starts.size)]), 4)
+  months = 1 + Sim.below(max_months)
+  var drawn = Schedule { start, months, skips_holidays: Sim.below(4) > 0 }
+  for _ in 0..Sim.below(4) { drawn.set_office_day(Weekday.all[Sim.below(7)], true) }
+
+  for _ in 0..Sim.below(5) {
+    first = some_day_from(start, months * 31)
+    kind = SpellKind.all[Sim.below(2)]
+    drawn.add_spell(Spell { name: kind.label, kind, first, last: some_day_from(first, 45) })
+  }
+
+  for _ in 0..Sim.below(6) { drawn.set_trips(some_day_from(start, months * 31), Sim.below(3)) }
+
+  drawn
+}
+
+fn some_day_from(first: Date, days: Int) -> Date {
+  first.plus_days(Sim.below(days)) else panic("too late")
+}
+
+// Every price is a whole number of singles, so that ties are common.
+fn prices() -> Prices {
+  bundle_rides = 2 + Sim.below(11)
+  Prices {
+    single: 100,
+    bundle: price_in_singles(1 + bundle_rides / 2, bundle_rides),
+    bundle_rides,
+    bundle_months: 1 + Sim.below(4),
+    one_month: price_in_singles(2, 30),
+    three_months: price_in_singles(10, 80),
+    six_months: price_in_singles(20, 150),
+  }
+}
+
+fn price_in_singles(low: Int, high: Int) -> Price? {
+  if Sim.below(5) == 0 { none } else { 100 * (low + Sim.below(high - low + 1)) }
+}
