@@ -1,9 +1,13 @@
-import test_tabs { css, open_tab, wait }
+import test_tabs { BrowserTab, css, open_tab, wait }
+import time { Date }
 import ./commute
+import ./drawn
 import ./fares
 import ./helpers { date }
+import ./model
 import ./pages { open_with, spring, text_of, total }
 import ./schedule { Schedule, Weekday }
+import ./wording { yen }
 
 with test_tabs
 
@@ -74,4 +78,46 @@ test "the longest plan lists every one of its tickets" {
 test "the largest bundle is weighed against passes over the longest period" {
   // 7 bundles leave 32 trips, for which a ¥2,500 pass beats an eighth bundle or singles.
   expect total(open_with(every_day(3000, 100))) == "¥23,500 | for 732 trips"
+}
+
+// The notes under each month, such as "6 Buy 14-ride bundle", with their full dates.
+fn notes(tab: BrowserTab, start: Date) -> List<(Date, Text)> {
+  var found = List<(Date, Text)>()
+  for position in 0..tab.count(css(".month")) {
+    month = start.plus_months(position) else panic("too late")
+    for note in tab.texts(css(".month:nth-child({position + 1}) .notes li")) {
+      (day, some(text)) = note.cut(' ') else panic("a note has a day and some words")
+      found.push((month.with_day(day.to_int() else panic("{day} isn't a day")), text))
+    }
+  }
+
+  found
+}
+
+// No claim covers the views or `state`, so this checks what's drawn against the plain models.
+test "for any commute, the total, the headline and the saving agree with the calendar" (
+  _seed: u32,
+) {
+  set_time_limit(120s)
+
+  saved = drawn.commute(7)
+  (trips, tariff) = (schedule.trips_in(saved.schedule.days()), saved.prices.tariff())
+  tab = open_with(saved)
+  to_do = notes(tab, saved.schedule.start)
+  cost = model.cost_of_following(to_do, trips, tariff)
+  expect text_of(tab, ".total") == yen(cost) and tab.count(css(".rides i")) == trips.size
+  if trips.is_empty() { return }
+
+  headline = text_of(tab, ".ticket h2")
+  for months in [1, 3, 6] {
+    is_bought = to_do.any(((_, text)) => text == "Buy {months}-month pass")
+    expect headline.contains("{months}-month pass") == is_bought
+  }
+
+  renewal = model.cheapest_renewal(trips, tariff) else return
+  expect headline.starts_with("Keep renewing")
+    == (renewal == cost and cost < trips.size * tariff.single)
+  expect text_of(tab, ".reason")
+      .ends_with("That’s {yen(renewal - cost)} less than always renewing.")
+    == (renewal > cost)
 }

@@ -66,3 +66,20 @@ pub fn cost_of_following(reminders: [(Date, Text)], trips: [Date], tariff: Tarif
 
   cost
 }
+
+// The least that it costs to hold one kind of pass from the first trip to the last.
+pub fn cheapest_renewal(trips: [Date], tariff: Tariff) -> Int? {
+  var totals = List<Int>()
+  for (price, rides, months) in on_sale(tariff) {
+    if rides != 999 { continue }
+    var total = 0, day = try trips.first()
+    while day <= trips[trips.size - 1] {
+      total += price
+      day = last_day(day, months).plus_days(1) else panic("too late")
+    }
+
+    totals.push(total)
+  }
+
+  totals.min()
+}
