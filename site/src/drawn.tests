@@ -25,7 +25,9 @@ fn week(max_months: Int) -> Schedule {
     drawn.add_spell(Spell { name: kind.label, kind, first, last: some_day_from(first, 45) })
   }
 
-  for _ in 0..Sim.below(6) { drawn.set_trips(some_day_from(start, months * 31), Sim.below(3)) }
+  for _ in 0..Sim.below(6) {
+    drawn.set_trips(some_day_from(start, months * 31), Sim.below(3))
+  }
 
   drawn
 }

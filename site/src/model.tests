@@ -60,7 +60,8 @@ pub fn cost_of_following(reminders: [(Date, Text)], trips: [Date], tariff: Tarif
 
   for today in trips {
     if passes.any(((first, last)) => first <= today <= last) { continue }
-    usable = bundles.find_where(((first, held)) => held.rides > 0 and first <= today <= held.last_day)
+    usable =
+      bundles.find_where(((first, held)) => held.rides > 0 and first <= today <= held.last_day)
     if usable is some(oldest) { bundles[oldest].1.rides -= 1 } else { cost += tariff.single }
   }
 

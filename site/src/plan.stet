@@ -45,6 +45,30 @@ pub proof fn no_ride_is_from_a_spent_bundle(any_plan: Plan, trip: Size) {
   }
 }
 
+// The same for the other tickets. No claim above would notice if `works_on` let them last too long.
+pub proof fn no_ride_is_on_a_spent_pass_or_single(any_plan: Plan, trip: Size) {
+  require trip < any_plan.trips.size
+
+  spec day = any_plan.trips[trip]
+  spec ticket = any_plan.tickets[any_plan.paid_with[trip]]
+  spec bought = ticket.first_day
+  spec months_on = (day.year - bought.year) * 12 + day.month - bought.month
+  claim bought <= day
+  claim if ticket.fare is :pass(term, _) {
+    months = match term {
+      :one_month => 1
+      :three_months => 3
+      :six_months => 6
+    }
+
+    months_on < months or (months_on == months and day.day < bought.day)
+  }
+
+  claim if ticket.fare is :single(_) {
+    day == bought and any_plan.paid_with.count(other => other == any_plan.paid_with[trip]) <= 1
+  }
+}
+
 pub spec fn Plan.has_pass_for(self, day: Date) -> Bool {
   any ticket in @tickets { ticket.is_pass_for(day) }
 }

@@ -1,6 +1,6 @@
 // A plan as a shopping list.
 import time { Date }
-import ./fares { Fare }
+import ./fares { Fare, Ticket }
 import ./plan { Plan }
 
 // One pass, one bundle, or a run of singles with nothing else bought between them.
@@ -8,14 +8,35 @@ pub data Purchase { fare: Fare, count: Int, first_day: Date, last_day: Date, tri
 
 pub fn Purchase.cost(self) -> Int { @count * @fare.price() }
 
+spec fn is_line_for(line: Purchase, best: Plan, position: Size) -> Bool {
+  position < best.tickets.size
+    and Ticket { fare: line.fare, first_day: line.first_day } == best.tickets[position]
+    and line.count == 1
+    and line.trips == plan.uses(best.paid_with, position)
+    and best.tickets[position].works_on(line.last_day)
+    and every day: Date {
+      day <= line.last_day or not best.tickets[position].works_on(day)
+    }
+}
+
 pub fn list(best: Plan) -> List<Purchase> {
   // The lines add up to the plan's total, to the yen.
   claim result.sum(line => line.count * line.fare.price()) == best.total
+
+  // Each pass and bundle has a line of its own, with its own dates and trips.
+  claim result.sum(line => line.count) == best.tickets.size
+  claim every position, ticket in best.tickets {
+    ticket.fare is :single(_) or result.any(line => is_line_for(line, best, position))
+  }
 
   var lines = List<Purchase>()
   for position, ticket in best.tickets {
     invariant lines.sum(line => line.count * line.fare.price())
       == best.tickets[..position].sum(it => it.fare.price())
+    invariant lines.sum(line => line.count) == position
+    invariant every earlier, it in best.tickets[..position] {
+      it.fare is :single(_) or lines.any(line => is_line_for(line, best, earlier))
+    }
 
     (fare, last_day, trips) = (ticket.fare, ticket.last_day(), plan.uses(best.paid_with, position))
     if fare is :single(_) and lines.last() is some(run) and run.fare == fare {
