@@ -99,3 +99,18 @@ test "Tab still reaches the calendar once the day that had the focus has gone" {
   tab.type("For", "1 month")
   expect tab.attribute(day("2027-04-01"), "tabindex") == "0"
 }
+
+test "a year that has two Aprils keeps each one's reminders apart" {
+  var saved = spring()
+  saved.schedule.start = date("2027-04-15")
+  saved.schedule.months = 12
+  saved.schedule.office_days = []
+  saved.schedule.spells = [
+    Spell { name: "Move", kind: :busy, first: date("2027-04-19"), last: date("2027-05-18") },
+  ]
+
+  tab = open_with(saved)
+  expect text_of(tab, ".month[aria-label='April 2027'] .notes li") == "19 Buy 1-month pass"
+  expect tab.count(css(".month[aria-label='April 2028'] .day")) == 14
+  expect tab.count(css(".month[aria-label='April 2028'] .notes li")) == 0
+}

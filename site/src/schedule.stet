@@ -177,10 +177,17 @@ pub fn Schedule.set_office_day(edit self, weekday: Weekday, goes_in: Bool) {
 
 // Spells have no ids, since two that are alike can stand in for each other.
 pub fn Schedule.remove_spell(edit self, spell: Spell) {
+  claim every other: Spell {
+    @spells.count(it => it == other)
+      == max(old @spells.count(it => it == other) - Int(other == spell), 0)
+  }
+
   if @spells.find(spell) is some(position) { _ = @spells.remove(position) }
 }
 
 pub fn Schedule.add_spell(edit self, spell: Spell) {
+  claim is_permutation(@spells, old @spells + [spell])
+
   @spells.push(spell)
   @spells.sort_by(other => other.first)
 }
