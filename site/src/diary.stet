@@ -48,8 +48,6 @@ pub proof fn every_ticket_is_shown(days: Days, best: Plan, ticket: Ticket) {
   }
 
   spec position = position_of(ticket.first_day, diary)
-  prove days[0].date <= best.trips[0]
-    and best.trips[best.trips.size - 1] <= days[days.size - 1].date
   prove 0 <= position < days.size and diary[position].day.date == ticket.first_day
   prove diary[position].is_true_to(best)
 }

@@ -64,6 +64,8 @@ proof fn shadow(
       }
       :pass(term, _) => {
         end = problem.end_of_pass(trip, term.months)
+
+        // The shadow's pass lasts at least as long as the rival's.
         prove not is_needed(rival, ticket, end)
         needs_less(rival, trip, end, ticket, all)
         rides_stay_gone(rival, trip, end, lapsed, all)

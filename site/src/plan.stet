@@ -219,6 +219,8 @@ pub fn always_renewing(trips: Trips, tariff: Tariff, term: Term) -> Plan? {
     invariant done == trips.size or rank(first_day) <= rank(trips[done])
     invariant are_back_to_back(plan.tickets, term) and plan.tickets[0].first_day == trips[0]
     invariant pass == plan.tickets.size - 1 and plan.total == plan.tickets.size * fare.price()
+
+    // Each pass starts later than the last, so the total can't overflow.
     invariant plan.total <= rank(first_day) * fares.max_price
     invariant done == 0 or plan.tickets[pass].works_on(trips[done - 1])
 

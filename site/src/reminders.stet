@@ -27,8 +27,6 @@ pub proof fn each_lapse_has_one_reminder(days: Days, best: Plan, position: Size)
 
   spec runs = diary.stretches(entries)
   prove entries[position].is_true_to(best) and diary.position_of(date, entries) == position
-  prove position == 0 or entries[position - 1].is_true_to(best)
-  prove every entry in entries { (entry.pass is none) == (entry.pass?.fare.term() is none) }
   count_gaps(entries, runs, position, runs.size)
 }
 
@@ -62,6 +60,8 @@ pub proof fn a_gap_ends_when_it_says(days: Days, best: Plan, reminder: Reminder,
     prove gap.is_true_to(entries)
     prove entries[from].is_true_to(best) and entries[from].pass is none
     prove next_pass == days.size or entries[next_pass].is_true_to(best)
+
+    // No day of the gap has a pass, and the stretch after it starts with a day that does.
     prove to <= next_pass
     prove if position + 1 < runs.size {
       runs[position + 1].is_true_to(entries)
@@ -107,10 +107,6 @@ pub fn list(tickets: [Ticket], stretches: [Stretch]) -> List<Reminder> {
   var found = List<Reminder>()
   for position, stretch in stretches {
     invariant every reminder in found { reminder.fare is none }
-    invariant every date: Date {
-      found.count(it => it.fare is none and it.date == date)
-        == stretches[min(1, position)..position].count(it => it.term is none and it.first == date)
-    }
 
     if position == 0 or stretch.term is not none { continue }
     found.push(Reminder {
@@ -121,15 +117,10 @@ pub fn list(tickets: [Ticket], stretches: [Stretch]) -> List<Reminder> {
   }
 
   spec gaps = found
-  for done, ticket in tickets {
+  for ticket in tickets {
     invariant every date: Date {
       found.count(it => it.fare is none and it.date == date)
         == gaps.count(it => it.fare is none and it.date == date)
-    }
-
-    invariant every other: Ticket {
-      found.count(it => it.fare == other.fare and it.date == other.first_day)
-        == if other.fare is :single(_) { 0 } else { tickets[..done].count(it => it == other) }
     }
 
     if ticket.fare is :single(_) { continue }

@@ -45,7 +45,6 @@ fn spread(days: Days, is_wanted: fn(Day) -> Bool) -> List<Size> {
 
   var keyed = List<(Int, Size)>()
   for position, day in days {
-    invariant keyed.size <= position
     invariant every pair in keyed { pair.1 < position and is_wanted(days[pair.1]) }
     invariant every other, it in days {
       keyed.count(pair => pair.1 == other) == Int(other < position and is_wanted(it))

@@ -10,11 +10,7 @@ proof fn one_pass_at_a_time(passes: [Ticket], term: Term, day: Date, count: Int)
   claim passes[..count].count(pass => pass.works_on(day))
     == Int(rank(first) <= rank(day) < fares.expiry(last, term.months))
 
-  if count > 1 {
-    one_pass_at_a_time(passes, term, day, count - 1)
-    prove takes_over(passes[count - 2], passes[count - 1])
-    prove rank(last) >= fares.expiry(passes[count - 2].first_day, term.months)
-  }
+  if count > 1 { one_pass_at_a_time(passes, term, day, count - 1) }
 }
 
 proof fn renewing_is_tidy(habit: Plan, term: Term) {
@@ -23,10 +19,5 @@ proof fn renewing_is_tidy(habit: Plan, term: Term) {
 
   passes = habit.tickets
   one_pass_at_a_time(passes, term, habit.trips[0], passes.size)
-  prove every later in 1..passes.size {
-    passes_end_by(passes[..later], passes[later].first_day)
-  } by {
-    one_pass_at_a_time(passes, term, habit.trips[0], later)
-    prove takes_over(passes[later - 1], passes[later])
-  }
+  prove every later in 1..passes.size { passes_end_by(passes[..later], passes[later].first_day) }
 }

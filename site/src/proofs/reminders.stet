@@ -14,6 +14,5 @@ proof fn count_gaps(entries: Diary, runs: [Stretch], position: Size, count: Int)
   claim runs[1..count].count(it => it.term is none and it.first == date)
     == Int(lapses and position <= diary.position_of(runs[count - 1].last, entries))
 
-  prove runs[count - 1].is_true_to(entries) and diary.position_of(date, entries) == position
   if count > 1 { count_gaps(entries, runs, position, count - 1) }
 }
