@@ -21,6 +21,14 @@ test "the answer names the passes, the other tickets, the total and the saving" 
   expect total(tab) == "¥3,800 | for 58 trips"
 }
 
+test "someone who only travels at one end of the period isn't told to keep renewing" {
+  // Her only trips are in June, so renewing for three months would cost ¥7,000 or more.
+  var saved = spring()
+  saved.schedule.start = date(each("2027-04-01", "2027-06-01"))
+  saved.schedule.office_days = []
+  expect text_of(open_with(saved), ".ticket h2, .total") == "Buy one 1-month pass | ¥2,500"
+}
+
 test "the first visit shows an example in which passes pay some of the time" {
   tab = open_tab("/")
   expect text_of(tab, ".ticket h2").starts_with("Buy one 3-month pass")
