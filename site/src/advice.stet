@@ -1,6 +1,8 @@
 // The suggested plan, and how it compares with the habits that it would replace.
+import time
 import ./fares { Tariff, Term }
 import ./plan { Plan, Trips }
+import ./schedule { Days }
 import ./search
 
 pub data Renewal { term: Term, plan: Plan }
@@ -131,6 +133,17 @@ pub proof fn the_saving_is_real(trips: Trips, tariff: Tariff, term: Term) {
   claim if advise(trips, tariff) returns advice
       and plan.always_renewing(trips, tariff, term) returns some(renewing) {
     advice.saving() is some(saving) and 0 <= saving <= renewing.total - advice.plan.total
+  }
+}
+
+// The harm: the headline says to keep renewing, above a calendar on which her last pass runs out.
+pub proof fn keep_renewing_has_no_lapse(days: Days, tariff: Tariff, day: time.Date) {
+  spec trips = schedule.trips_in(days)
+
+  require trips.size > 0 and trips[0] <= day <= days[days.size - 1].date
+
+  claim if advise(trips, tariff) returns advice and advice.verdict is :always_renew(_) {
+    advice.plan.has_pass_for(day)
   }
 }
 

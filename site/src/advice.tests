@@ -1,5 +1,7 @@
+import ./drawn
 import ./fares { Bundle }
 import ./helpers { date, trips_on }
+import ./model
 
 const tariff = Tariff { single: 100, one_month: 250, three_months: 700 }
 const april = ["2027-04-01", "2027-04-01", "2027-04-30"].list()
@@ -27,6 +29,17 @@ test "singles win a tie with a pass or a bundle" {
 test "always renewing wins a tie with a plan that has gaps" {
   advice = advise(trips_on(april + ["2027-05-15"] + june), Tariff { ..tariff, three_months: 600 })
   expect advice.verdict == :always_renew(:three_months)
+}
+
+test "she's told to keep renewing just when a pass on every day of the period is cheapest" (
+  _seed: u32,
+) {
+  saved = drawn.commute(6)
+  (week, prices) = (saved.schedule, saved.prices.tariff())
+  advice = advise(schedule.trips_in(week.days()), prices)
+  without_a_gap = model.cheapest_renewal(week.start, week.last_day(), prices)
+  expect (advice.verdict is :always_renew(_))
+    == (without_a_gap == advice.plan.total and advice.plan.total < advice.singles.total)
 }
 
 test "there's no saving to report when no pass is on sale" {

@@ -122,9 +122,10 @@ test "for any commute, the total, the headline and the saving agree with the cal
     expect headline.contains("{months}-month pass") == is_bought
   }
 
-  renewal = model.cheapest_renewal(trips, tariff) else return
+  renewal = model.cheapest_renewal(trips[0], trips[trips.size - 1], tariff) else return
+  without_a_gap = model.cheapest_renewal(saved.schedule.start, saved.schedule.last_day(), tariff)
   expect headline.starts_with("Keep renewing")
-    == (renewal == cost and cost < trips.size * tariff.single)
+    == (without_a_gap == cost and cost < trips.size * tariff.single)
   expect text_of(tab, ".reason")
       .ends_with("That’s {yen(renewal - cost)} less than always renewing.")
     == (renewal > cost)

@@ -68,13 +68,13 @@ pub fn cost_of_following(reminders: [(Date, Text)], trips: [Date], tariff: Tarif
   cost
 }
 
-// The least that it costs to hold one kind of pass from the first trip to the last.
-pub fn cheapest_renewal(trips: [Date], tariff: Tariff) -> Int? {
+// The least that it costs to hold one kind of pass on every day from `first` to `last`.
+pub fn cheapest_renewal(first: Date, last: Date, tariff: Tariff) -> Int? {
   var totals = List<Int>()
   for (price, rides, months) in on_sale(tariff) {
     if rides != 999 { continue }
-    var total = 0, day = try trips.first()
-    while day <= trips[trips.size - 1] {
+    var total = 0, day = first
+    while day <= last {
       total += price
       day = last_day(day, months).plus_days(1) else panic("too late")
     }
