@@ -1,11 +1,17 @@
 // The suggested plan, and how it compares with the habits that it would replace.
-import time
-import ./fares { Tariff, Term }
+import time { Date }
+import ./fares { Period, Tariff, Term }
 import ./plan { Plan, Trips }
 import ./schedule { Days }
 import ./search
 
 pub data Renewal { term: Term, plan: Plan }
+
+// A renewal only runs from the first trip to the last. If that takes fewer passes than the whole
+// period would, it's cheap because of a gap at one end.
+pub fn Renewal.fills(self, period: Period) -> Bool {
+  @plan.tickets.size >= period.passes_needed(@term)
+}
 
 // The answer in brief. For `passes`, it has the term of each pass to buy, longest first.
 pub type Verdict = no_pass | passes(List<Term>) | always_renew(Term)
@@ -43,7 +49,7 @@ pub spec fn is_cheapest_renewal(renewal: Renewal?, trips: Trips, tariff: Tariff)
 pub data Advice { plan: Plan, verdict: Verdict, singles: Plan, renewal: Renewal? }
 
 // If singles or always renewing is as cheap as anything, that's suggested, since it's less bother.
-pub fn advise(trips: Trips, tariff: Tariff) -> Advice {
+pub fn advise(trips: Trips, tariff: Tariff, period: Period) -> Advice {
   // There's always an answer. The one recursion is no deeper than the number of trips.
   claim never panics except ["deep recursion"]
   claim terminates
@@ -77,7 +83,11 @@ pub fn advise(trips: Trips, tariff: Tariff) -> Advice {
   spec singles_tie = result.plan.total == trips.size * tariff.single
   spec renewal_ties = result.renewal?.plan.total == result.plan.total
   claim if singles_tie { result.plan == result.singles }
-  claim (result.verdict is :always_renew(_)) == (renewal_ties and not singles_tie)
+  claim if renewal_ties and not singles_tie { result.plan == result.renewal?.plan }
+
+  // She's only told to keep renewing if a gap at either end would save nothing either.
+  claim (result.verdict is :always_renew(_))
+    == (renewal_ties and not singles_tie and result.renewal?.fills(period) == true)
 
   singles = plan.singles_only(trips, tariff)
   renewal = cheapest_renewal(trips, tariff)
@@ -85,7 +95,13 @@ pub fn advise(trips: Trips, tariff: Tariff) -> Advice {
   if renewal is some(habit)
       and habit.plan.total < singles.total
       and habit.plan.total <= found.total {
-    return Advice { plan: habit.plan, verdict: :always_renew(habit.term), singles, renewal }
+    verdict = if habit.fills(period) {
+      Verdict.always_renew(habit.term)
+    } else {
+      verdict_on(habit.plan)
+    }
+
+    return Advice { plan: habit.plan, verdict, singles, renewal }
   }
 
   best = if singles.total <= found.total { singles } else { found }
@@ -129,21 +145,27 @@ pub fn Advice.saving(self) -> Int? {
 }
 
 // The harm: she's promised a saving that she wouldn't get, because some pass is cheaper to renew.
-pub proof fn the_saving_is_real(trips: Trips, tariff: Tariff, term: Term) {
-  claim if advise(trips, tariff) returns advice
+pub proof fn the_saving_is_real(trips: Trips, tariff: Tariff, period: Period, term: Term) {
+  claim if advise(trips, tariff, period) returns advice
       and plan.always_renewing(trips, tariff, term) returns some(renewing) {
     advice.saving() is some(saving) and 0 <= saving <= renewing.total - advice.plan.total
   }
 }
 
 // The harm: the headline says to keep renewing, above a calendar on which her last pass runs out.
-pub proof fn keep_renewing_has_no_lapse(days: Days, tariff: Tariff, day: time.Date) {
+pub proof fn keep_renewing_has_no_lapse(days: Days, tariff: Tariff, day: Date) {
   spec trips = schedule.trips_in(days)
 
   require trips.size > 0 and trips[0] <= day <= days[days.size - 1].date
 
-  claim if advise(trips, tariff) returns advice and advice.verdict is :always_renew(_) {
+  claim if advise(trips, tariff, schedule.period_of(days)) returns advice
+      and advice.verdict is :always_renew(_) {
     advice.plan.has_pass_for(day)
+  }
+
+  if advise(trips, tariff, schedule.period_of(days)) returns advice
+      and advice.verdict is :always_renew(term) {
+    plan.renewing_reaches(advice.plan, term, day)
   }
 }
 

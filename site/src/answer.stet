@@ -70,6 +70,9 @@ fn how_to_pay(best: Advice) -> Text {
 
 fn comparison(best: Advice) -> Text {
   saving = best.saving() else return ""
-  if saving == 0 { return "Always renewing would cost the same." }
+  if saving == 0 {
+    return "Renewing from your first trip to your last would cost the same."
+  }
+
   "That’s {yen(saving)} less than always renewing."
 }

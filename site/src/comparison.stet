@@ -63,6 +63,7 @@ pub view Comparison() {
 
   <section class="panel comparison" aria-labelledby="comparison-title">
     <h2 id="comparison-title"><Icon name={icons.scale}/>"Compared with always renewing"</h2>
+    <p class="muted">"Renewing is counted from your first trip to your last."</p>
     <data_table.Table table={@table} label="Ways to pay" cards={false} class="two-line-rows">
       view cell(way, field) {
         match field {

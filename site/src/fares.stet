@@ -106,6 +106,14 @@ pub fn renewal_day(first_day: Date, months: Months) -> Date {
   if same_day.day == first_day.day { same_day } else { months_after(same_day, 1).with_day(1) }
 }
 
+// The days that a plan is for, including any before its first trip or after its last.
+pub data Period { first: Date, last: Date }
+
+// How many passes it takes to hold one on every day of the period.
+pub fn Period.passes_needed(self, term: Term) -> Int {
+  (rank(@last) - rank(@first)) / (term.months * 31) + 1
+}
+
 inline fn months_after(day: Date, months: Int) -> Date {
   day.plus_months(months) else panic("the date is beyond the year 9999")
 }

@@ -197,6 +197,15 @@ pub proof fn renewing_has_no_gap_or_overlap(habit: Plan, term: Term, day: Date) 
   one_pass_at_a_time(habit.tickets, term, day, habit.tickets.size)
 }
 
+// Each renewal adds a whole term, so enough of them reach any day.
+pub proof fn renewing_reaches(habit: Plan, term: Term, day: Date) {
+  require habit.renews(term) and habit.trips.size > 0
+  require 0 <= rank(day) - rank(habit.trips[0]) < habit.tickets.size * term.months * 31
+  claim habit.has_pass_for(day)
+
+  one_pass_at_a_time(habit.tickets, term, day, habit.tickets.size)
+}
+
 // Buys a pass for the first trip, and renews it without a gap until the last trip has been made.
 // It's none if that pass isn't on sale.
 pub fn always_renewing(trips: Trips, tariff: Tariff, term: Term) -> Plan? {

@@ -86,5 +86,5 @@ test "a pass that only matches the singles isn't suggested, and the page says th
   tab = open_with(pages.june())
   enter(tab, "1-month pass", "1000")
   expect text_of(tab, ".ticket h2, .reason")
-    == "Don’t buy a pass | Pay with 10 singles. Always renewing would cost the same."
+    == "Don’t buy a pass | Pay with 10 singles. Renewing from your first trip to your last would cost the same."
 }

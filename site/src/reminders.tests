@@ -51,7 +51,7 @@ fn events(file: Str) -> List<(Date, Text)> {
 test "someone who does just what the calendar file says pays the plan's total" (_seed: u32) {
   saved = drawn.commute(12)
   (days, tariff) = (saved.schedule.days(), saved.prices.tariff())
-  best = advice.advise(schedule.trips_in(days), tariff).plan
+  best = advice.advise(schedule.trips_in(days), tariff, schedule.period_of(days)).plan
   file = calendar_file(list(best.tickets, diary.stretches(diary.entries(days, best))), Clock.now())
   expect model.cost_of_following(events(file), best.trips, tariff) == best.total
 

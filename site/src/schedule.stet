@@ -1,6 +1,6 @@
 // When the commuter travels: her usual week, and all that interrupts it.
 import time { Date }
-import ./fares { Months, rank }
+import ./fares { Months, Period, rank }
 import ./holidays
 import ./plan { Trips }
 
@@ -60,6 +60,10 @@ pub type Days = List<Day>
     and every position in 0..it.size {
       it[position].date.day_number() == it[0].date.day_number() + position
     }
+
+pub fn period_of(days: Days) -> Period {
+  Period { first: days[0].date, last: days[days.size - 1].date }
+}
 
 // Which days have trips. A day that she set by hand overrules holidays and time off, and those
 // overrule both a busy spell and her usual week.

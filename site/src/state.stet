@@ -7,7 +7,7 @@ import ./advice
 import ./commute { Commute }
 import ./diary
 import ./reminders
-import ./schedule { trips_in }
+import ./schedule { period_of, trips_in }
 
 var today = locale.local_date(Clock.now()) else time.date(Clock.now())
 
@@ -24,7 +24,7 @@ pub live prices = @saved.value.prices
 pub live tariff = @prices.tariff()
 pub live days = @schedule.days()
 pub live trips = trips_in(@days)
-pub live best = advice.advise(@trips, @tariff)
+pub live best = advice.advise(@trips, @tariff, period_of(@days))
 pub live entries = diary.entries(@days, @best.plan)
 pub live to_do = reminders.list(@best.plan.tickets, diary.stretches(@entries))
 

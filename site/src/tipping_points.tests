@@ -52,7 +52,10 @@ test "someone who goes in every weekday is still told when trips in her time off
   office_days = Weekday.all[..5].list()
   days = Schedule { start: date("2027-05-01"), months: 2, office_days, spells: [away] }.days()
   found = outlook_for(days, Tariff { single: 100, one_month: 1500 })
-  expect found.choices.free_weekdays == 0 and found.renewal_point()?.extra_days == 0
-  expect found.at(0).verdict == :always_renew(:one_month)
-  expect found.change_above()?.verdict == :passes([:one_month])
+  expect found.choices.free_weekdays == 0 and found.at(0).verdict == :passes([:one_month])
+  change = found.change_above() else panic("a pass pays in the end")
+  expect change.verdict == :always_renew(:one_month) and found.renewal_point() == change
+
+  // Eight days in May cost more than a pass. The 31st is free, as June's pass can start on it.
+  expect found.choices.to_add[..change.extra_days].count(position => position < 30) == 8
 }

@@ -9,6 +9,7 @@ proof fn one_pass_at_a_time(passes: [Ticket], term: Term, day: Date, count: Int)
   claim every pass in passes[..count] { rank(first) <= rank(pass.first_day) <= rank(last) }
   claim passes[..count].count(pass => pass.works_on(day))
     == Int(rank(first) <= rank(day) < fares.expiry(last, term.months))
+  claim rank(last) >= rank(first) + (count - 1) * term.months * 31
 
   if count > 1 { one_pass_at_a_time(passes, term, day, count - 1) }
 }
