@@ -1,3 +1,4 @@
+import json
 import test_tabs { open_blank_tab, open_tab }
 import ./pages { day, open_with, spring, text_of, total }
 
@@ -23,6 +24,18 @@ test "two tabs share one commute, and neither undoes the other's work" {
   second.click(day("2027-04-08"))
   expect total(first) == "¥4,200 | for 62 trips" and total(second) == total(first)
   expect first.is_disabled("Undo") and second.is_enabled("Undo")
+}
+
+test "Undo spares what another tab saved, even if this one hasn't heard of it yet" {
+  tab = open_with(spring())
+  tab.click(day("2027-04-07"))
+  var theirs = spring()
+  theirs.prices.single = 200
+  tab.store(:local, "commute", json.encode(theirs), is_heard: false)
+  if each(false, true) { tab.click(day("2027-04-08")) }
+  tab.click("Undo")
+  tab.reload()
+  expect tab.value("Single ride") == "200"
 }
 
 test "saved text that can't be read gives way to the example" {
