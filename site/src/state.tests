@@ -1,5 +1,7 @@
 import json
-import test_tabs { open_blank_tab, open_tab }
+import test_tabs { BrowserTab, open_blank_tab, open_tab }
+import ./commute { Commute }
+import ./fares
 import ./pages { day, open_with, spring, text_of, total }
 
 with test_tabs
@@ -36,6 +38,37 @@ test "Undo spares what another tab saved, even if this one hasn't heard of it ye
   tab.click("Undo")
   tab.reload()
   expect tab.value("Single ride") == "200"
+}
+
+type Step = click_day | type_digit | type_letter | undo | redo | other_tab_saves(is_heard: Bool)
+
+fn stored(tab: BrowserTab) -> Commute {
+  json.try_decode<Commute>(tab.stored(:local, "commute") else "") else panic("it should be saved")
+}
+
+// Only the other tab sets the single fare, so it should always be what that tab last saved.
+test "nothing that's done in one tab erases what another has saved" (steps: List<Step>) {
+  set_time_limit(120s)
+
+  tab = open_with(pages.june())
+  var single: fares.Price = 100
+  for step in steps[..min(steps.size, 12)] {
+    match step {
+      :click_day => tab.click(day("2027-06-02"))
+      :type_digit => tab.press_in("1-month pass", "1")
+      :type_letter => tab.press_in("1-month pass", "x")
+      :undo => if tab.is_enabled("Undo") { tab.click("Undo") }
+      :redo => if tab.is_enabled("Redo") { tab.click("Redo") }
+      :other_tab_saves(is_heard) => {
+        single += 1
+        var theirs = stored(tab)
+        theirs.prices.single = single
+        tab.store(:local, "commute", json.encode(theirs), is_heard: is_heard)
+      }
+    }
+
+    expect stored(tab).prices.single == single
+  }
 }
 
 test "saved text that can't be read gives way to the example" {
