@@ -34,6 +34,7 @@ pub live can_undo =
 pub live can_redo = @history.can_redo()
 
 pub fn change(make_change: pure fn(edit Commute)) {
+  catch_up()
   before = copy @saved.value
   @saved.change(make_change)
   if @before_typing is none { record(before) }
@@ -46,6 +47,7 @@ fn record(before: Commute) {
 pub fn begin_typing() { @before_typing = @saved.value }
 
 pub fn take_back_typing() {
+  catch_up()
   if @before_typing is some(before) and before != @saved.value { @saved.set(before) }
 }
 
@@ -59,13 +61,18 @@ fn forget_history() {
   if @before_typing is not none { begin_typing() }
 }
 
+// Another tab may have saved something that this one hasn't heard of, so each save starts here.
+fn catch_up() { @saved.read_again() }
+
 pub fn undo_change() {
+  catch_up()
   end_typing()
   var current = copy @saved.value
   if @history.undo(edit current) { @saved.set(current) }
 }
 
 pub fn redo_change() {
+  catch_up()
   end_typing()
   var current = copy @saved.value
   if @history.redo(edit current) { @saved.set(current) }

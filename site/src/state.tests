@@ -84,4 +84,6 @@ test "the page still works when nothing can be saved" {
   tab.click(day("2027-04-07"))
   tab.click(day("2027-04-08"))
   expect total(tab) == "¥4,200 | for 62 trips"
+  tab.click("Undo")
+  expect total(tab) == "¥4,000 | for 60 trips"
 }
