@@ -69,6 +69,14 @@ test "each ticket says how many singles it's worth, rounded up" {
     == "One way | Breaks even at 25 trips | Breaks even at 70 trips | Breaks even at 130 trips | Breaks even at 10 trips"
 }
 
+test "a bundle that costs more than its rides would never breaks even" {
+  tab = open_with(spring())
+  enter(tab, "Ride bundle", "1000")
+  expect text_of(tab, ".price.bundle small") == "Breaks even at 10 trips"
+  enter(tab, "Ride bundle", "1001")
+  expect text_of(tab, ".price.bundle small") == "Never breaks even"
+}
+
 test "the page follows each key, and one Undo takes back the whole price" {
   tab = open_with(spring())
   tab.type("1-month pass", "2")
