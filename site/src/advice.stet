@@ -1,6 +1,6 @@
 // The suggested plan, and how it compares with the habits that it would replace.
 import time { Date }
-import ./fares { Period, Tariff, Term }
+import ./fares { Fare, Period, Tariff, Term }
 import ./plan { Plan, Trips }
 import ./schedule { Days }
 import ./search
@@ -174,4 +174,17 @@ pub fn singles_to_reach(amount: Int, single: fares.Price) -> Int {
   claim (result - 1) * single < amount <= result * single
 
   amount.ceil_div(single)
+}
+
+// The fewest trips on one ticket that would cost as much in singles. It's none if the ticket runs
+// out before then.
+pub fn break_even(fare: Fare, single: fares.Price) -> Int? {
+  claim if result is some(fewest) { fare.allows(fewest) }
+  claim every trips: Int {
+    if fare.allows(trips) {
+      (trips * single >= fare.price()) == (result is some(fewest) and trips >= fewest)
+    }
+  }
+
+  singles_to_reach(fare.price(), single)
 }

@@ -31,6 +31,15 @@ pub fn Fare.term(self) -> Term? {
   if self is :pass(term, _) { term } else { none }
 }
 
+// Whether one ticket is good for this many trips.
+pub fn Fare.allows(self, trips: Int) -> Bool {
+  match self {
+    :single(_) => trips <= 1
+    :bundle(bundle) => trips <= bundle.rides
+    :pass(_, _) => true
+  }
+}
+
 // The prices on one route. Anything but a single fare may not be on sale.
 pub data Tariff {
   single: Price,
@@ -140,15 +149,6 @@ pub fn Ticket.last_day(self) -> Date {
     :single(_) => @first_day
     :bundle(bundle) => last_day_of(@first_day, bundle.months)
     :pass(term, _) => last_day_of(@first_day, term.months)
-  }
-}
-
-// Whether one ticket is good for this many trips.
-pub fn Ticket.allows(self, trips: Int) -> Bool {
-  match @fare {
-    :single(_) => trips <= 1
-    :bundle(bundle) => trips <= bundle.rides
-    :pass(_, _) => true
   }
 }
 

@@ -30,11 +30,11 @@ test "a bundle works from its first day to its last, for as many rides as it has
   ticket = Ticket { fare, first_day: date("2027-04-15") }
   expect ticket.works_on(date("2027-04-15")) and ticket.works_on(date("2027-07-14"))
   expect not ticket.works_on(date("2027-04-14")) and not ticket.works_on(date("2027-07-15"))
-  expect ticket.allows(11) and not ticket.allows(12)
+  expect ticket.fare.allows(11) and not ticket.fare.allows(12)
 }
 
 test "a single fare is for one trip on one day" {
   ticket = Ticket { fare: :single(480), first_day: date("2027-04-15") }
   expect ticket.works_on(date("2027-04-15")) and not ticket.works_on(date("2027-04-16"))
-  expect ticket.allows(1) and not ticket.allows(2)
+  expect ticket.fare.allows(1) and not ticket.fare.allows(2)
 }

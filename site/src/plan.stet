@@ -25,7 +25,7 @@ pub type Plan {
     ticket < @tickets.size and @tickets[ticket].works_on(@trips[trip])
   }
   // No ticket is used for more rides than it has.
-  claim every position, ticket in @tickets { ticket.allows(uses(@paid_with, position)) }
+  claim every position, ticket in @tickets { ticket.fare.allows(uses(@paid_with, position)) }
   // Every ticket is bought at the railway's price, and counted once.
   claim every ticket in @tickets { @tariff.sells(ticket.fare) }
   claim @total == @tickets.sum(ticket => ticket.fare.price())
@@ -110,7 +110,7 @@ pub fn Plan.buy(edit self, fare: Fare, first_day: Date) -> Size {
 
 pub fn Plan.ride(edit self, day: Date, ticket: Size) {
   proved require ticket < @tickets.size and @tickets[ticket].works_on(day)
-  proved require @tickets[ticket].allows(uses(@paid_with, ticket) + 1)
+  proved require @tickets[ticket].fare.allows(uses(@paid_with, ticket) + 1)
 
   @trips.push(day)
   @paid_with.push(ticket)
@@ -122,7 +122,7 @@ pub fn Plan.buy_for(edit self, fare: Fare, days: [Date]) {
   proved require days.size > 0
   claim never panics
   spec ticket = Ticket { fare, first_day: days[0] }
-  proved require ticket.allows(days.size) and every day in days { ticket.works_on(day) }
+  proved require ticket.fare.allows(days.size) and every day in days { ticket.works_on(day) }
   claim @trips == old @trips + days and @tickets == old @tickets + [ticket]
   claim @total == old @total + fare.price() and @tariff == old @tariff
   claim uses(@paid_with, old @tickets.size) == days.size

@@ -2,7 +2,7 @@
 import icons { Icon }
 import ./advice
 import ./colors
-import ./fares { Price, Term, max_price, max_rides }
+import ./fares { Fare, Price, Term, max_price, max_rides }
 import ./number_field { Limits, NumberField }
 import ./state
 import ./wording
@@ -13,7 +13,7 @@ pub view PriceForm() {
     <PriceRow
       label="Single ride"
       color="single"
-      price={state.prices.single}
+      fare={Fare.single(state.prices.single)}
       is_optional={false}
       on.enter={if value is some(price) { state.change(it => it.prices.single = price) }}
     />
@@ -21,14 +21,14 @@ pub view PriceForm() {
       <PriceRow
         label={wording.pass_name(term)}
         color={colors.of_pass(term)}
-        price={state.tariff.pass_price(term)}
+        fare={state.tariff.pass_price(term).map(price => Fare.pass(term, price))}
         on.enter={state.change(it => it.prices.set_pass(term, value))}
       />
     }
     <PriceRow
       label="Ride bundle"
       color="bundle"
-      price={state.prices.bundle}
+      fare={state.tariff.bundle.map(bundle => Fare.bundle(bundle))}
       on.enter={state.change(it => it.prices.bundle = value)}
     />
     if state.prices.bundle is not none { <BundleTerms/> }
@@ -36,25 +36,19 @@ pub view PriceForm() {
   </section>
 }
 
-view PriceRow(
-  label: Str,
-  color: Literal,
-  price: Price?,
-  is_optional: Bool = true,
-  on.enter: Price?,
-) {
+view PriceRow(label: Str, color: Literal, fare: Fare?, is_optional: Bool = true, on.enter: Price?) {
   <label class="price {color}">
     <span>
       {label}
       <small>
-        if is_optional { "{break_even(price, state.prices.single)}" } else { "One way" }
+        if is_optional { "{break_even(fare, state.prices.single)}" } else { "One way" }
       </small>
     </span>
     <span class="input">
       <span>"¥"</span>
       <NumberField
         label={label}
-        number={price}
+        number={fare?.price()}
         limits={Limits { least: 1, most: max_price, may_be_blank: is_optional }}
         on.enter={on.enter(value.map(amount => Price(amount)))}
       />
@@ -62,9 +56,10 @@ view PriceRow(
   </label>
 }
 
-fn break_even(price: Price?, single: Price) -> Text {
-  amount = price else return "Not sold"
-  "Breaks even at {advice.singles_to_reach(amount, single).with_noun("trip", "trips")}"
+fn break_even(fare: Fare?, single: Price) -> Text {
+  on_sale = fare else return "Not sold"
+  trips = advice.break_even(on_sale, single) else return "Never breaks even"
+  "Breaks even at {trips.with_noun("trip", "trips")}"
 }
 
 view BundleTerms() {
