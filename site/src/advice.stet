@@ -186,5 +186,6 @@ pub fn break_even(fare: Fare, single: fares.Price) -> Int? {
     }
   }
 
-  singles_to_reach(fare.price(), single)
+  trips = singles_to_reach(fare.price(), single)
+  if fare.allows(trips) { trips } else { none }
 }
