@@ -8,6 +8,24 @@ test "the page says how many surprise trips the saving would pay for" {
     == "If you buy the tickets in your plan anyway, it takes 32 surprise trips on days without a pass, at ¥100 each, to use up the ¥3,200 that you save over always renewing."
 }
 
+test "a bundle's spare rides may pay for surprise trips, so their number is only the least" {
+  // Two rides are spare, so in April it would take 38.
+  var saved = spring()
+  saved.prices.bundle_rides = 16
+  expect text_of(open_with(saved), ".margin b") == "at least 36 surprise trips"
+}
+
+test "surprise trips can't use up the saving of a plan that has no gap" {
+  var saved = june()
+  saved.schedule.months = 4
+  saved.schedule.office_days = [:monday, :tuesday, :wednesday, :thursday, :friday]
+  (saved.prices.one_month, saved.prices.three_months) = (2500, 7000)
+  tab = open_with(saved)
+  expect text_of(tab, ".reason")
+    == "You need no other tickets. That’s ¥500 less than always renewing."
+  expect tab.count(css(".day.gap")) == 0 and tab.count(css(".margin")) == 0
+}
+
 test "the page says how many extra trips would make a pass pay, and follows a change" {
   tab = open_with(june())
   wait(1s)
