@@ -1,6 +1,5 @@
 // How many extra trips would change the answer.
 import icons { Icon }
-import ./advice
 import ./explorer { Explorer }
 import ./outlook
 import ./state
@@ -34,11 +33,9 @@ pub view Tipping() {
 
 view Margin() {
   saving = state.best.saving() else return
-
-  if saving == 0 { return }
-
+  fewest = state.best.surprise_trips() else return
   single = state.prices.single
-  count = advice.singles_to_reach(saving, single).with_noun("surprise trip", "surprise trips")
+  count = fewest.with_noun("surprise trip", "surprise trips")
 
   <p class="margin">
     "If you buy the tickets in your plan anyway, it takes " <b>{count}</b>
