@@ -176,10 +176,12 @@ pub fn singles_to_reach(amount: Int, single: fares.Price) -> Int {
   amount.ceil_div(single)
 }
 
-// The fewest unplanned trips that could use up the saving, or none if there's no saving to lose.
+// The fewest unplanned trips that could use up the saving. It may take more, if a bundle has rides
+// to spare. It's none if there's no saving, or no gap in which she'd pay and a renewer wouldn't.
 pub fn Advice.surprise_trips(self) -> Int? {
   saving = try @saving()
-  if saving == 0 { none } else { singles_to_reach(saving, @plan.tariff.single) }
+  if saving == 0 or not @plan.has_gap() { return none }
+  singles_to_reach(saving, @plan.tariff.single)
 }
 
 // The fewest trips on one ticket that would cost as much in singles. It's none if the ticket runs

@@ -73,6 +73,13 @@ pub spec fn Plan.has_pass_for(self, day: Date) -> Bool {
   any ticket in @tickets { ticket.is_pass_for(day) }
 }
 
+// Whether some day from the first trip to the last has no pass.
+pub fn Plan.has_gap(self) -> Bool {
+  first = @trips.first() else return false
+  passes = @tickets.filter(ticket => ticket.fare is :pass(_, _))
+  first.through(@trips[@trips.size - 1]).any(day => not passes.any(pass => pass.works_on(day)))
+}
+
 // Nothing is bought before the first trip or after the last, where the calendar might not show it,
 // and no pass starts until those before it have run out.
 pub spec fn Plan.is_tidy(self) -> Bool {

@@ -38,7 +38,7 @@ view Margin() {
   count = fewest.with_noun("surprise trip", "surprise trips")
 
   <p class="margin">
-    "If you buy the tickets in your plan anyway, it takes " <b>{count}</b>
+    "If you buy the tickets in your plan anyway, it takes " <b>"at least {count}"</b>
     " on days without a pass, at {yen(single)} each, to use up the {yen(saving)} that you save over always renewing."
   </p>
 }

@@ -5,7 +5,7 @@ with test_tabs
 
 test "the page says how many surprise trips the saving would pay for" {
   expect text_of(open_with(spring()), ".margin")
-    == "If you buy the tickets in your plan anyway, it takes 32 surprise trips on days without a pass, at ¥100 each, to use up the ¥3,200 that you save over always renewing."
+    == "If you buy the tickets in your plan anyway, it takes at least 32 surprise trips on days without a pass, at ¥100 each, to use up the ¥3,200 that you save over always renewing."
 }
 
 test "a bundle's spare rides may pay for surprise trips, so their number is only the least" {
