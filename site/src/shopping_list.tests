@@ -27,6 +27,17 @@ test "a run of singles is one line" {
   expect cells(open_with(june())) == "10 singles | 1 Jun – 29 Jun 2027 | 10 trips | ¥1,000"
 }
 
+test "a reminder that's still in the plan has the same id in the next download" {
+  tab = open_with(spring())
+  tab.click("Download reminders")
+  tab.click("Thursday")
+  tab.click("Download reminders")
+  [before, after] = tab.downloads()
+      .map(file => file.text().lines().filter(line => line.starts_with("UID:20270601")).join(" "))
+    else panic("there should be two files")
+  expect not before.is_empty() and after == before
+}
+
 test "the reminders download as a calendar file, unless there are none" {
   tab = open_with(june())
   expect tab.is_disabled("Download reminders")
