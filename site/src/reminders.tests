@@ -1,4 +1,5 @@
 import ./advice
+import ./commute { Commute }
 import ./drawn
 import ./fares { Bundle }
 import ./helpers { date }
@@ -59,4 +60,33 @@ test "someone who does just what the calendar file says pays the plan's total" (
   ids = file.split_text("\r\n").list().filter(line => line.starts_with("UID:"))
   expect Set.of(ids).size == events(file).size
   expect file.split_text("\r\n").list().all(line => line.size <= 75)
+}
+
+fn file_for(saved: Commute) -> Text {
+  days = saved.schedule.days()
+  best =
+    advice.advise(schedule.trips_in(days), saved.prices.tariff(), schedule.period_of(days)).plan
+  calendar_file(list(best.tickets, diary.stretches(diary.entries(days, best))), Clock.now())
+}
+
+test "after importing a changed plan, no day says the same thing twice, or two things about a pass" (
+  _seed: u32,
+  weekday: schedule.Weekday,
+) {
+  var saved = drawn.commute(6)
+  before = file_for(saved)
+  saved.schedule.set_office_day(weekday, not saved.schedule.office_days.has(weekday))
+  after = file_for(saved)
+
+  var calendar_app = Map<Text, (Date, Text)>()
+  for file in [before, after] {
+    ids = file.lines().filter(line => line.starts_with("UID:"))
+    for position, event in events(file) { calendar_app[ids[position]] = event }
+  }
+
+  for (day, text) in events(after) {
+    alike = calendar_app.values()
+      .filter(it => it.0 == day and it.1.ends_with("bundle") == text.ends_with("bundle"))
+    expect alike == [(day, text)]
+  }
 }
