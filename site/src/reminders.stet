@@ -144,11 +144,15 @@ pub fn calendar_file(reminders: [Reminder], now: Moment) -> Text {
     "VERSION:2.0",
     "PRODID:-//Commuter Pass or Single Fares//EN",
   ]
-  for position, reminder in reminders {
+  for reminder in reminders {
     date = "{reminder.date}".replace("-", "")
+
+    // A day has at most one reminder about a bundle and one about a pass. With these ids, a later
+    // download replaces them in her calendar app.
+    subject = if reminder.fare is some(:bundle(_)) { "bundle" } else { "pass" }
     lines.extend([
       "BEGIN:VEVENT",
-      "UID:{date}-{position}-commuter-pass",
+      "UID:{date}-{subject}-commuter-pass",
       "DTSTAMP:{stamp}Z",
       "DTSTART;VALUE=DATE:{date}",
       "SUMMARY:Commute: {reminder.text.replace(",", "\\,")}",

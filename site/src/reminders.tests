@@ -13,7 +13,7 @@ test "a reminder is an all-day event, with its comma escaped" {
     "VERSION:2.0",
     "PRODID:-//Commuter Pass or Single Fares//EN",
     "BEGIN:VEVENT",
-    "UID:20270505-0-commuter-pass",
+    "UID:20270505-pass-commuter-pass",
     "DTSTAMP:20270109T020304Z",
     "DTSTART;VALUE=DATE:20270505",
     "SUMMARY:Commute: Leave a gap\\, and renew on 1 Jun",
@@ -49,24 +49,24 @@ fn events(file: Str) -> List<(Date, Text)> {
   List.filled_by(days.size, position => (days[position], words[position]))
 }
 
+fn file_for(saved: Commute) -> Text {
+  days = saved.schedule.days()
+  best =
+    advice.advise(schedule.trips_in(days), saved.prices.tariff(), schedule.period_of(days)).plan
+  calendar_file(list(best.tickets, diary.stretches(diary.entries(days, best))), Clock.now())
+}
+
 test "someone who does just what the calendar file says pays the plan's total" (_seed: u32) {
   saved = drawn.commute(12)
   (days, tariff) = (saved.schedule.days(), saved.prices.tariff())
   best = advice.advise(schedule.trips_in(days), tariff, schedule.period_of(days)).plan
-  file = calendar_file(list(best.tickets, diary.stretches(diary.entries(days, best))), Clock.now())
+  file = file_for(saved)
   expect model.cost_of_following(events(file), best.trips, tariff) == best.total
 
   // A calendar app keeps one event for each id, and RFC 5545 limits a line to 75 bytes.
   ids = file.split_text("\r\n").list().filter(line => line.starts_with("UID:"))
   expect Set.of(ids).size == events(file).size
   expect file.split_text("\r\n").list().all(line => line.size <= 75)
-}
-
-fn file_for(saved: Commute) -> Text {
-  days = saved.schedule.days()
-  best =
-    advice.advise(schedule.trips_in(days), saved.prices.tariff(), schedule.period_of(days)).plan
-  calendar_file(list(best.tickets, diary.stretches(diary.entries(days, best))), Clock.now())
 }
 
 test "after importing a changed plan, no day says the same thing twice, or two things about a pass" (
