@@ -58,6 +58,16 @@ test "a spell can be edited, and Escape leaves it as it was" {
   expect total(tab) == "¥2,700 | for 30 trips" and tab.count(css(".spell")) == 1
 }
 
+test "a stray click beside the dialog loses nothing that's been typed" {
+  tab = open_with(spring())
+  tab.click(each("Add time off", "Edit Audit"))
+  tab.type("Name", "Hokkaido")
+  tab.point_at(css("dialog"), -30.0, 30.0)
+  tab.pointer_down()
+  tab.pointer_up()
+  expect tab.count(role(:dialog)) == 1 and tab.value("Name") == "Hokkaido"
+}
+
 test "a spell that another tab removes while it's being edited is still saved" {
   tab = open_with(spring())
   tab.click("Edit Audit")
