@@ -37,7 +37,8 @@ pub view SpellDialog(kind: SpellKind, original: Spell?, on.close) {
     on.close()
   }
 
-  <dialog.Dialog aria-labelledby="spell-title" on.close={on.close()}>
+  // A click outside would close a plain Dialog, and lose what she has typed.
+  <dialog.AlertDialog role="dialog" aria-labelledby="spell-title" on.close={on.close()}>
     <form on.submit={save()} on.input={@problem = ""}>
       <h2 id="spell-title">{kind.label}</h2>
       <p class="muted">{meaning(kind)}</p>
@@ -53,7 +54,7 @@ pub view SpellDialog(kind: SpellKind, original: Spell?, on.close) {
         <button class="primary">"Save"</button>
       </footer>
     </form>
-  </dialog.Dialog>
+  </dialog.AlertDialog>
 }
 
 table meaning(kind: SpellKind) -> Str {
