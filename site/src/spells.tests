@@ -24,6 +24,18 @@ test "time off takes away its trips, and is listed in date order" {
   expect tab.is_visible("Edit Time off") and tab.count(role(:dialog)) == 0
 }
 
+test "a spell leaves the days that were changed by hand, and its dialog says so" {
+  (add, changed, trips) =
+    each(("Add time off", "2027-04-07", 60), ("Add a busy spell", "2027-04-06", 56))
+  tab = open_with(spring())
+  tab.click(day(changed))
+  tab.click(add)
+  expect tab.has_text(role(:dialog), "days that you’ve changed on the calendar")
+  tab.type("First day", changed)
+  tab.click("Save")
+  expect text_of(tab, ".trips") == "for {trips} trips" and tab.count(css(".spell")) == 2
+}
+
 test "a busy spell with no last day is one day long" {
   tab = open_with(spring())
   tab.click("Add a busy spell")
