@@ -58,8 +58,8 @@ pub view SpellDialog(kind: SpellKind, original: Spell?, on.close) {
 }
 
 table meaning(kind: SpellKind) -> Str {
-  :time_off => "You won’t travel on any of these days."
-  :busy     => "You’ll go in every Monday to Friday, apart from holidays and time off."
+  :time_off => "You won’t travel, apart from days that you’ve changed on the calendar."
+  :busy     => "You’ll go in every Monday to Friday, apart from holidays, time off and days that you’ve changed on the calendar."
 }
 
 fn store(spell: Spell, original: Spell?) {
