@@ -1,4 +1,4 @@
-import test_tabs { css }
+import test_tabs { css, role, wait }
 import ./pages { open_with, spring, text_of }
 
 with test_tabs
@@ -25,6 +25,18 @@ test "the plan's line is drawn to scale" {
   pass = tab.bounding_box(css("tr:has(.chosen) .stretch.one_month"))
   expect (pass.width / whole.width * 91.0).round() == 30.0
   expect ((pass.x - whole.x) / whole.width * 91.0).round() == 61.0
+}
+
+test "the dates of each way's passes can be read with the keyboard alone" {
+  tab = open_with(spring())
+  tab.focus("Total")
+  for _ in 0..4 { tab.press("tab") }
+
+  wait(1s)
+  expect tab.texts(role(:tooltip)) == [
+    "No pass, 1 Apr – 5 Apr 2027, 0 trips 1-month pass, 6 Apr – 5 May 2027, 8 trips"
+      + " 1-month pass, 6 May – 5 Jun 2027, 14 trips 1-month pass, 6 Jun – 30 Jun 2027, 36 trips",
+  ]
 }
 
 test "a pass that isn't sold has no row, and with no trips every way is free" {
