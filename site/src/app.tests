@@ -37,6 +37,13 @@ test "the first visit shows an example in which passes pay some of the time" {
   expect tab.count(css(".example")) == 0
 }
 
+test "every tooltip belongs to something that the keyboard can reach" {
+  tab = open_tab("/")
+  reachable = ":is(button, [tabindex='0'])[data-tip]"
+  expect tab.count(css(reachable)) > 0
+  expect tab.count(css("[data-tip]:not({reachable}, {reachable} *)")) == 0
+}
+
 test "the page fits a small phone, even at the highest prices" {
   var saved = spring()
   saved.prices = commute.Prices {
