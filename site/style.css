@@ -61,6 +61,8 @@ body { background: var(--paper); }
 .pair { display: grid; grid-template-columns: minmax(0, 1.2fr) minmax(0, 1fr); gap: 0.6rem; }
 .pair :is(input, select) { width: 100%; min-width: 0; }
 
+[role="tooltip"] { max-width: min(26rem, 90vw); white-space: pre-line; }
+
 /* Each kind of ticket has one color throughout the page, and gives it to whatever is inside. */
 .single { --fare: light-dark(#c2386b, #f58ab0); }
 .bundle { --fare: light-dark(#b06500, #f2b24c); }

@@ -6,8 +6,10 @@ import ./wording
 
 pub view PlanLine(entries: Diary) {
   live stretches = diary.stretches(entries)
+  live descriptions = @stretches.map(describe)
 
-  <div class="line" role="img" aria-label={@stretches.map(describe).join(". ")}>
+  // The mouse can ask about one stretch, and the keyboard gets them all at once.
+  <div class="line" role="img" tabindex="0" aria-label={@descriptions.join(". ")} data-tip={@descriptions.join("\n")}>
     for stretch in @stretches {
       <span
         class="stretch {colors.of_pass(stretch.term)}"
