@@ -9,7 +9,13 @@ pub view PlanLine(entries: Diary) {
   live descriptions = @stretches.map(describe)
 
   // The mouse can ask about one stretch, and the keyboard gets them all at once.
-  <div class="line" role="img" tabindex="0" aria-label={@descriptions.join(". ")} data-tip={@descriptions.join("\n")}>
+  <div
+    class="line"
+    role="img"
+    tabindex="0"
+    aria-label={@descriptions.join(". ")}
+    data-tip={@descriptions.join("\n")}
+  >
     for stretch in @stretches {
       <span
         class="stretch {colors.of_pass(stretch.term)}"

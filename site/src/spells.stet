@@ -56,7 +56,12 @@ pub view Spells() {
 
 view SpellRow(spell: Spell, on.open) {
   <li class="spell">
-    <button class="plain" aria-label="Edit {spell.name}" data-tip={spell.kind.label} on.click={on.open()}>
+    <button
+      class="plain"
+      aria-label="Edit {spell.name}"
+      data-tip={spell.kind.label}
+      on.click={on.open()}
+    >
       <span class="kind" class.away={spell.kind is :time_off}>
         <Icon name={if spell.kind is :busy { icons.building_2 } else { icons.tree_palm }}/>
       </span>
