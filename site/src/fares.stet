@@ -152,6 +152,32 @@ pub fn Ticket.last_day(self) -> Date {
   }
 }
 
+// The harm: she's sold a new ticket while her old one would still work. The claims on a plan only
+// say that no ticket lasts too long, and "cheapest" takes `works_on` on trust.
+pub proof fn a_ticket_lasts_its_whole_term(ticket: Ticket, day: Date) {
+  require ticket.first_day <= day
+
+  spec bought = ticket.first_day
+  spec months_on = (day.year - bought.year) * 12 + day.month - bought.month
+  spec months = match ticket.fare {
+    :single(_) => 0
+    :bundle(bundle) => bundle.months
+    :pass(:one_month, _) => 1
+    :pass(:three_months, _) => 3
+    :pass(:six_months, _) => 6
+  }
+
+  claim if day == bought or months_on < months or (months_on == months and day.day < bought.day) {
+    ticket.works_on(day)
+  }
+}
+
+// Nor is she sold one while her old one has rides left.
+pub proof fn a_ticket_has_all_its_rides(fare: Fare, trips: Int) {
+  claim if fare is :bundle(bundle) and trips <= bundle.rides { fare.allows(trips) }
+  claim if fare is :pass(_, _) or trips <= 1 { fare.allows(trips) }
+}
+
 // Ranks put dates in the calendar's order, so a claim about ranks is a claim about dates.
 pub proof fn ranks_are_in_order(a: Date, b: Date) {
   claim (rank(a) < rank(b)) == ((a.year, a.month, a.day) < (b.year, b.month, b.day))
