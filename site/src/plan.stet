@@ -211,6 +211,10 @@ pub proof fn renewing_reaches(habit: Plan, term: Term, day: Date) {
   claim habit.has_pass_for(day)
 
   one_pass_at_a_time(habit.tickets, term, day, habit.tickets.size)
+
+  // The day is before the last pass runs out, so one of them covers it.
+  prove rank(day) < fares.expiry(habit.tickets[habit.tickets.size - 1].first_day, term.months)
+  prove habit.tickets.count(pass => pass.works_on(day)) == 1
 }
 
 // Buys a pass for the first trip, and renews it without a gap until the last trip has been made.
