@@ -3,7 +3,7 @@ import json
 import test_tabs { BrowserTab, css, open_blank_tab }
 import ./commute { Commute, Prices }
 import ./helpers { date }
-import ./schedule { Schedule, Spell }
+import ./schedule { Schedule, Spell, Weekday }
 
 // From April to June 2027 she goes in on Tuesdays, and on every weekday from 1 June. With 4 May a
 // holiday, that's 4 days in April, 3 in May and 22 in June, or 58 trips.
@@ -51,4 +51,12 @@ pub fn june() -> Commute {
   saved.prices.bundle = none
   saved.prices.one_month = 1500
   saved
+}
+
+// A plain week with no spells, at the example's prices.
+pub fn plain_week(start: Str, months: Int, office_days: List<Weekday>) -> Commute {
+  Commute {
+    schedule: Schedule { start: date(start), months, office_days },
+    prices: commute.example(date(start)).prices,
+  }
 }

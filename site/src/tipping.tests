@@ -1,5 +1,7 @@
 import test_tabs { css, wait }
-import ./pages { day, june, open_with, spring, text_of }
+import ./helpers { date }
+import ./pages { day, june, open_with, plain_week, spring, text_of }
+import ./schedule { Weekday }
 
 with test_tabs
 
@@ -58,4 +60,55 @@ test "the tipping point follows a new price" {
   tab.type("1-month pass", "1900")
   wait(1s)
   expect text_of(tab, ".point b") == "10 extra trips"
+}
+
+test "one round trip that would change the answer is named, beside the evenly spread figure" {
+  tab = open_with(plain_week("2027-05-01", 10, [:monday, :tuesday, :wednesday, :thursday]))
+  wait(1s)
+  expect text_of(tab, ".total") == "¥127,680"
+  expect text_of(tab, ".next-change")
+    == "One more round trip, on Fri 7 May 2027, would change this answer"
+  expect text_of(tab, ".one-day b, .one-day span")
+    == "One more round trip, on Fri 7 May 2027 | Buy one 6-month pass and one 3-month pass | ¥127,920"
+  expect tab.texts(css(".point b")).has("68 extra trips")
+}
+
+test "a free weekday is named before an earlier weekend or holiday that would also do" {
+  tab = open_with(plain_week("2027-04-01", 3, [:tuesday, :wednesday, :thursday, :friday]))
+  wait(1s)
+  expect text_of(tab, ".ticket h2, .total") == "Buy two 1-month passes | ¥40,320"
+  expect text_of(tab, ".one-day b, .one-day span")
+    == "One more round trip, on Mon 10 May 2027 | Keep renewing a 3-month pass | ¥41,040"
+  for earlier in ["2027-05-01", "2027-05-03"] {
+    tab.click(day(earlier))
+    expect text_of(tab, ".ticket h2") != "Buy two 1-month passes"
+    tab.click("Undo")
+  }
+
+  tab.click(day("2027-05-10"))
+  expect text_of(tab, ".ticket h2, .total") == "Keep renewing a 3-month pass | ¥41,040"
+}
+
+test "if no one day would change the answer, the page says so and counts the evenly spread trips" {
+  tab = open_with(plain_week("2027-04-01", 3, [:monday, :tuesday, :thursday]))
+  wait(1s)
+  expect text_of(tab, ".ticket h2, .total") == "Don’t buy a pass | ¥31,680"
+  expect text_of(tab, ".one-day") == "No one extra day would change the answer"
+  expect text_of(tab, ".next-change") == "14 extra trips, spread evenly, would change this answer"
+}
+
+test "the return on a one-way day is named if it would change the answer" {
+  var saved = plain_week("2027-06-01", 1, Weekday.all.list())
+  saved.schedule.set_trips(date("2027-06-15"), 1)
+  (saved.prices.one_month, saved.prices.bundle) = (28_400, none)
+  (saved.prices.three_months, saved.prices.six_months) = (none, none)
+  tab = open_with(saved)
+  wait(1s)
+  expect text_of(tab, ".ticket h2, .total") == "Don’t buy a pass | ¥28,320"
+  expect not tab.screen().contains("Any extra trips")
+  expect text_of(tab, ".point:last-child b") == "Extra office days, spread evenly"
+  expect text_of(tab, ".next-change")
+    == "One more trip, on Tue 15 Jun 2027, would change this answer"
+  expect text_of(tab, ".one-day b, .one-day span")
+    == "One more trip, on Tue 15 Jun 2027 | Keep renewing a 1-month pass | ¥28,400"
 }
