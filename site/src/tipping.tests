@@ -1,7 +1,12 @@
 import test_tabs { css, wait }
+import time { Date }
+import ./advice
+import ./commute { Commute }
+import ./drawn
 import ./helpers { date }
+import ./holidays
 import ./pages { day, june, open_with, plain_week, spring, text_of }
-import ./schedule { Weekday }
+import ./schedule { Schedule, Weekday }
 
 with test_tabs
 
@@ -111,4 +116,56 @@ test "the return on a one-way day is named if it would change the answer" {
     == "One more trip, on Tue 15 Jun 2027, would change this answer"
   expect text_of(tab, ".one-day b, .one-day span")
     == "One more trip, on Tue 15 Jun 2027 | Keep renewing a 1-month pass | ¥28,400"
+}
+
+fn headline_of(saved: Commute) -> Text {
+  days = saved.schedule.days()
+  trips = schedule.trips_in(days)
+  if trips.is_empty() { return "No trips to pay for" }
+  wording.headline(advice.advise(trips, saved.prices.tariff(), schedule.period_of(days)).verdict)
+}
+
+fn is_weekday_at_home(week: Schedule, on: Date) -> Bool {
+  on.weekday() <= 5
+    and not week.changes.has(on)
+    and not (week.skips_holidays and holidays.name_on(on) is not none)
+    and not week.spells.any(spell => spell.kind is :time_off and spell.first <= on <= spell.last)
+}
+
+// Sets each day of the period to a round trip by itself, as she would on the calendar.
+fn day_to_name(saved: Commute) -> Date? {
+  (week, now) = (saved.schedule, headline_of(saved))
+  telling = week.start.through(week.last_day()).filter(on => {
+    var tried = saved
+    tried.schedule.set_trips(on, 2)
+    headline_of(tried) != now
+  })
+
+  telling.first_where(on => week.day(on).trips == 1)
+    else telling.first_where(on => is_weekday_at_home(week, on))
+    else telling.first()
+}
+
+test "for any commute, the first day that changes the headline is named, and does as promised" (
+  _seed: u32,
+) {
+  set_time_limit(120s)
+
+  saved = drawn.commute(3)
+  tab = open_with(saved)
+  wait(1s)
+  named = day_to_name(saved) else {
+    expect text_of(tab, ".one-day") == "No one extra day would change the answer"
+    expect text_of(tab, ".next-change").contains(", spread evenly, ")
+    return
+  }
+
+  trip = if saved.schedule.day(named).trips == 1 { "trip" } else { "round trip" }
+  extra = "One more {trip}, on {wording.full_date(named)}"
+  expect text_of(tab, ".one-day b") == extra
+  expect tab.count(css(".rides i")) == 0
+    or text_of(tab, ".next-change") == "{extra}, would change this answer"
+  promised = text_of(tab, ".one-day span")
+  tab.click(day("{named}"))
+  expect text_of(tab, ".ticket h2, .total") == promised
 }
