@@ -43,6 +43,10 @@ fn pattern(week: Schedule) -> Text {
 }
 
 fn next_change() -> Text {
+  if outlook.finding is some(:first(extra)) {
+    return "{wording.one_more(extra.day)}, would change this answer"
+  }
+
   if not outlook.is_stale and outlook.latest is some(found) {
     change =
       found.change_above() else return "Extra trips, spread evenly, wouldn’t change this answer"

@@ -211,3 +211,29 @@ pub fn trips_in(days: Days) -> Trips {
 
   trips
 }
+
+pub proof fn only_the_period_sets_the_dates(a: Schedule, b: Schedule) {
+  require a.start == b.start and a.months == b.months
+  claim a.days().size == b.days().size
+  claim every position, day in a.days() { day.date == b.days()[position].date }
+}
+
+// Why a day has its trips makes no difference to them.
+pub proof fn only_dates_and_trips_matter(a: Days, b: Days) {
+  require a.size == b.size
+  require every position, day in a {
+    day.date == b[position].date and day.trips == b[position].trips
+  }
+
+  claim trips_in(a) == trips_in(b)
+
+  prove every date: Date {
+    trips_in(a).count(trip => trip == date) == trips_in(b).count(trip => trip == date)
+  } by {
+    prove a.map(day => if day.date == date { day.trips } else { 0 })
+      == b.map(day => if day.date == date { day.trips } else { 0 })
+  }
+
+  prove is_permutation(trips_in(a), trips_in(b))
+  proof permutation_sorted(trips_in(a), trips_in(b), (x, y) => rank(x) < rank(y))
+}

@@ -7,6 +7,21 @@
 .stale { opacity: 0.45; }
 .margin { padding-top: 0.9rem; border-top: 1px solid var(--border); }
 
+/* It keeps two lines free, so that on a wide screen the slider stays put when a day is found. */
+.one-day {
+  display: flex;
+  flex-wrap: wrap;
+  align-content: center;
+  gap: 0 0.6rem;
+  min-height: 4.9rem;
+  padding: 0.75rem 0.9rem;
+  font-weight: 500;
+  background: var(--paper);
+  border-radius: 10px;
+}
+.one-day b { flex-basis: 100%; }
+.cost { color: var(--muted-foreground); }
+
 .points { display: grid; grid-template-columns: repeat(auto-fit, minmax(13rem, 1fr)); gap: 0.7rem; }
 .point {
   display: grid;
@@ -20,7 +35,7 @@
   background: var(--paper);
   border-radius: 10px;
 }
-.point b { font-size: 1.3rem; line-height: 1.25; color: var(--primary-text); }
+.point b, .one-day b { font-size: 1.3rem; line-height: 1.25; color: var(--primary-text); }
 .point small { color: var(--muted-foreground); }
 .point span { margin-top: 0.3rem; font-weight: 500; }
 .point:is(button:hover, [aria-pressed="true"]) {

@@ -19,6 +19,7 @@ task reset_slider {
 pub view Tipping() {
   <section class="panel" aria-labelledby="tipping-title" aria-busy={outlook.is_stale}>
     <h2 id="tipping-title"><Icon name={icons.git_fork}/>"What would change the answer?"</h2>
+    <OneDay/>
     if outlook.latest is some(found) {
       <div class="outlook" class.stale={outlook.is_stale}>
         <TippingPoints found={found}/>
@@ -29,6 +30,20 @@ pub view Tipping() {
     }
     <Margin/>
   </section>
+}
+
+view OneDay() {
+  <p class="one-day">
+    match outlook.finding {
+      some(:first(extra)) => {
+        <b>{wording.one_more(extra.day)}</b>
+        " " <span>{wording.headline(extra.verdict)}</span>
+        " " <span class="cost">{yen(extra.total)}</span>
+      }
+      some(:no_day) => "No one extra day would change the answer"
+      none => <span class="muted">"Trying each extra day by itself…"</span>
+    }
+  </p>
 }
 
 view Margin() {
@@ -55,7 +70,9 @@ view TippingPoints(found: Outlook) {
     if above is some(outcome) {
       <Point outcome={outcome}/>
     } else {
-      <div class="point"><b>"Any extra trips"</b>" "<span>"The answer stays the same"</span></div>
+      <div class="point">
+        <b>"Extra office days, spread evenly"</b>" "<span>"The answer stays the same"</span>
+      </div>
     }
     if found.renewal_point() is some(outcome) and outcome != now and above != outcome {
       <Point outcome={outcome}/>

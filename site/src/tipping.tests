@@ -53,7 +53,7 @@ test "someone who should keep renewing is told how many trips she could drop" {
   wait(1s)
   expect tab.texts(css(".point")) == [
     "4 fewer trips 2 fewer office days Don’t buy a pass",
-    "Any extra trips The answer stays the same",
+    "Extra office days, spread evenly The answer stays the same",
   ]
   expect tab.count(css(".margin")) == 0
   expect text_of(tab, ".next-change") == "Extra trips, spread evenly, wouldn’t change this answer"
@@ -168,4 +168,30 @@ test "for any commute, the first day that changes the headline is named, and doe
   promised = text_of(tab, ".one-day span")
   tab.click(day("{named}"))
   expect text_of(tab, ".ticket h2, .total") == promised
+}
+
+test "after a change the evenly spread figures come first, and no day is named or ruled out early" {
+  // There's only a day to name while she goes in on Fridays.
+  var saved = plain_week("2027-04-01", 3, [:tuesday, :wednesday, :thursday])
+  saved.schedule.set_office_day(:friday, each(false, true))
+  tab = open_with(saved)
+  wait(1s)
+  before = text_of(tab, ".one-day")
+  tab.click("Friday")
+  expect text_of(tab, ".one-day, .next-change")
+    == "Counting the extra trips that would change this answer… | Trying each extra day by itself…"
+  while tab.count(css(".stale")) > 0 { wait(1ms) }
+
+  expect text_of(tab, ".next-change").ends_with(", spread evenly, would change this answer")
+  expect text_of(tab, ".one-day") == "Trying each extra day by itself…"
+  wait(1s)
+  expect before.starts_with("One more") != text_of(tab, ".one-day").starts_with("One more")
+}
+
+test "with no trips at all, the first free weekday is named, since any day gives her an answer" {
+  tab = open_with(plain_week("2027-05-01", 1, []))
+  wait(1s)
+  expect text_of(tab, ".ticket h2") == "No trips to pay for"
+  expect text_of(tab, ".one-day b, .one-day span")
+    == "One more round trip, on Thu 6 May 2027 | Don’t buy a pass | ¥960"
 }

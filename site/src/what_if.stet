@@ -34,7 +34,7 @@ pub fn choices(days: Days) -> Choices {
   Choices { days, to_add: weekdays + others, free_weekdays: weekdays.size, to_drop }
 }
 
-fn is_ordinary(day: Day) -> Bool {
+pub fn is_ordinary(day: Day) -> Bool {
   day.reason is :usual_week and not schedule.weekday_of(day.date).is_weekend()
 }
 

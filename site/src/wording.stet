@@ -2,7 +2,7 @@
 import time { Date }
 import ./advice { Verdict }
 import ./fares { Fare, Term }
-import ./schedule
+import ./schedule { Day }
 
 pub fn yen(amount: Int) -> Text { "¥{amount.with_commas()}" }
 
@@ -70,4 +70,9 @@ pub fn joined(parts: [Text]) -> Text {
 pub fn more_or_fewer(change: Int, noun: Str) -> Text {
   words = "{if change < 0 { "fewer" } else { "extra" }} {noun}"
   change.abs().with_noun(words, "{words}s")
+}
+
+// What it takes to make a day a round trip, as in "One more trip, on Mon 5 Apr 2027".
+pub fn one_more(day: Day) -> Text {
+  "One more {if day.trips == 0 { "round trip" } else { "trip" }}, on {full_date(day.date)}"
 }

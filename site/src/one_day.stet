@@ -1,0 +1,125 @@
+// The one extra day that would change the answer by itself. Groups of days aren't tried.
+import time { Date }
+import ./advice { Advice, Verdict }
+import ./fares { Tariff }
+import ./schedule { Day, Days, Schedule, period_of, round_trip, trips_in }
+import ./what_if
+
+// A day as it is now, and the answer that she'd get by making it a round trip.
+pub data ExtraDay { day: Day, verdict: Verdict, total: Int }
+
+pub type Finding = no_day | first(ExtraDay)
+
+// The days are gone through once for each turn: one-way days, free weekdays, and then the rest.
+const turns = 3
+
+fn turn_of(day: Day) -> Int {
+  if day.trips == 1 { 0 } else if what_if.is_ordinary(day) { 1 } else { 2 }
+}
+
+fn answer_for(days: Days, tariff: Tariff) -> Advice {
+  advice.advise(trips_in(days), tariff, period_of(days))
+}
+
+fn with_round_trip(days: Days, position: Size) -> Days {
+  proved require position < days.size
+  claim never panics
+  claim result.size == days.size
+  claim every other, day in result {
+    day == if other == position { Day { ..days[other], trips: 2 } } else { days[other] }
+  }
+
+  var changed: List<Day> = days
+  changed[position].trips = round_trip
+  changed
+}
+
+// Having no trips at all has a headline of its own, which any day would change.
+spec fn keeps_headline(days: Days, tariff: Tariff, position: Size) -> Bool {
+  if position >= days.size or days[position].trips == 2 { return true }
+  if days.all(day => day.trips == 0) { return false }
+  if answer_for(days, tariff) returns now
+      and answer_for(with_round_trip(days, position), tariff) returns changed {
+    changed.verdict == now.verdict
+  }
+}
+
+// Each day takes a whole search, so they're tried one at a time, and the page can draw between
+// them.
+pub type Trial { days: Days, tariff: Tariff, now: Verdict, turn: Int = 0, position: Size = 0 }
+  claim 0 <= @turn <= turns and @position < @days.size
+  claim if answer_for(@days, @tariff) returns answer { @now == answer.verdict }
+  claim every tried, day in @days {
+    if (turn_of(day), tried) < (@turn, @position) { keeps_headline(@days, @tariff, tried) }
+  }
+
+pub fn Trial.new(days: Days, tariff: Tariff) -> Trial {
+  claim never panics except ["deep recursion"]
+  claim result.days == days and result.tariff == tariff
+
+  Trial { days, tariff, now: answer_for(days, tariff).verdict }
+}
+
+// Moves on by one day, or returns what was found.
+pub fn Trial.advance(edit self) -> Finding? {
+  claim never panics except ["deep recursion"]
+  claim terminates
+  claim @days == old @days and @tariff == old @tariff
+  claim if result is none {
+    @turn * @days.size + @position == old (@turn * @days.size + @position) + 1
+  }
+
+  claim if result is some(:no_day) {
+    every position in 0..@days.size { keeps_headline(@days, @tariff, position) }
+  }
+
+  claim if result is some(:first(extra)) { is_first(extra, @days, @tariff, @position) }
+
+  if @turn == turns { return Finding.no_day }
+  day = @days[@position]
+  if day.trips < round_trip and turn_of(day) == @turn {
+    best = answer_for(with_round_trip(@days, @position), @tariff)
+    if best.verdict != @now or @days.all(it => it.trips == 0) {
+      return Finding.first(ExtraDay { day, verdict: best.verdict, total: best.plan.total })
+    }
+  }
+
+  if @position + 1 < @days.size { @position += 1 } else { (@turn, @position) = (@turn + 1, 0) }
+  none
+}
+
+// The day changes the headline, to just what's promised, and no day that comes before it does.
+spec fn is_first(extra: ExtraDay, days: Days, tariff: Tariff, position: Size) -> Bool {
+  days.get(position) == extra.day
+    and extra.day.trips < 2
+    and answer_for(with_round_trip(days, position), tariff) returns _
+    and extra.verdict == answer_for(with_round_trip(days, position), tariff).verdict
+    and extra.total == answer_for(with_round_trip(days, position), tariff).plan.total
+    and (days.all(day => day.trips == 0)
+      or if answer_for(days, tariff) returns now { extra.verdict != now.verdict })
+    and every other, day in days {
+      if (turn_of(day), other) < (turn_of(extra.day), position) {
+        keeps_headline(days, tariff, other)
+      }
+    }
+}
+
+// The harm: she makes that day a round trip on the calendar, and it isn't what was tried.
+pub proof fn the_calendar_agrees(before: Schedule, after: Schedule, position: Size) {
+  spec days = before.days()
+
+  require position < days.size and (after.start, after.months) == (before.start, before.months)
+  require every date: Date {
+    after.trips_on(date) == if date == days[position].date { 2 } else { before.trips_on(date) }
+  }
+
+  spec (tried, made) = (with_round_trip(days, position), after.days())
+  claim trips_in(made) == trips_in(tried) and period_of(made) == period_of(tried)
+
+  proof schedule.only_the_period_sets_the_dates(before, after)
+  prove every other, day in made {
+    day.date == tried[other].date and day.trips == tried[other].trips
+  }
+
+  proof schedule.only_dates_and_trips_matter(made, tried)
+}
