@@ -1,4 +1,4 @@
-import test_tabs { BrowserTab, css, open_tab, role }
+import test_tabs { BrowserTab, css, open_blank_tab, open_tab, role }
 import ./pages { day, open_with, spring, text_of, total }
 
 with test_tabs
@@ -109,3 +109,53 @@ test "the days that were changed by hand can all be reset" {
   tab.click("Reset 2 days changed on the calendar")
   expect tab.count(css(".day.by-hand")) == 0
 }
+
+fn first_visit_with_her_own_week() -> BrowserTab {
+  tab = open_tab("/")
+  for weekday in ["Tuesday", "Thursday", "Wednesday", "Friday"] { tab.click(weekday) }
+
+  tab.reload()
+  tab
+}
+
+test "the answer says that it includes made-up spells, and one step removes them all" {
+  tab = first_visit_with_her_own_week()
+  expect total(tab) == "¥135,120 | for 346 trips"
+  expect text_of(tab, ".ticket .made-up span") == "Includes 4 made-up spells"
+  expect text_of(tab, ".spell .badge") == "Made up | Made up | Made up | Made up"
+  tab.click("Remove made-up spells")
+  expect text_of(tab, ".ticket h2") == "Don’t buy a pass"
+    and total(tab) == "¥127,680 | for 292 trips"
+  expect tab.count(css(".made-up, .spell")) == 0
+  tab.click("Undo")
+  expect total(tab) == "¥135,120 | for 346 trips" and tab.is_visible("Includes 4 made-up spells")
+  expect tab.count(css(".spell .badge")) == 4 and tab.is_disabled("Undo")
+}
+
+test "a made-up spell that she saves from its dialog is hers, and stays" {
+  tab = first_visit_with_her_own_week()
+  tab.click("Edit Obon")
+  tab.type("Last day", "2027-08-20")
+  tab.click("Save")
+  expect tab.is_visible("Includes 3 made-up spells")
+  tab.click("Remove made-up spells")
+  expect total(tab) == "¥123,360 | for 282 trips"
+  expect tab.is_visible("Edit Obon") and text_of(tab, ".spell small") == "9 Aug – 20 Aug 2027"
+}
+
+test "every spell in a commute that was saved before any was marked is hers" {
+  tab = open_blank_tab()
+  tab.store(:local, "commute", saved_without_marks)
+  tab.visit("/")
+  expect total(tab) == "¥137,520 | for 352 trips" and tab.count(css(".spell")) == 4
+  expect tab.count(css(".made-up, .spell .badge, .example, .summary .alert")) == 0
+}
+
+const saved_without_marks = `{"schedule":{"start":"2027-04-01","months":12,`
+  + `"office_days":["monday","tuesday","thursday"],"skips_holidays":true,"spells":[`
+  + `{"name":"Obon","kind":"time_off","first":"2027-08-09","last":"2027-08-16"},`
+  + `{"name":"Product launch","kind":"busy","first":"2027-09-06","last":"2027-12-03"},`
+  + `{"name":"New Year","kind":"time_off","first":"2027-12-29","last":"2028-01-03"},`
+  + `{"name":"Year-end close","kind":"busy","first":"2028-03-01","last":"2028-03-31"}],`
+  + `"changes":{}},"prices":{"single":480,"bundle":4800,"bundle_rides":11,"bundle_months":3,`
+  + `"one_month":14400,"three_months":41040,"six_months":77760}}`
