@@ -159,3 +159,59 @@ const saved_without_marks = `{"schedule":{"start":"2027-04-01","months":12,`
   + `{"name":"Year-end close","kind":"busy","first":"2028-03-01","last":"2028-03-31"}],`
   + `"changes":{}},"prices":{"single":480,"bundle":4800,"bundle_rides":11,"bundle_months":3,`
   + `"one_month":14400,"three_months":41040,"six_months":77760}}`
+
+type Step =
+  | add_own_obon
+  | save(row: u8)
+  | remove(row: u8)
+  | remove_made_up(then_undo: Bool)
+  | reload
+
+test "whatever she does, just the spells that she hasn't saved are called made up, and removed" (
+  steps: List<Step>,
+) {
+  set_time_limit(120s)
+
+  // A short period is quicker to draw, and a spell that's outside it still has to be counted.
+  tab = open_tab("/")
+  tab.type("For", "1 month")
+  var made_up = tab.texts(css(".spell .plain"))
+  var hers = List<Text>()
+  for step in [Step.reload] + steps[..min(steps.size, 8)] {
+    match step {
+      :add_own_obon => {
+        tab.click("Add time off")
+        tab.type("Name", "Obon")
+        tab.type("First day", "2027-08-09")
+        tab.type("Last day", "2027-08-16")
+        tab.click("Save")
+        hers.push("Obon 9 Aug – 16 Aug 2027, outside the plan")
+      }
+      :save(number) | :remove(number) => {
+        if made_up.size + hers.size == 0 { continue }
+        row = ".spell:nth-child({1 + number % (made_up.size + hers.size)})"
+        spell = text_of(tab, "{row} .plain")
+        edit owner = if tab.count(css("{row} .badge")) > 0 { made_up } else { hers }
+        _ = owner.remove(owner.find(spell) else panic("{spell} has the wrong mark"))
+        if step is :save(_) {
+          tab.click(css("{row} .plain"))
+          tab.click("Save")
+          hers.push(spell)
+        } else {
+          tab.click(css("{row} .icon.ghost"))
+        }
+      }
+      :remove_made_up(then_undo) => {
+        if made_up.is_empty() { continue }
+        tab.click("Remove made-up spells")
+        if then_undo { tab.click("Undo") } else { made_up.clear() }
+      }
+      :reload => tab.reload()
+    }
+
+    expect tab.texts(css(".spell:has(.badge) .plain")).sorted() == made_up.sorted()
+    expect tab.texts(css(".spell:not(:has(.badge)) .plain")).sorted() == hers.sorted()
+    count = made_up.size.with_noun("made-up spell", "made-up spells")
+    expect text_of(tab, ".made-up span") == if made_up.is_empty() { "" } else { "Includes {count}" }
+  }
+}
