@@ -30,7 +30,19 @@ h2 { font-size: clamp(1.4rem, 2.5vw, 2rem); line-height: 1.15; color: inherit; t
   text-decoration: underline dotted;
   text-underline-offset: 0.25em;
 }
-.next-change:focus-visible { outline-color: #fff; }
+.next-change:focus-visible, .made-up button:focus-visible { outline-color: #fff; }
+
+.made-up {
+  display: flex;
+  flex-wrap: wrap;
+  align-items: center;
+  gap: 0.3rem 0.75rem;
+  padding-top: 0.2rem;
+  font-weight: 600;
+  color: #ffd98a;
+}
+.made-up button { color: #fff; background: #00000021; border: 1px solid #ffffff80; }
+.made-up button:hover { background: #00000047; }
 
 /* A rubber stamp, which takes no room, so that nothing moves when it goes. */
 .example {
@@ -95,4 +107,8 @@ h2 { font-size: clamp(1.4rem, 2.5vw, 2rem); line-height: 1.15; color: inherit; t
   }
   .example { top: -0.85rem; right: 1.2rem; font-size: 0.65rem; background: #0d6e52; }
   .total { font-size: 1.7rem; }
+}
+
+@media print {
+  .made-up button { display: none; }
 }

@@ -8,7 +8,7 @@ import ./wording { yen }
 pub view Answer() {
   live best = state.best
 
-  <section class="ticket" aria-label="The answer">
+  <section class="ticket" aria-label="The answer" tabindex="-1">
     <div class="face">
       <p class="basis">
         <span class="period">
@@ -24,6 +24,7 @@ pub view Answer() {
         <p class="reason">{reason(@best)}</p>
         <a class="next-change" href="#tipping-title">{next_change()}</a>
       }
+      <MadeUpSpells/>
     </div>
     <div class="stub">
       if state.is_example { <span class="example">"Example"</span> }
@@ -32,6 +33,18 @@ pub view Answer() {
       <span class="trips">"for {state.trips.size.with_noun("trip", "trips")}"</span>
     </div>
   </section>
+}
+
+view MadeUpSpells() {
+  count = state.schedule.spells.count(spell => spell.is_made_up)
+  if count == 0 { return }
+
+  <p class="made-up">
+    <span>"Includes {count.with_noun("made-up spell", "made-up spells")}"</span>
+    " " <button class="small" on.click={state.change(it => it.schedule.remove_made_up_spells())}>
+      "Remove made-up spells"
+    </button>
+  </p>
 }
 
 // The spells are named here because they move the answer from far down the page.

@@ -38,6 +38,8 @@ pub Commute is Json
 
 // The first visit shows a year in which passes only pay some of the time. It starts next month.
 pub fn example(today: Date) -> Commute {
+  claim every spell in result.schedule.spells { spell.is_made_up }
+
   next_month = today.with_day(1).plus_months(1) else today
   start = Start.of(next_month) else Date { year: 2027, month: 1, day: 1 }
   var spells: List<Spell> = [
@@ -72,5 +74,5 @@ fn next_spell(
 ) -> Spell {
   year = if month < start.month { start.year + 1 } else { start.year }
   first = Date.of(year, month, day) else panic("the example has a wrong date")
-  Spell { name, kind, first, last: first.plus_days(days - 1) else first }
+  Spell { name, kind, first, last: first.plus_days(days - 1) else first, is_made_up: true }
 }

@@ -31,7 +31,8 @@ pub table SpellKind | label: Str {
   busy              | "Busy spell"
 }
 
-pub data Spell { name: Text, kind: SpellKind, first: Date, last: Date }
+// Only the example's spells are made up. One that she has added or saved is hers.
+pub data Spell { name: Text, kind: SpellKind, first: Date, last: Date, is_made_up: Bool = false }
 
 // `changes` has the days that she has set by hand, which overrule everything else.
 pub data Schedule {
@@ -194,6 +195,16 @@ pub fn Schedule.add_spell(edit self, spell: Spell) {
 
   @spells.push(spell)
   @spells.sort_by(other => other.first)
+}
+
+pub fn Schedule.remove_made_up_spells(edit self) {
+  claim not @spells.any(spell => spell.is_made_up)
+
+  // The harm: something that she entered goes with them.
+  claim @spells == (old @spells).filter(spell => not spell.is_made_up)
+  claim identical(self, Schedule { ..old self, spells: @spells })
+
+  @spells.retain(spell => not spell.is_made_up)
 }
 
 // Lists each day's date once for each of its trips.

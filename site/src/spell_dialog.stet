@@ -31,6 +31,7 @@ pub view SpellDialog(kind: SpellKind, original: Spell?, on.close) {
         kind,
         first: from,
         last: until,
+        is_made_up: false,
       },
       original,
     )

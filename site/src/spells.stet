@@ -73,6 +73,7 @@ view SpellRow(spell: Spell, on.open) {
         </small>
       </span>
     </button>
+    if spell.is_made_up { <span class="badge warning">"Made up"</span> }
     <button
       class="ghost icon small"
       aria-label="Remove {spell.name}"

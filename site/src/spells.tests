@@ -1,4 +1,6 @@
 import test_tabs { BrowserTab, css, open_blank_tab, open_tab, role }
+import ./commute
+import ./helpers { date }
 import ./pages { day, open_with, spring, text_of, total }
 
 with test_tabs
@@ -173,8 +175,9 @@ test "whatever she does, just the spells that she hasn't saved are called made u
   set_time_limit(120s)
 
   // A short period is quicker to draw, and a spell that's outside it still has to be counted.
-  tab = open_tab("/")
-  tab.type("For", "1 month")
+  var example = commute.example(date("2027-03-01"))
+  example.schedule.months = 1
+  tab = open_with(example)
   var made_up = tab.texts(css(".spell .plain"))
   var hers = List<Text>()
   for step in [Step.reload] + steps[..min(steps.size, 8)] {
