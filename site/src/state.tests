@@ -78,6 +78,23 @@ test "saved text that can't be read gives way to the example" {
   expect tab.value("Single ride") == "480"
 }
 
+const unreadable =
+  "Your saved commute couldn’t be read, so this is the example. Your next change replaces it."
+
+test "a saved commute that can't be read is reported until her next change, even after a reload" {
+  tab = open_blank_tab()
+  tab.store(:local, "commute", "\{\"schedule\": 1}")
+  tab.visit("/")
+  expect text_of(tab, ".alert:has(+ .ticket)") == unreadable
+    and text_of(tab, ".total") == "¥137,520"
+  tab.reload()
+  expect tab.is_visible(unreadable)
+  tab.click("Friday")
+  expect not tab.is_visible(unreadable)
+  tab.reload()
+  expect not tab.is_visible(unreadable)
+}
+
 test "the page still works when nothing can be saved" {
   tab = open_with(spring())
   tab.set_storage_full(true)
