@@ -95,6 +95,49 @@ test "a saved commute that can't be read is reported until her next change, even
   expect not tab.is_visible(unreadable)
 }
 
+// Nothing at all, a good commute, and then each way in which saved text can go bad.
+fn saved_text(kind: Int) -> Text? {
+  good = json.encode(pages.june())
+  match kind {
+    0 => none
+    1 => good
+    2 => ""
+    3 => "null"
+    4 => good.first_bytes(good.size / 2)
+    5 => good.replace("\"single\":100", "\"single\":0")
+    6 => good.replace("2027-06-01", "2021-06-01")
+    else => good.replace("tuesday", "someday")
+  }
+}
+
+test "she's told just when the example stands in for something saved, and until she changes it" {
+  kind = each(0..8)
+  is_unreadable = kind > 1
+  tab = open_blank_tab()
+  if each(false, true) {
+    tab.store(:local, "commute", saved_text(kind))
+    tab.visit("/")
+  } else {
+    // Another tab saves it while this one is open.
+    tab.store(:local, "commute", json.encode(spring()))
+    tab.visit("/")
+    tab.store(:local, "commute", saved_text(kind))
+  }
+
+  // None of these is a change, so what's saved has to stay as it is.
+  tab.press_in("Single ride", "x")
+  tab.focus("Plan from")
+  tab.click("One-way trip")
+  expect tab.stored(:local, "commute") == saved_text(kind)
+  expect tab.is_visible(unreadable) == is_unreadable
+  expect tab.value("Single ride") == if kind == 1 { "100" } else { "480" }
+
+  // Once she has made one it's no longer the example, even if it couldn't be saved.
+  tab.set_storage_full(each(false, true))
+  tab.click("Friday")
+  expect not tab.is_visible(unreadable)
+}
+
 test "the page still works when nothing can be saved" {
   tab = open_with(spring())
   tab.set_storage_full(true)
