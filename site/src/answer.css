@@ -1,3 +1,5 @@
+.alert { margin: 0; }
+
 .ticket {
   --notch: 11px;
   display: grid;

@@ -8,6 +8,11 @@ import ./wording { yen }
 pub view Answer() {
   live best = state.best
 
+  if state.is_commute_lost {
+    <p class="alert warning" role="alert">
+      "Your saved commute couldn’t be read, so this is the example. Your next change replaces it."
+    </p>
+  }
   <section class="ticket" aria-label="The answer" tabindex="-1">
     <div class="face">
       <p class="basis">

@@ -19,6 +19,10 @@ var before_typing: Commute? = none
 live saved = storage.slot("commute", commute.example(@today), on.outside_change: forget_history())
 
 pub live is_example = @saved.found is none
+
+// If the saved text goes bad while the page is open, her commute stays and nothing is lost.
+pub live is_commute_lost = @is_example and @saved.is_unreadable
+
 pub live schedule = @saved.value.schedule
 pub live prices = @saved.value.prices
 pub live tariff = @prices.tariff()

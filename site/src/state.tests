@@ -111,14 +111,13 @@ fn saved_text(kind: Int) -> Text? {
 }
 
 test "she's told just when the example stands in for something saved, and until she changes it" {
-  kind = each(0..8)
-  is_unreadable = kind > 1
+  (kind, is_there_on_opening) = (each(0..8), each(true, false))
   tab = open_blank_tab()
-  if each(false, true) {
+  if is_there_on_opening {
     tab.store(:local, "commute", saved_text(kind))
     tab.visit("/")
   } else {
-    // Another tab saves it while this one is open.
+    // Another tab saves it while this one is open, and bad text leaves her commute on the page.
     tab.store(:local, "commute", json.encode(spring()))
     tab.visit("/")
     tab.store(:local, "commute", saved_text(kind))
@@ -129,13 +128,15 @@ test "she's told just when the example stands in for something saved, and until 
   tab.focus("Plan from")
   tab.click("One-way trip")
   expect tab.stored(:local, "commute") == saved_text(kind)
-  expect tab.is_visible(unreadable) == is_unreadable
-  expect tab.value("Single ride") == if kind == 1 { "100" } else { "480" }
+  is_lost = kind > 1 and is_there_on_opening
+  expect tab.is_visible(unreadable) == is_lost
+  single = if kind == 0 or is_lost { "480" } else { "100" }
+  expect tab.value("Single ride") == single
 
   // Once she has made one it's no longer the example, even if it couldn't be saved.
   tab.set_storage_full(each(false, true))
   tab.click("Friday")
-  expect not tab.is_visible(unreadable)
+  expect not tab.is_visible(unreadable) and tab.value("Single ride") == single
 }
 
 test "the page still works when nothing can be saved" {
