@@ -1,4 +1,4 @@
-import test_tabs { css }
+import test_tabs { css, open_tab, role, wait }
 import ./commute { Commute }
 import ./helpers { date }
 import ./pages { day, open_with, spring, text_of, total }
@@ -113,4 +113,19 @@ test "a year that has two Aprils keeps each one's reminders apart" {
   expect text_of(tab, ".month[aria-label='April 2027'] .notes li") == "19 Buy 1-month pass"
   expect tab.count(css(".month[aria-label='April 2028'] .day")) == 14
   expect tab.count(css(".month[aria-label='April 2028'] .notes li")) == 0
+}
+
+test "a day's tooltip stays when the arrows move down far enough to scroll the page" {
+  tab = open_tab("/")
+  tab.resize(390, 600)
+  tab.focus(day("2027-04-01"))
+  wait(1s)
+  top = tab.bounding_box(day("2027-04-01")).y
+  for _ in 0..20 {
+    tab.press("down")
+    wait(100ms)
+    expect tab.texts(role(:tooltip)) == [tab.name_of(css(".day:focus"))]
+  }
+
+  expect tab.is_focused(day("2027-08-19")) and tab.bounding_box(day("2027-04-01")).y < top - 300.0
 }
