@@ -1,4 +1,4 @@
-import test_tabs { BrowserTab, css, open_tab, wait }
+import test_tabs { BrowserTab, css, open_tab, role, wait }
 import time { Date }
 import ./commute
 import ./drawn
@@ -136,4 +136,37 @@ test "for any commute, the total, the headline and the saving agree with the cal
   expect text_of(tab, ".reason")
       .ends_with("That’s {yen(renewal - cost)} less than always renewing.")
     == (renewal > cost)
+}
+
+fn shows_tip_of_focus(tab: BrowserTab) -> Bool {
+  wait(500ms)
+  tip = tab.attribute(css(":focus"), "data-tip") else return true
+  tab.texts(role(:tooltip)) == [tip.replace("\n", " ")]
+}
+
+test "wherever Tab or an arrow leaves the focus, its tooltip shows until Escape or the wheel" {
+  set_time_limit(120s)
+
+  // The window is so short that many of these keys scroll it.
+  tab = open_with(spring())
+  tab.resize(each(390, 1280), 320)
+  tab.focus("Add time off")
+  for key in ["shift+tab", "shift+tab"] + List.filled(14, "tab") {
+    tab.press(key)
+    expect shows_tip_of_focus(tab)
+    if tab.count(css(".day:focus")) > 0 { break }
+  }
+
+  // These run into both ends of the period, where an arrow has nowhere to go.
+  for (key, times) in [("down", 14), ("right", 7), ("up", 14), ("left", 7)] {
+    for _ in 0..times {
+      tab.press(key)
+      expect shows_tip_of_focus(tab)
+    }
+  }
+
+  expect tab.is_focused(pages.day("2027-04-01"))
+  if each(true, false) { tab.press("escape") } else { tab.scroll_by(css(".masthead"), 0.0, 200.0) }
+  wait(1s)
+  expect tab.count(role(:tooltip)) == 0
 }
