@@ -10,10 +10,11 @@ import ./shopping_list { ShoppingList }
 import ./spells { Spells }
 import ./state
 import ./tipping { Tipping }
+import ./tips
 import ./week_form { WeekForm }
 
 view Page() {
-  <div class="page">
+  <div class="page" on.keydown={if event.key == "Tab" { tips.restore() }}>
     <Masthead/>
     <main class="layout">
       <div class="summary"><Answer/></div>

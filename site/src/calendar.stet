@@ -6,6 +6,7 @@ import ./colors
 import ./diary { Month }
 import ./schedule { TripCount, Weekday, round_trip }
 import ./state
+import ./tips
 import ./wording
 
 // How many trips a click gives to a day.
@@ -34,6 +35,8 @@ fn move_focus(from: Date, days: Int) {
   if from.plus_days(days) is some(date) and is_shown(date) {
     Window.focus("day-{date.day_number()}")
   }
+
+  tips.restore()
 }
 
 fn toggle(date: Date) {
