@@ -42,11 +42,13 @@ pub view Answer() {
 
 view MadeUpSpells() {
   count = state.schedule.spells.count(spell => spell.is_made_up)
+
   if count == 0 { return }
 
   <p class="made-up">
     <span>"Includes {count.with_noun("made-up spell", "made-up spells")}"</span>
-    " " <button class="small" on.click={state.change(it => it.schedule.remove_made_up_spells())}>
+    " "
+    <button class="small" on.click={state.change(it => it.schedule.remove_made_up_spells())}>
       "Remove made-up spells"
     </button>
   </p>

@@ -105,7 +105,12 @@ spec fn is_first(extra: ExtraDay, days: Days, tariff: Tariff, position: Size) ->
 }
 
 // The harm: she makes that day a round trip on the calendar, and it isn't what was tried.
-pub proof fn the_calendar_agrees(before: Schedule, after: Schedule, position: Size) {
+pub proof fn the_calendar_agrees(
+  before: Schedule,
+  after: Schedule,
+  position: Size,
+  tariff: Tariff,
+) {
   spec days = before.days()
 
   require position < days.size and (after.start, after.months) == (before.start, before.months)
@@ -115,6 +120,10 @@ pub proof fn the_calendar_agrees(before: Schedule, after: Schedule, position: Si
 
   spec (tried, made) = (with_round_trip(days, position), after.days())
   claim trips_in(made) == trips_in(tried) and period_of(made) == period_of(tried)
+  claim if answer_for(tried, tariff) returns promised
+      and advice.advise(trips_in(made), tariff, period_of(made)) returns given {
+    promised.verdict == given.verdict and promised.plan.total == given.plan.total
+  }
 
   proof schedule.only_the_period_sets_the_dates(before, after)
   prove every other, day in made {
