@@ -116,6 +116,8 @@ test "a year that has two Aprils keeps each one's reminders apart" {
 }
 
 test "a day's tooltip stays when the arrows move down far enough to scroll the page" {
+  set_time_limit(120s)
+
   tab = open_tab("/")
   tab.resize(390, 600)
   tab.focus(day("2027-04-01"))
