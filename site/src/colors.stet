@@ -4,8 +4,8 @@ import ./fares { Fare, Term }
 pub fn of_fare(fare: Fare) -> Literal {
   match fare {
     :single(_) => "single"
-    :bundle(_) => "bundle"
-    :pass(term, _) => of_pass(term)
+    :bundle(_) | :held_bundle(_, _) => "bundle"
+    :pass(term, _) | :held_pass(term, _) => of_pass(term)
   }
 }
 

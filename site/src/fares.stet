@@ -7,6 +7,7 @@ pub const max_rides = 100
 // Money is always a whole number of yen.
 pub type Price = Int where 1 <= it <= max_price
 pub type Rides = Int where 2 <= it <= max_rides
+pub type RidesLeft = Int where 1 <= it <= max_rides
 pub type Months = Int where 1 <= it <= 12
 
 pub table Term | months: Months {
@@ -18,17 +19,48 @@ pub table Term | months: Months {
 // Several rides that are paid for at once, and are lost if they aren't used in time.
 pub data Bundle { price: Price, rides: Rides, months: Months }
 
-pub type Fare = single(price: Price) | bundle(Bundle) | pass(term: Term, price: Price)
+// A pass is given back at the end of this many of its months.
+pub data HandIn { months: Months, refund: Price }
 
-pub fn Fare.price(self) -> Price {
+// The held fares are those of tickets that she had before the plan began. They're never on sale.
+pub type Fare =
+  | single(price: Price)
+  | bundle(Bundle)
+  | pass(term: Term, price: Price)
+  | held_bundle(bundle: Bundle, rides_left: RidesLeft)
+  | held_pass(term: Term, hand_in: HandIn?)
+
+pub fn Fare.price(self) -> Int {
   match self {
     :single(price) | :pass(_, price) => price
     :bundle(bundle) => bundle.price
+    :held_bundle(_, _) | :held_pass(_, _) => 0
   }
 }
 
+pub fn Fare.is_held(self) -> Bool { self is :held_bundle(_, _) | :held_pass(_, _) }
+
 pub fn Fare.term(self) -> Term? {
-  if self is :pass(term, _) { term } else { none }
+  match self {
+    :pass(term, _) | :held_pass(term, _) => term
+    else => none
+  }
+}
+
+pub fn Fare.hand_in(self) -> HandIn? {
+  if self is :held_pass(_, hand_in) { hand_in } else { none }
+}
+
+pub fn Fare.refund(self) -> Int { @hand_in()?.refund else 0 }
+
+// How long one ticket works for. A single only works on its own day.
+pub fn Fare.months(self) -> Months? {
+  match self {
+    :single(_) => none
+    :bundle(bundle) | :held_bundle(bundle, _) => bundle.months
+    :pass(term, _) | :held_pass(term, none) => term.months
+    :held_pass(_, some(hand_in)) => hand_in.months
+  }
 }
 
 // Whether one ticket is good for this many trips.
@@ -36,7 +68,8 @@ pub fn Fare.allows(self, trips: Int) -> Bool {
   match self {
     :single(_) => trips <= 1
     :bundle(bundle) => trips <= bundle.rides
-    :pass(_, _) => true
+    :held_bundle(_, rides_left) => trips <= rides_left
+    :pass(_, _) | :held_pass(_, _) => true
   }
 }
 
@@ -62,6 +95,7 @@ pub fn Tariff.sells(self, fare: Fare) -> Bool {
     :single(price) => price == @single
     :bundle(bundle) => @bundle == some(bundle)
     :pass(term, price) => @pass_price(term) == some(price)
+    :held_bundle(_, _) | :held_pass(_, _) => false
   }
 }
 
@@ -117,6 +151,7 @@ pub fn renewal_day(first_day: Date, months: Months) -> Date {
 
 // The days that a plan is for, including any before its first trip or after its last.
 pub data Period { first: Date, last: Date }
+  where can_start_a_ticket(first) and can_start_a_ticket(last)
 
 // How many passes it takes to hold one on every day of the period.
 pub fn Period.passes_needed(self, term: Term) -> Int {
@@ -130,14 +165,13 @@ inline fn months_after(day: Date, months: Int) -> Date {
 pub data Ticket { fare: Fare, first_day: Date }
 
 pub fn Ticket.works_on(self, day: Date) -> Bool {
-  match @fare {
-    :single(_) => day == @first_day
-    :bundle(bundle) => rank(@first_day) <= rank(day) < expiry(@first_day, bundle.months)
-    :pass(term, _) => rank(@first_day) <= rank(day) < expiry(@first_day, term.months)
-  }
+  months = @fare.months() else return day == @first_day
+  rank(@first_day) <= rank(day) < expiry(@first_day, months)
 }
 
-pub spec fn Ticket.is_pass_for(self, day: Date) -> Bool { @fare is :pass(_, _) and @works_on(day) }
+pub spec fn Ticket.is_pass_for(self, day: Date) -> Bool {
+  @fare.term() is not none and @works_on(day)
+}
 
 // The last day that the page shows for a ticket is the last on which a plan can use it.
 pub fn Ticket.last_day(self) -> Date {
@@ -145,11 +179,7 @@ pub fn Ticket.last_day(self) -> Date {
     @works_on(day) == (rank(@first_day) <= rank(day) <= rank(result))
   }
 
-  match @fare {
-    :single(_) => @first_day
-    :bundle(bundle) => last_day_of(@first_day, bundle.months)
-    :pass(term, _) => last_day_of(@first_day, term.months)
-  }
+  last_day_of(@first_day, @fare.months() else return @first_day)
 }
 
 // The harm: she's sold a new ticket while her old one would still work. The claims on a plan only
@@ -161,10 +191,11 @@ pub proof fn a_ticket_lasts_its_whole_term(ticket: Ticket, day: Date) {
   spec months_on = (day.year - bought.year) * 12 + day.month - bought.month
   spec months = match ticket.fare {
     :single(_) => 0
-    :bundle(bundle) => bundle.months
-    :pass(:one_month, _) => 1
-    :pass(:three_months, _) => 3
-    :pass(:six_months, _) => 6
+    :bundle(bundle) | :held_bundle(bundle, _) => bundle.months
+    :pass(:one_month, _) | :held_pass(:one_month, none) => 1
+    :pass(:three_months, _) | :held_pass(:three_months, none) => 3
+    :pass(:six_months, _) | :held_pass(:six_months, none) => 6
+    :held_pass(_, some(hand_in)) => hand_in.months
   }
 
   claim if day == bought or months_on < months or (months_on == months and day.day < bought.day) {
@@ -175,7 +206,8 @@ pub proof fn a_ticket_lasts_its_whole_term(ticket: Ticket, day: Date) {
 // Nor is she sold one while her old one has rides left.
 pub proof fn a_ticket_has_all_its_rides(fare: Fare, trips: Int) {
   claim if fare is :bundle(bundle) and trips <= bundle.rides { fare.allows(trips) }
-  claim if fare is :pass(_, _) or trips <= 1 { fare.allows(trips) }
+  claim if fare is :held_bundle(_, rides_left) and trips <= rides_left { fare.allows(trips) }
+  claim if fare is :pass(_, _) | :held_pass(_, _) or trips <= 1 { fare.allows(trips) }
 }
 
 // Ranks put dates in the calendar's order, so a claim about ranks is a claim about dates.

@@ -71,7 +71,8 @@ proof fn shadow(
         rides_stay_gone(rival, trip, end, lapsed, all)
         shadow(problem, rival, bundle, end, bought, rides, expiry, lapsed)
       }
-      :bundle(_) => {
+      :held_pass(_, _) => {}
+      :bundle(_) | :held_bundle(_, _) => {
         needs_less(rival, trip, trip + 1, ticket, all)
         if rides > 0 and rank(today) < expiry {
           a_ride_goes(rival, trip, lapsed, all)

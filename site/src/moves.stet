@@ -45,6 +45,7 @@ pub fn Problem.after(self, here: Position, move: Move) -> Position {
       @arrive(next, bundle.rides - 1, fares.expiry(@trips[here.trip], bundle.months))
     :buy(:pass(term, _)) =>
       @arrive(@end_of_pass(here.trip, term.months), here.rides_left, here.expiry)
+    :buy(:held_bundle(_, _) | :held_pass(_, _)) => panic("a held ticket isn't on sale")
   }
 }
 

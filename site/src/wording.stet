@@ -31,6 +31,8 @@ pub fn fare_name(fare: Fare) -> Text {
     :single(_) => "single"
     :bundle(bundle) => "{bundle.rides}-ride bundle"
     :pass(term, _) => pass_name(term)
+    :held_bundle(bundle, _) => "held {bundle.rides}-ride bundle"
+    :held_pass(term, _) => "held {pass_name(term)}"
   }
 }
 

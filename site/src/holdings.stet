@@ -1,0 +1,104 @@
+// The tickets that she already holds: whether they count, and what her pass would fetch.
+import time { Date }
+import ./fares { HandIn, Months, Period, Price, RidesLeft, Tariff, Term, Ticket, rank }
+import ./wallet { PassInHand, Wallet }
+
+pub const refund_fee = 220
+
+// If `paid` is none, the pass can't be refunded.
+pub data HeldPass { term: Term, first_day: Date, paid: Price? }
+
+// It's of the kind that's on sale, and has `rides_left` on the plan's first day.
+pub data HeldBundle { first_day: Date, rides_left: RidesLeft }
+
+pub data Holdings { pass: HeldPass? = none, bundle: HeldBundle? = none }
+
+// Why a ticket isn't counted.
+pub type Objection = not_begun | ended | not_sold | too_many_rides
+
+pub fn HeldPass.objection(self, start: Date) -> Objection? {
+  claim (result is none) == @kept().works_on(start)
+
+  objection_to_dates(@first_day, @term.months, start)
+}
+
+pub fn HeldBundle.objection(self, start: Date, tariff: Tariff) -> Objection? {
+  claim (result is none)
+    == (tariff.bundle is some(sold)
+      and @rides_left <= sold.rides
+      and Ticket { fare: :bundle(sold), first_day: @first_day }.works_on(start))
+
+  sold = tariff.bundle else return Objection.not_sold
+  if objection_to_dates(@first_day, sold.months, start) is some(objection) { return objection }
+  if @rides_left > sold.rides { Objection.too_many_rides } else { none }
+}
+
+fn objection_to_dates(first_day: Date, months: Months, start: Date) -> Objection? {
+  if rank(start) < rank(first_day) { return Objection.not_begun }
+  if rank(start) >= fares.expiry(first_day, months) { Objection.ended } else { none }
+}
+
+pub fn HeldPass.kept(self) -> Ticket {
+  Ticket { fare: :held_pass(@term, none), first_day: @first_day }
+}
+
+// The tickets that count, with the pass kept to its end.
+pub fn Holdings.kept(self, tariff: Tariff, period: Period) -> Wallet {
+  var counted = Wallet {}
+  if @pass is some(pass) and pass.objection(period.first) is none { counted.pass = pass.kept() }
+  if @bundle is some(bundle)
+      and tariff.bundle is some(sold)
+      and bundle.objection(period.first, tariff) is none {
+    counted.bundle = Ticket {
+      fare: :held_bundle(sold, bundle.rides_left),
+      first_day: bundle.first_day,
+    }
+  }
+
+  counted
+}
+
+// What she gets back after some of its months. It's none if a price that's needed is blank, or
+// nothing would be left.
+pub fn HeldPass.refund(self, months: Months, tariff: Tariff) -> Price? {
+  // The harm: she's promised more than she paid, less the fee and something for each month.
+  claim if result is some(refund) { @paid is some(paid) and refund < paid - 220 }
+
+  var left: Int = (try @paid) - refund_fee
+  if months >= 3 { left -= months / 3 * (try tariff.three_months) }
+  if months % 3 > 0 { left -= months % 3 * (try tariff.one_month) }
+  Price.of(left)
+}
+
+// The pass as it would be if it were handed in after some of its months, or none if that day isn't
+// offered.
+fn HeldPass.offer(self, months: Months, tariff: Tariff, period: Period) -> PassInHand? {
+  if months >= @term.months { return none }
+  hand_in = HandIn { months, refund: try @refund(months, tariff) }
+  ticket = Ticket { fare: :held_pass(@term, hand_in), first_day: @first_day }
+  if ticket.works_on(period.first) { ticket } else { none }
+}
+
+fn HeldPass.outlasts(self, period: Period) -> Bool {
+  fares.last_day_of(@first_day, @term.months) > period.last
+}
+
+// The tickets that count, with the pass handed in after some of its months. It's none if it can't
+// be.
+pub fn Holdings.handed_in(self, months: Months, tariff: Tariff, period: Period) -> Wallet? {
+  pass = try @pass
+  offer = try pass.offer(months, tariff, period)
+  if pass.outlasts(period) { none } else { Wallet { ..@kept(tariff, period), pass: offer } }
+}
+
+// The pass's last day, if all that stops her from handing it in is that the period ends sooner.
+pub fn Holdings.day_to_plan_through(self, tariff: Tariff, period: Period) -> Date? {
+  pass = try @pass
+  for months in 1..pass.term.months {
+    if pass.offer(months, tariff, period) is not none and pass.outlasts(period) {
+      return pass.kept().last_day()
+    }
+  }
+
+  none
+}
