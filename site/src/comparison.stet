@@ -19,7 +19,8 @@ live plans = named_plans(state.best, state.trips)
 fn named_plans(best: Advice, trips: Trips) -> List<(Text, Plan)> {
   var found: List<(Text, Plan)> = [("This plan", best.plan), ("Singles only", best.singles)]
   for term in Term.all {
-    renewing = plan.always_renewing(trips, best.plan.tariff, term) else continue
+    renewing =
+      plan.always_renewing(trips, best.plan.tariff, best.singles.wallet, term) else continue
     found.push(("Always renew a {wording.pass_name(term)}", renewing))
   }
 

@@ -153,9 +153,32 @@ pub fn renewal_day(first_day: Date, months: Months) -> Date {
 pub data Period { first: Date, last: Date }
   where can_start_a_ticket(first) and can_start_a_ticket(last)
 
-// How many passes it takes to hold one on every day of the period.
-pub fn Period.passes_needed(self, term: Term) -> Int {
-  (rank(@last) - rank(@first)) / (term.months * 31) + 1
+// How many passes it takes to hold one on every day from `first` to `last`. They're counted one by
+// one, since a pass that starts late in a month can shift all those after it.
+pub spec fn renewals(first: Date, last: Date, term: Term) -> Int {
+  claim result >= 0
+  decreases max(rank(last) - rank(first) + 1, 0)
+
+  if rank(first) > rank(last) or not can_start_a_ticket(first) { return 0 }
+  1 + renewals(renewal_day(first, term.months), last, term)
+}
+
+pub fn Period.passes_needed(self, from: Date, term: Term) -> Int {
+  claim never panics
+  claim terminates
+  claim result == renewals(from, @last, term)
+
+  var count = 0, day = from
+  while rank(day) <= rank(@last) {
+    invariant count + renewals(day, @last, term) == renewals(from, @last, term)
+    invariant count <= rank(day) - rank(from)
+    decreases rank(@last) - rank(day)
+
+    day = renewal_day(day, term.months)
+    count += 1
+  }
+
+  count
 }
 
 inline fn months_after(day: Date, months: Int) -> Date {

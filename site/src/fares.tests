@@ -38,3 +38,9 @@ test "a single fare is for one trip on one day" {
   expect ticket.works_on(date("2027-04-15")) and not ticket.works_on(date("2027-04-16"))
   expect ticket.fare.allows(1) and not ticket.fare.allows(2)
 }
+
+test "a pass that's stretched to the end of a short month is counted as reaching further" {
+  spring = Period { first: date("2027-01-01"), last: date("2027-03-31") }
+  starts = ["2027-01-28", "2027-01-31", "2027-03-31", "2027-04-01"]
+  expect starts.map(from => spring.passes_needed(date(from), :one_month)) == [3, 2, 1, 0]
+}

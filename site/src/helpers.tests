@@ -1,6 +1,15 @@
 import time { Date }
+import ./fares { Bundle, RidesLeft, Term, Ticket }
 import ./plan { Trips }
 
 pub fn date(text: Str) -> Date { Date.parse(text) else panic("{text} isn't a date") }
 
 pub fn trips_on(days: [Str]) -> Trips { days.map(day => date(day)) }
+
+pub fn held_pass(first_day: Str, term: Term) -> Ticket {
+  Ticket { fare: :held_pass(term, none), first_day: date(first_day) }
+}
+
+pub fn held_rides(first_day: Str, bundle: Bundle, rides_left: RidesLeft) -> Ticket {
+  Ticket { fare: :held_bundle(bundle, rides_left), first_day: date(first_day) }
+}

@@ -1,8 +1,20 @@
 // Paying for the trips in order, one move at a time.
 import ./fares { Fare, Months, Tariff, rank }
 import ./plan { Trips }
+import ./wallet { Wallet }
 
-pub data Problem { trips: Trips, tariff: Tariff }
+pub type Problem {
+  pub readonly trips: Trips,
+  pub readonly tariff: Tariff,
+  pub readonly wallet: Wallet,
+}
+  claim @wallet.fits(@trips, @tariff)
+
+pub fn Problem.new(trips: Trips, tariff: Tariff, wallet: Wallet) -> Problem {
+  proved require wallet.fits(trips, tariff)
+
+  Problem { trips, tariff, wallet }
+}
 
 // Where the commuter stands: the next trip to pay for, and what's left of her latest bundle.
 pub data Position { trip: Size, rides_left: Size = 0, expiry: Int = 0 }
@@ -27,6 +39,15 @@ pub spec fn Problem.allows(self, here: Position, move: Move) -> Bool {
     :use_bundle => here.rides_left > 0
     :buy(fare) => @tariff.sells(fare)
   }
+}
+
+// The held pass leaves nothing to decide, so she starts at the first trip after it.
+pub fn Problem.start(self) -> Position {
+  claim never panics
+  claim terminates
+  claim @is_sound(result)
+
+  @arrive(plan.trips_on_held_pass(@trips, @wallet), @wallet.rides_left(), @wallet.rides_expiry())
 }
 
 // A ticket starts on the day of the trip that it's bought for, since it then lasts longest.

@@ -1,6 +1,7 @@
 // A way of paying for some trips. The rules that every plan keeps are claims on its type.
 import time { Date }
-import ./fares { Fare, Tariff, Term, Ticket, rank }
+import ./fares { Fare, Period, Tariff, Term, Ticket, rank }
+import ./wallet { Wallet }
 
 part proofs/plan
 
@@ -11,9 +12,11 @@ pub const max_trips = 1_000_000_000
 pub type Trips = List<Date>
   where it.is_sorted_by(rank) and it.size <= max_trips and it.all(fares.can_start_a_ticket)
 
+// `tickets` begins with those in `wallet`, and the rest are to be bought.
 // `paid_with` has the position in `tickets` of the ticket that's used for each trip.
 pub type Plan {
   pub readonly tariff: Tariff,
+  pub readonly wallet: Wallet,
   pub readonly tickets: List<Ticket>,
   pub readonly trips: List<Date>,
   pub readonly paid_with: List<Size>,
@@ -26,9 +29,18 @@ pub type Plan {
   }
   // No ticket is used for more rides than it has.
   claim every position, ticket in @tickets { ticket.fare.allows(uses(@paid_with, position)) }
-  // Every ticket is bought at the railway's price, and counted once.
-  claim every ticket in @tickets { @tariff.sells(ticket.fare) }
-  claim @total == @tickets.sum(ticket => ticket.fare.price())
+  // Its held tickets are just the wallet's, and the pass pays for every trip while it runs.
+  claim @wallet.size() <= @tickets.size
+  claim if @wallet.pass is some(pass) { @tickets[0] == pass }
+  claim if @wallet.bundle is some(bundle) { @tickets[@wallet.size() - 1] == bundle }
+  claim every trip, day in @trips {
+    if @wallet.has_pass_for(day) { @paid_with[trip] == 0 }
+  }
+  // Every other ticket is bought at the railway's price, and counted once.
+  claim every position, ticket in @tickets {
+    position < @wallet.size() or @tariff.sells(ticket.fare)
+  }
+  claim @total == @tickets.sum(ticket => ticket.fare.price()) - @wallet.refund()
 
 // The harm that must never happen, in the calendar's own terms: she reaches the gate with a bundle
 // that has run out of time or of rides.
@@ -69,6 +81,17 @@ pub proof fn no_ride_is_on_a_spent_pass_or_single(any_plan: Plan, trip: Size) {
   }
 }
 
+pub fn Plan.bought(self) -> [Ticket] { @tickets[@wallet.size()..] }
+
+pub spec fn Plan.is_for(self, trips: [Date], tariff: Tariff, wallet: Wallet) -> Bool {
+  @trips == trips and @tariff == tariff and @wallet == wallet
+}
+
+// It's for the same trips, and begins with no ticket that isn't in the wallet.
+pub spec fn Plan.makes_do_with(self, trips: [Date], tariff: Tariff, wallet: Wallet) -> Bool {
+  @trips == trips and @tariff == tariff and @wallet.is_within(wallet)
+}
+
 pub spec fn Plan.has_pass_for(self, day: Date) -> Bool {
   any ticket in @tickets { ticket.is_pass_for(day) }
 }
@@ -76,15 +99,17 @@ pub spec fn Plan.has_pass_for(self, day: Date) -> Bool {
 // Whether some day from the first trip to the last has no pass.
 pub fn Plan.has_gap(self) -> Bool {
   first = @trips.first() else return false
-  passes = @tickets.filter(ticket => ticket.fare is :pass(_, _))
+  passes = @tickets.filter(ticket => ticket.fare.term() is not none)
   first.through(@trips[@trips.size - 1]).any(day => not passes.any(pass => pass.works_on(day)))
 }
 
 // Nothing is bought before the first trip or after the last, where the calendar might not show it,
-// and no pass starts until those before it have run out.
+// and no new pass starts until those before it have run out, or been handed in.
 pub spec fn Plan.is_tidy(self) -> Bool {
   (every ticket in @tickets {
-    @trips.size > 0 and rank(@trips[0]) <= rank(ticket.first_day) <= rank(@trips[@trips.size - 1])
+    ticket.fare.is_held()
+      or (@trips.size > 0
+        and rank(@trips[0]) <= rank(ticket.first_day) <= rank(@trips[@trips.size - 1]))
   })
     and every later, ticket in @tickets {
       ticket.fare is not :pass(_, _) or passes_end_by(@tickets[..later], ticket.first_day)
@@ -93,15 +118,45 @@ pub spec fn Plan.is_tidy(self) -> Bool {
 
 pub spec fn passes_end_by(tickets: [Ticket], day: Date) -> Bool {
   every ticket in tickets {
-    if ticket.fare is :pass(term, _) { fares.expiry(ticket.first_day, term.months) <= rank(day) }
+    if ticket.fare.term() is not none and ticket.fare.months() is some(months) {
+      fares.expiry(ticket.first_day, months) <= rank(day)
+    }
   }
 }
 
 // How many of the trips are made on one ticket.
 pub fn uses(paid_with: [Size], ticket: Int) -> Int { paid_with.count(other => other == ticket) }
 
-pub fn Plan.new(tariff: Tariff) -> Plan {
-  Plan { tariff, tickets: [], trips: [], paid_with: [], total: 0 }
+// Every plan begins with the trips that the held pass pays for, and with nothing bought.
+pub fn Plan.new(trips: Trips, tariff: Tariff, wallet: Wallet) -> Plan {
+  proved require wallet.fits(trips, tariff)
+  claim never panics
+  claim result.is_for(trips[..trips_on_held_pass(trips, wallet)], tariff, wallet)
+  claim result.tickets.size == wallet.size() and result.total == -wallet.refund()
+  claim wallet.bundle is none or uses(result.paid_with, wallet.size() - 1) == 0
+
+  covered = trips_on_held_pass(trips, wallet)
+  Plan {
+    tariff,
+    wallet,
+    tickets: wallet.tickets(),
+    trips: trips[..covered],
+    paid_with: List.filled(covered, Size(0)),
+    total: -wallet.refund(),
+  }
+}
+
+pub fn trips_on_held_pass(trips: Trips, wallet: Wallet) -> Size {
+  proved require if wallet.pass is some(pass) and trips.size > 0 {
+    rank(pass.first_day) <= rank(trips[0])
+  }
+
+  claim never panics
+  claim terminates
+  claim result <= trips.size
+  claim every trip, day in trips { (trip < result) == wallet.has_pass_for(day) }
+
+  trips.partition_point(day => wallet.has_pass_for(day))
 }
 
 // Returns the new ticket's position.
@@ -118,6 +173,7 @@ pub fn Plan.buy(edit self, fare: Fare, first_day: Date) -> Size {
 pub fn Plan.ride(edit self, day: Date, ticket: Size) {
   proved require ticket < @tickets.size and @tickets[ticket].works_on(day)
   proved require @tickets[ticket].fare.allows(uses(@paid_with, ticket) + 1)
+  proved require not @wallet.has_pass_for(day)
 
   @trips.push(day)
   @paid_with.push(ticket)
@@ -126,12 +182,12 @@ pub fn Plan.ride(edit self, day: Date, ticket: Size) {
 // Buys a ticket that starts with the first of some trips, and makes all of them on it.
 pub fn Plan.buy_for(edit self, fare: Fare, days: [Date]) {
   proved require @tariff.sells(fare) and @total + fare.price() <= Int.max_value()
-  proved require days.size > 0
+  proved require days.size > 0 and every day in days { not @wallet.has_pass_for(day) }
   claim never panics
   spec ticket = Ticket { fare, first_day: days[0] }
   proved require ticket.fare.allows(days.size) and every day in days { ticket.works_on(day) }
   claim @trips == old @trips + days and @tickets == old @tickets + [ticket]
-  claim @total == old @total + fare.price() and @tariff == old @tariff
+  claim @total == old @total + fare.price() and @tariff == old @tariff and @wallet == old @wallet
   claim uses(@paid_with, old @tickets.size) == days.size
   claim every other in 0..old @tickets.size {
     uses(@paid_with, other) == uses(old @paid_with, other)
@@ -141,42 +197,58 @@ pub fn Plan.buy_for(edit self, fare: Fare, days: [Date]) {
   for done, day in days {
     invariant @trips == old @trips + days[..done] and @tickets == old @tickets + [ticket]
     invariant @total == old @total + fare.price() and @tariff == old @tariff
-    invariant uses(@paid_with, position) == done
+    invariant @wallet == old @wallet and uses(@paid_with, position) == done
     invariant every other in 0..position { uses(@paid_with, other) == uses(old @paid_with, other) }
 
     @ride(day, position)
   }
 }
 
-pub fn singles_only(trips: Trips, tariff: Tariff) -> Plan {
+// Buys nothing but singles, and those only once the held rides are used up or have expired.
+pub fn singles_only(trips: Trips, tariff: Tariff, wallet: Wallet) -> Plan {
+  proved require wallet.fits(trips, tariff)
   claim never panics
-  claim result.trips == trips and result.tariff == tariff
-  claim result.total == trips.size * tariff.single
-  claim every ticket in result.tickets { ticket.fare is :single(_) }
-  claim result.is_tidy()
+  claim result.is_for(trips, tariff, wallet) and result.is_tidy()
+  claim result.total == wallet.trips_left(trips) * tariff.single - wallet.refund()
+  claim every ticket in result.tickets { ticket.fare.is_held() or ticket.fare is :single(_) }
 
-  var plan = Plan(tariff)
-  for done, day in trips {
-    invariant plan.trips == trips[..done] and plan.tariff == tariff
-    invariant plan.total == done * tariff.single
+  var plan = Plan(trips, tariff, wallet), rides_left = wallet.rides_left()
+  for trip in plan.trips.size..trips.size {
+    invariant plan.is_for(trips[..trip], tariff, wallet)
+    invariant plan.total == wallet.trips_left(trips[..trip]) * tariff.single - wallet.refund()
+    invariant rides_left == wallet.rides_left() - wallet.rides_used(trips[..trip])
+    invariant wallet.bundle is none
+      or uses(plan.paid_with, wallet.size() - 1) + rides_left == wallet.rides_left()
     invariant every ticket in plan.tickets {
-      rank(trips[0]) <= rank(ticket.first_day) <= rank(trips[done - 1])
+      ticket.fare.is_held()
+        or (ticket.fare is :single(_)
+          and trip > 0
+          and rank(trips[0]) <= rank(ticket.first_day) <= rank(trips[trip - 1]))
     }
 
-    ticket = plan.buy(:single(tariff.single), day)
-    plan.ride(day, ticket)
+    day = trips[trip]
+    if rides_left > 0 and wallet.has_bundle_for(day) {
+      plan.ride(day, wallet.size() - 1)
+      rides_left -= 1
+    } else {
+      ticket = plan.buy(:single(tariff.single), day)
+      plan.ride(day, ticket)
+    }
   }
 
   plan
 }
 
-// What "always renewing" means: nothing but passes of one term, back to back. The first starts with
-// the first trip, and the last is the one that's needed for the last trip.
+// What "always renewing" means: nothing but passes of one term, back to back, and no held rides.
+// The first starts with the first trip or as the held pass ends, whichever is later. The last is
+// the one that's needed for the last trip.
 pub spec fn Plan.renews(self, term: Term) -> Bool {
-  if @trips.is_empty() { return @tickets.is_empty() }
-  are_back_to_back(@tickets, term)
-    and @tickets.first()?.first_day == @trips[0]
-    and @tickets[@tickets.size - 1].works_on(@trips[@trips.size - 1])
+  passes = @bought()
+  if @wallet.bundle is not none and uses(@paid_with, @wallet.size() - 1) > 0 { return false }
+  if @trips.is_empty() or @wallet.has_pass_for(@trips[@trips.size - 1]) { return passes.is_empty() }
+  are_back_to_back(passes, term)
+    and passes.first()?.first_day == @wallet.first_open_day(@trips[0])
+    and passes[passes.size - 1].works_on(@trips[@trips.size - 1])
 }
 
 spec fn are_back_to_back(passes: [Ticket], term: Term) -> Bool {
@@ -195,63 +267,69 @@ spec fn takes_over(pass: Ticket, next: Ticket) -> Bool {
 // would puff up the saving.
 pub proof fn renewing_has_no_gap_or_overlap(habit: Plan, term: Term, day: Date) {
   require habit.renews(term) and habit.trips.size > 0
+  require habit.wallet.fits(habit.trips, habit.tariff)
   require rank(habit.trips[0]) <= rank(day) <= rank(habit.trips[habit.trips.size - 1])
-  claim habit.tickets.count(pass => pass.works_on(day)) == 1
-  claim every pass in habit.tickets {
+  claim habit.bought().count(pass => pass.works_on(day)) + Int(habit.wallet.has_pass_for(day)) == 1
+  claim every pass in habit.bought() {
     rank(habit.trips[0]) <= rank(pass.first_day) <= rank(habit.trips[habit.trips.size - 1])
   }
 
-  one_pass_at_a_time(habit.tickets, term, day, habit.tickets.size)
+  if habit.bought().size > 0 {
+    one_pass_at_a_time(habit.bought(), term, day, habit.bought().size)
+  }
 }
 
-// Each renewal adds a whole term, so enough of them reach any day.
-pub proof fn renewing_reaches(habit: Plan, term: Term, day: Date) {
-  require habit.renews(term) and habit.trips.size > 0
-  require 0 <= rank(day) - rank(habit.trips[0]) < habit.tickets.size * term.months * 31
+// As many renewals as a period needs reach all of its days.
+pub proof fn renewing_reaches(habit: Plan, term: Term, period: Period, day: Date) {
+  require habit.renews(term) and habit.bought().size > 0
+  require rank(period.first) <= rank(habit.trips[0]) <= rank(day) <= rank(period.last)
+  require habit.wallet.fits([period.first], habit.tariff)
+  require habit.bought().size
+    >= fares.renewals(habit.wallet.first_open_day(period.first), period.last, term)
   claim habit.has_pass_for(day)
 
-  one_pass_at_a_time(habit.tickets, term, day, habit.tickets.size)
+  passes = habit.bought()
+  one_pass_at_a_time(passes, term, day, passes.size)
+  enough_passes_reach(passes, term, habit.wallet.first_open_day(period.first), period.last, 0)
 
   // The day is before the last pass runs out, so one of them covers it.
-  prove rank(day) < fares.expiry(habit.tickets[habit.tickets.size - 1].first_day, term.months)
-  prove habit.tickets.count(pass => pass.works_on(day)) == 1
+  prove rank(day) < fares.expiry(passes[passes.size - 1].first_day, term.months)
+  prove habit.wallet.has_pass_for(day) or passes.count(pass => pass.works_on(day)) == 1
 }
 
-// Buys a pass for the first trip, and renews it without a gap until the last trip has been made.
-// It's none if that pass isn't on sale.
-pub fn always_renewing(trips: Trips, tariff: Tariff, term: Term) -> Plan? {
+// Buys a pass for the first trip, or as the held one ends, and renews it without a gap until the
+// last trip has been made. It's none if that pass isn't on sale.
+pub fn always_renewing(trips: Trips, tariff: Tariff, wallet: Wallet, term: Term) -> Plan? {
+  proved require wallet.fits(trips, tariff)
   claim never panics
   claim terminates
   claim (result is none) == (tariff.pass_price(term) is none)
-  claim if result is some(plan) { plan.trips == trips and plan.tariff == tariff }
+  claim if result is some(plan) { plan.is_for(trips, tariff, wallet) }
   claim if result is some(plan) { plan.renews(term) and plan.is_tidy() }
   claim if result is some(plan) and tariff.pass_price(term) is some(price) {
-    plan.total == plan.tickets.size * price
+    plan.total == plan.bought().size * price - wallet.refund()
   }
 
   fare = Fare.pass(term, try tariff.pass_price(term))
-  var plan = Plan(tariff)
-  var first_day = trips.first() else return plan
+  var plan = Plan(trips, tariff, wallet)
+  covered = plan.trips.size
+  if covered == trips.size { return plan }
+  var first_day = wallet.first_open_day(trips[0])
   var pass = plan.buy(fare, first_day)
-  for done, day in trips {
-    invariant plan.trips == trips[..done] and plan.tariff == tariff
-    invariant pass < plan.tickets.size and plan.tickets[pass] == Ticket { fare, first_day }
-    invariant done == trips.size or rank(first_day) <= rank(trips[done])
-    invariant are_back_to_back(plan.tickets, term) and plan.tickets[0].first_day == trips[0]
-    invariant pass == plan.tickets.size - 1 and plan.total == plan.tickets.size * fare.price()
+  for trip in covered..trips.size {
+    invariant plan.is_for(trips[..trip], tariff, wallet) and is_renewing(plan, fare, first_day)
+    invariant pass == plan.tickets.size - 1
+    invariant plan.bought()[0].first_day == wallet.first_open_day(trips[0])
+    invariant trip == trips.size or rank(first_day) <= rank(trips[trip])
+    invariant trip == covered or plan.tickets[pass].works_on(trips[trip - 1])
 
-    // Each pass starts later than the last, so the total can't overflow.
-    invariant plan.total <= rank(first_day) * fares.max_price
-    invariant done == 0 or plan.tickets[pass].works_on(trips[done - 1])
-
+    day = trips[trip]
     while rank(day) >= fares.expiry(first_day, term.months) {
-      invariant plan.trips == trips[..done] and plan.tariff == tariff
-      invariant pass < plan.tickets.size and plan.tickets[pass] == Ticket { fare, first_day }
+      invariant plan.is_for(trips[..trip], tariff, wallet) and is_renewing(plan, fare, first_day)
+      invariant pass == plan.tickets.size - 1
+      invariant plan.bought()[0].first_day == wallet.first_open_day(trips[0])
       invariant rank(first_day) <= rank(day)
-      invariant plan.total <= rank(first_day) * fares.max_price
       decreases rank(day) - rank(first_day)
-      invariant are_back_to_back(plan.tickets, term) and plan.tickets[0].first_day == trips[0]
-      invariant pass == plan.tickets.size - 1 and plan.total == plan.tickets.size * fare.price()
 
       first_day = fares.renewal_day(first_day, term.months)
       pass = plan.buy(fare, first_day)

@@ -9,19 +9,21 @@ import ./lower_bound
 import ./moves { Move, Position, Problem }
 import ./plan { Plan, Trips }
 import ./route { Route, follow, is_real }
+import ./wallet { Wallet }
 
 part proofs/search
 
-pub fn cheapest(trips: Trips, tariff: Tariff) -> Plan {
-  claim result.trips == trips and result.tariff == tariff and result.is_tidy()
+pub fn cheapest(trips: Trips, tariff: Tariff, wallet: Wallet) -> Plan {
+  proved require wallet.fits(trips, tariff)
+  claim result.is_for(trips, tariff, wallet) and result.is_tidy()
   claim every rival: Plan {
-    if rival.trips == trips and rival.tariff == tariff { result.total <= rival.total }
+    if rival.makes_do_with(trips, tariff, wallet) { result.total <= rival.total }
   }
 
-  problem = Problem { trips, tariff }
+  problem = Problem(trips, tariff, wallet)
   (plan, _) = follow(cheapest_route(problem), problem)
   prove every rival: Plan {
-    if rival.trips == trips and rival.tariff == tariff { plan.total <= rival.total }
+    if rival.makes_do_with(trips, tariff, wallet) { plan.total <= rival.total }
   } by {
     lower_bound.no_plan_costs_less(problem, rival)
   }
@@ -37,8 +39,9 @@ fn cheapest_route(problem: Problem) -> Route {
   claim is_on_track(result, problem)
 
   var arrivals = List.filled(problem.trips.size + 1, List<Route>())
-  arrivals[0].push(Route { position: Position { trip: 0 }, cost: 0, past: :start })
-  for trip in 0..problem.trips.size {
+  start = problem.start()
+  arrivals[start.trip].push(Route { position: start, cost: 0, past: :start })
+  for trip in start.trip..problem.trips.size {
     invariant is_in_order(arrivals, problem) and has_best_from(arrivals, trip, problem)
 
     routes = copy arrivals[trip]

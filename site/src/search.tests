@@ -1,7 +1,7 @@
 import sim { Sim }
 import time { Date }
 import ./fares { Bundle }
-import ./helpers { date, trips_on }
+import ./helpers { date, held_pass, held_rides, trips_on }
 import ./model
 
 const three_rides = Bundle { price: 210, rides: 3, months: 3 }
@@ -9,25 +9,41 @@ const three_rides = Bundle { price: 210, rides: 3, months: 3 }
 test "a bundle is kept through a pass, and finished afterward" {
   tariff = Tariff { single: 100, bundle: three_rides, one_month: 250 }
   busy_month = ["2027-03-01", "2027-03-02", "2027-03-03", "2027-03-30", "2027-03-31"]
-  plan =
-    cheapest(trips_on(["2027-01-20"].list() + busy_month + ["2027-04-18", "2027-04-19"]), tariff)
+  plan = cheapest(
+    trips_on(["2027-01-20"].list() + busy_month + ["2027-04-18", "2027-04-19"]),
+    tariff,
+    Wallet {},
+  )
   expect plan.total == 460 and plan.paid_with == [0, 1, 1, 1, 1, 1, 0, 0]
 }
 
 test "a bundle's last ride can be taken on its last day, and not a day later" {
   tariff = Tariff { single: 100, bundle: three_rides }
-  expect cheapest(trips_on(["2027-01-20", "2027-02-01", "2027-04-19"]), tariff).total == 210
-  expect cheapest(trips_on(["2027-01-20", "2027-02-01", "2027-04-20"]), tariff).total == 300
+  expect cheapest(trips_on(["2027-01-20", "2027-02-01", "2027-04-19"]), tariff, Wallet {}).total
+    == 210
+  expect cheapest(trips_on(["2027-01-20", "2027-02-01", "2027-04-20"]), tariff, Wallet {}).total
+    == 300
 }
 
 test "a bundle is bought even if some rides will be lost, when that's cheaper" {
   tariff = Tariff { single: 100, bundle: Bundle { price: 150, rides: 5, months: 1 } }
   trips = trips_on(["2027-01-20", "2027-01-20", "2027-03-01", "2027-03-01"])
-  expect cheapest(trips, tariff).paid_with == [0, 0, 1, 1]
+  expect cheapest(trips, tariff, Wallet {}).paid_with == [0, 0, 1, 1]
 }
 
 test "no trips need no tickets" {
-  expect cheapest([], Tariff { single: 100 }).tickets.is_empty()
+  expect cheapest([], Tariff { single: 100 }, Wallet {}).tickets.is_empty()
+}
+
+test "held rides keep through the held pass, and a new pass waits for its end" {
+  tariff = Tariff { single: 100, bundle: three_rides, one_month: 150 }
+  held = Wallet {
+    pass: held_pass("2027-01-10", :one_month),
+    bundle: held_rides("2027-01-01", three_rides, 1),
+  }
+
+  plan = cheapest(trips_on(["2027-02-09", "2027-02-10", "2027-02-11", "2027-03-31"]), tariff, held)
+  expect plan.total == 150 and plan.paid_with == [0, 2, 2, 1]
 }
 
 // These gaps often put a trip on either side of a ticket's last day.
@@ -59,5 +75,5 @@ test "the search agrees with trying every ticket for every trip" (start: u8) {
   }
 
   tariff = small_tariff()
-  expect cheapest(trips, tariff).total == model.lowest_total(trips, tariff)
+  expect cheapest(trips, tariff, Wallet {}).total == model.lowest_total(trips, tariff)
 }

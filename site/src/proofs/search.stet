@@ -12,7 +12,7 @@ spec fn is_in_order(arrivals: Arrivals, problem: Problem) -> Bool {
 
 // The route can still be finished for the least cost of all.
 spec fn is_on_track(route: Route, problem: Problem) -> Bool {
-  route.cost + least_from(problem, route.position) <= least_cost.least_cost(problem, 0, 0, 0)
+  route.cost + least_from(problem, route.position) <= least_from(problem, problem.start())
 }
 
 spec fn has_best(routes: [Route], problem: Problem) -> Bool {
