@@ -1,6 +1,7 @@
 // The suggested plan, and how it compares with the habits that it would replace.
 import time { Date }
-import ./fares { Fare, Period, Tariff, Term }
+import ./fares { Fare, Period, Tariff, Term, Ticket }
+import ./holdings { Holdings }
 import ./plan { Plan, Trips }
 import ./schedule { Days }
 import ./search
@@ -51,48 +52,68 @@ pub spec fn is_cheapest_renewal(
     }
 }
 
-// `renewal` is the cheapest way to hold a pass all the time, or none if no pass is on sale.
+// `renewal` is the cheapest way to hold a pass all the time, or none if no pass is on sale. It
+// keeps the held pass, and so does `singles`.
 pub data Advice { plan: Plan, verdict: Verdict, singles: Plan, renewal: Renewal? }
 
-pub fn advise(trips: Trips, tariff: Tariff, period: Period) -> Advice {
-  advise_with(trips, tariff, period, Wallet {})
+// The held pass as the plan has it, kept or handed in. It's none if no pass counts.
+pub fn Advice.held_pass(self) -> Ticket? { @plan.wallet.pass }
+
+// It pays for the same trips, and does nothing with her tickets that she couldn't.
+pub spec fn is_allowed(
+  rival: Plan,
+  trips: Trips,
+  tariff: Tariff,
+  period: Period,
+  held: Holdings,
+) -> Bool {
+  rival.trips == trips and rival.tariff == tariff and held.allows(rival.wallet, tariff, period)
+}
+
+// It costs less than the rival, or costs the same and holds on to the pass for at least as long.
+pub spec fn is_preferred(best: Plan, rival: Plan) -> Bool {
+  best.total < rival.total
+    or (best.total == rival.total
+      and (best.wallet.pass?.fare.months() else 0) >= (rival.wallet.pass?.fare.months() else 0))
 }
 
 // If singles or always renewing is as cheap as anything, that's suggested, since it's less bother.
-fn advise_with(trips: Trips, tariff: Tariff, period: Period, wallet: Wallet) -> Advice {
-  proved require wallet.fits(trips, tariff)
+pub fn advise(trips: Trips, tariff: Tariff, period: Period, held: Holdings) -> Advice {
+  require trips.is_empty() or period.first <= trips[0]
+  spec kept = held.kept(tariff, period)
 
   // There's always an answer. The one recursion is no deeper than the number of trips.
   claim never panics except ["deep recursion"]
   claim terminates
-  claim result.plan.is_for(trips, tariff, wallet)
-  claim result.plan.is_tidy()
+  claim is_allowed(result.plan, trips, tariff, period, held) and result.plan.is_tidy()
+  claim (result.plan.wallet.pass is none) == (kept.pass is none)
+  claim result.plan.wallet.bundle == kept.bundle
 
-  // No other way of paying for the same trips costs less.
+  // No other way of paying for the same trips costs less, or ties and hands the pass in later.
   claim every rival: Plan {
-    if rival.makes_do_with(trips, tariff, wallet) { result.plan.total <= rival.total }
+    if is_allowed(rival, trips, tariff, period, held) { is_preferred(result.plan, rival) }
   }
 
   // So, in particular, neither singles alone nor always renewing does.
   claim result.plan.total <= result.singles.total
   claim every term: Term {
-    if plan.always_renewing(trips, tariff, wallet, term) returns some(renewing) {
+    if plan.always_renewing(trips, tariff, kept, term) returns some(renewing) {
       result.plan.total <= renewing.total
     }
   }
 
   // What it's compared with is real: the same trips on singles, and on the cheapest pass to renew.
-  claim result.singles.is_for(trips, tariff, wallet)
-  claim result.singles.total == wallet.trips_left(trips) * tariff.single - wallet.refund()
+  claim result.singles.is_for(trips, tariff, kept)
+  claim result.singles.total == kept.trips_left(trips) * tariff.single
   claim every ticket in result.singles.tickets {
     ticket.fare.is_held() or ticket.fare is :single(_)
   }
 
-  claim is_cheapest_renewal(result.renewal, trips, tariff, wallet)
+  claim is_cheapest_renewal(result.renewal, trips, tariff, kept)
 
   // The headline is true of the plan.
   claim result.verdict.describes(result.plan)
-  claim if tariff.sells_no_pass() { result.verdict == :no_pass }
+  claim if tariff.sells_no_pass() { result.verdict == :no_pass and result.plan.wallet == kept }
 
   // Ties go to singles, and then to always renewing.
   spec singles_tie = result.plan.total == result.singles.total
@@ -104,9 +125,10 @@ fn advise_with(trips: Trips, tariff: Tariff, period: Period, wallet: Wallet) -> 
   claim (result.verdict is :always_renew(_))
     == (renewal_ties and not singles_tie and result.renewal?.fills(period) == true)
 
+  wallet = held.kept(tariff, period)
   singles = plan.singles_only(trips, tariff, wallet)
   renewal = cheapest_renewal(trips, tariff, wallet)
-  found = search.cheapest(trips, tariff, wallet)
+  found = cheapest_of_all(trips, tariff, period, held)
   if renewal is some(habit)
       and habit.plan.total < singles.total
       and habit.plan.total <= found.total {
@@ -121,6 +143,53 @@ fn advise_with(trips: Trips, tariff: Tariff, period: Period, wallet: Wallet) -> 
 
   best = if singles.total <= found.total { singles } else { found }
   Advice { plan: best, verdict: verdict_on(best), singles, renewal }
+}
+
+// Searches once with the pass kept, and once for each day to hand it in, from the latest.
+fn cheapest_of_all(trips: Trips, tariff: Tariff, period: Period, held: Holdings) -> Plan {
+  proved require trips.is_empty() or period.first <= trips[0]
+  spec kept = held.kept(tariff, period)
+  claim result.trips == trips and result.tariff == tariff and result.is_tidy()
+  claim is_hers(result.wallet, tariff, period, held)
+  claim every rival: Plan {
+    if is_allowed(rival, trips, tariff, period, held) { is_preferred(result, rival) }
+  }
+
+  var best = search.cheapest(trips, tariff, held.kept(tariff, period))
+  for months in reverse 1..Term.six_months.months {
+    invariant best.trips == trips and best.tariff == tariff and best.is_tidy()
+    invariant is_hers(best.wallet, tariff, period, held)
+    invariant best.wallet == kept or (best.wallet.pass?.fare.months() else 0) >= months
+    invariant every rival: Plan {
+      if is_allowed(rival, trips, tariff, period, held)
+          and (rival.wallet.pass?.fare.hand_in()?.months else months) >= months {
+        is_preferred(best, rival)
+      }
+    }
+
+    wallet = held.handed_in(months, tariff, period) else continue
+    found = search.cheapest(trips, tariff, wallet)
+    if found.total < best.total { best = least_bother(found, trips) }
+  }
+
+  best
+}
+
+spec fn is_hers(wallet: Wallet, tariff: Tariff, period: Period, held: Holdings) -> Bool {
+  hand_in = wallet.pass?.fare.hand_in() else return wallet == held.kept(tariff, period)
+  held.handed_in(hand_in.months, tariff, period) == wallet
+}
+
+// Once the pass is handed in, a tie still goes to singles, and then to renewing.
+fn least_bother(found: Plan, trips: Trips) -> Plan {
+  proved require found.trips == trips and found.is_tidy() and found.wallet.fits(trips, found.tariff)
+  claim result.is_for(trips, found.tariff, found.wallet) and result.is_tidy()
+  claim result.total == found.total
+
+  singles = plan.singles_only(trips, found.tariff, found.wallet)
+  if singles.total == found.total { return singles }
+  habit = cheapest_renewal(trips, found.tariff, found.wallet) else return found
+  if habit.plan.total == found.total { habit.plan } else { found }
 }
 
 fn cheapest_renewal(trips: Trips, tariff: Tariff, wallet: Wallet) -> Renewal? {
@@ -166,25 +235,34 @@ pub fn Advice.saving(self) -> Int? {
 }
 
 // The harm: she's promised a saving that she wouldn't get, because some pass is cheaper to renew.
-pub proof fn the_saving_is_real(trips: Trips, tariff: Tariff, period: Period, term: Term) {
-  claim if advise(trips, tariff, period) returns advice
-      and plan.always_renewing(trips, tariff, Wallet {}, term) returns some(renewing) {
+pub proof fn the_saving_is_real(
+  trips: Trips,
+  tariff: Tariff,
+  period: Period,
+  held: Holdings,
+  term: Term,
+) {
+  require trips.is_empty() or period.first <= trips[0]
+  claim if advise(trips, tariff, period, held) returns advice
+      and plan.always_renewing(trips, tariff, held.kept(tariff, period), term) returns some(
+        renewing
+      ) {
     advice.saving() is some(saving) and 0 <= saving <= renewing.total - advice.plan.total
   }
 }
 
 // The harm: the headline says to keep renewing, above a calendar on which her last pass runs out.
-pub proof fn keep_renewing_has_no_lapse(days: Days, tariff: Tariff, day: Date) {
+pub proof fn keep_renewing_has_no_lapse(days: Days, tariff: Tariff, held: Holdings, day: Date) {
   spec trips = schedule.trips_in(days)
 
   require trips.size > 0 and trips[0] <= day <= days[days.size - 1].date
 
-  claim if advise(trips, tariff, schedule.period_of(days)) returns advice
+  claim if advise(trips, tariff, schedule.period_of(days), held) returns advice
       and advice.verdict is :always_renew(_) {
     advice.plan.has_pass_for(day)
   }
 
-  if advise(trips, tariff, schedule.period_of(days)) returns advice
+  if advise(trips, tariff, schedule.period_of(days), held) returns advice
       and advice.verdict is :always_renew(term) {
     plan.renewing_reaches(advice.plan, term, schedule.period_of(days), day)
   }

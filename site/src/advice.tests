@@ -1,7 +1,9 @@
+import sim { Sim }
 import ./diary
 import ./drawn
 import ./fares { Bundle }
 import ./helpers { date, trips_on }
+import ./holdings { HeldPass }
 import ./model
 import ./reminders
 
@@ -12,26 +14,31 @@ const june = ["2027-06-01", "2027-06-01", "2027-06-30"].list()
 const spring = Period { first: date("2027-04-01"), last: date("2027-06-30") }
 
 test "a quiet month is left as a gap between two passes" {
-  advice = advise(trips_on(april + ["2027-05-15"] + june), tariff, spring)
+  advice = advise(trips_on(april + ["2027-05-15"] + june), tariff, spring, Holdings {})
   expect advice.verdict == :passes([:one_month, :one_month])
   expect (advice.plan.total, advice.singles.total, advice.saving()) == (600, 700, some(100))
 }
 
 test "the cheapest pass is renewed when every month is busy" {
-  advice = advise(trips_on(april + may + june), tariff, spring)
+  advice = advise(trips_on(april + may + june), tariff, spring, Holdings {})
   expect advice.verdict == :always_renew(:three_months)
   expect advice.plan.total == 700 and advice.saving() == 0
 }
 
 test "singles win a tie with a pass or a bundle" {
   bundle = Bundle { price: 300, rides: 3, months: 1 }
-  advice = advise(trips_on(april), Tariff { single: 100, bundle, one_month: 300 }, spring)
+  advice =
+    advise(trips_on(april), Tariff { single: 100, bundle, one_month: 300 }, spring, Holdings {})
   expect advice.verdict == :no_pass and advice.plan.tickets.size == 3
 }
 
 test "always renewing wins a tie with a plan that has gaps" {
-  advice =
-    advise(trips_on(april + ["2027-05-15"] + june), Tariff { ..tariff, three_months: 600 }, spring)
+  advice = advise(
+    trips_on(april + ["2027-05-15"] + june),
+    Tariff { ..tariff, three_months: 600 },
+    spring,
+    Holdings {},
+  )
   expect advice.verdict == :always_renew(:three_months)
 }
 
@@ -40,17 +47,20 @@ test "she's told to keep renewing just when a pass on every day of the period is
 ) {
   saved = drawn.commute(6)
   (week, prices) = (saved.schedule, saved.prices.tariff())
-  advice = advise(schedule.trips_in(week.days()), prices, schedule.period_of(week.days()))
+  advice =
+    advise(schedule.trips_in(week.days()), prices, schedule.period_of(week.days()), saved.held)
   without_a_gap = model.cheapest_renewal(week.start, week.last_day(), prices)
   expect (advice.verdict is :always_renew(_))
     == (without_a_gap == advice.plan.total and advice.plan.total < advice.singles.total)
 }
 
 test "there's no saving to report when no pass is on sale" {
-  expect advise(trips_on(april), Tariff { single: 100 }, spring).saving() is none
+  expect advise(trips_on(april), Tariff { single: 100 }, spring, Holdings {}).saving() is none
 }
 
-test "no trips need no pass" { expect advise([], tariff, spring).verdict == :no_pass }
+test "no trips need no pass" {
+  expect advise([], tariff, spring, Holdings {}).verdict == :no_pass
+}
 
 test "a saving is used up by the trip that reaches it" {
   expect singles_to_reach(960, 480) == 2 and singles_to_reach(961, 480) == 3
@@ -64,7 +74,7 @@ test "surprise trips are counted just when they could use up the saving, and few
   if each(false, true) { saved.schedule.office_days = schedule.Weekday.all.list() }
   (days, prices) = (saved.schedule.days(), saved.prices.tariff())
   trips = schedule.trips_in(days)
-  advice = advise(trips, prices, schedule.period_of(days))
+  advice = advise(trips, prices, schedule.period_of(days), saved.held)
   entries = diary.entries(days, advice.plan)
   to_do =
     reminders.list(advice.plan.tickets, diary.stretches(entries)).map(it => (it.date, it.text))
@@ -86,4 +96,51 @@ test "surprise trips are counted just when they could use up the saving, and few
 
 fn cost_with(to_do: [(Date, Text)], trips: [Date], day: Date, extra: Int, prices: Tariff) -> Int {
   model.cost_of_following(to_do, (trips + List.filled(extra, day)).sorted(), prices)
+}
+
+// A pass from 31 May would cover all of June, so these trips stop short of it.
+const early_may = ["2027-05-01", "2027-05-01", "2027-05-02"].list()
+
+fn quarter_pass(paid: fares.Price) -> Holdings {
+  Holdings { pass: HeldPass { term: :three_months, first_day: date("2027-04-01"), paid } }
+}
+
+test "in a tie the pass is kept, or else handed in as late as can be" {
+  // May and June each cost a 1-month pass, which is just what a month's refund is.
+  (paid, total, last_day) = each((970, 0, "2027-06-30"), (971, -1, "2027-05-31"))
+  advice = advise(trips_on(april + early_may + june), tariff, spring, quarter_pass(paid))
+  expect advice.plan.total == total and advice.held_pass()?.last_day() == date(last_day)
+}
+
+test "after handing in, singles still win a tie, and then passes that follow back to back" {
+  // She hands it in on 31 May. June's trips cost ¥300 by single or by bundle.
+  trips = trips_on(early_may + ["2027-06-10", "2027-06-10", "2027-06-11"])
+  (one_month, first_days) =
+    each((300, ["2027-06-10", "2027-06-10", "2027-06-11"].list()), (299, ["2027-06-01"].list()))
+  prices = Tariff { single: 100, one_month, bundle: Bundle { price: 300, rides: 3, months: 1 } }
+  advice = advise(trips, prices, spring, quarter_pass(9000))
+  expect advice.plan.bought().map(it => it.first_day) == trips_on(first_days)
+  expect advice.verdict is not :always_renew(_)
+}
+
+test "with held tickets, the answer agrees with trying every day and every ticket" (_seed: u32) {
+  set_time_limit(120s)
+
+  saved = drawn.commute(8)
+  (period, prices) = (schedule.period_of(saved.schedule.days()), saved.prices.tariff())
+  dates = period.first.through(period.last)
+  trips = List.filled_by(Sim.below(7), _ => dates[Sim.below(dates.size)]).sorted()
+
+  // With so few trips, passes only pay if they cost a few singles.
+  cheap = Tariff {
+    ..prices,
+    one_month: prices.one_month.map(_ => 100 * (1 + Sim.below(2))),
+    three_months: prices.three_months.map(_ => 100 * (2 + Sim.below(3))),
+    six_months: prices.six_months.map(_ => 100 * (3 + Sim.below(3))),
+  }
+
+  held = drawn.holdings(period.first, cheap)
+  advice = advise(trips, cheap, period, held)
+  expect (advice.plan.total, advice.held_pass()?.last_day())
+    == model.lowest_holding(held, trips, cheap, period)
 }

@@ -2,6 +2,7 @@
 import json { Json }
 import time { Date }
 import ./fares { Bundle, Months, Price, Rides, Tariff, Term }
+import ./holdings { Holdings }
 import ./schedule { Schedule, Spell, SpellKind, Start }
 
 // A blank price means that the ticket isn't on sale. A bundle's terms are kept even then.
@@ -33,12 +34,13 @@ pub fn Prices.set_pass(edit self, term: Term, price: Price?) {
   }
 }
 
-pub data Commute { schedule: Schedule, prices: Prices }
+pub data Commute { schedule: Schedule, prices: Prices, held: Holdings = Holdings {} }
 pub Commute is Json
 
 // The first visit shows a year in which passes only pay some of the time. It starts next month.
 pub fn example(today: Date) -> Commute {
   claim every spell in result.schedule.spells { spell.is_made_up }
+  claim result.held == Holdings {}
 
   next_month = today.with_day(1).plus_months(1) else today
   start = Start.of(next_month) else Date { year: 2027, month: 1, day: 1 }

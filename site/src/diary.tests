@@ -17,7 +17,8 @@ test "it does so for any prices, spells and period" (_seed: u32) {
 
 fn expect_a_true_calendar(saved: commute.Commute) {
   days = saved.schedule.days()
-  best = advice.advise(trips_in(days), saved.prices.tariff(), schedule.period_of(days)).plan
+  best =
+    advice.advise(trips_in(days), saved.prices.tariff(), schedule.period_of(days), saved.held).plan
   diary = entries(days, best)
   expect diary.all(entry => entry.rides.size == entry.day.trips)
   expect diary.flat_map(entry => entry.bought) == best.tickets

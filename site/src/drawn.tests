@@ -2,8 +2,9 @@
 import sim { Sim }
 import time { Date }
 import ./commute { Commute, Prices }
-import ./fares { Price }
+import ./fares { Price, Tariff, Term }
 import ./helpers { date }
+import ./holdings { HeldBundle, HeldPass, Holdings }
 import ./schedule { Schedule, Spell, SpellKind, Weekday }
 
 // Tickets that start late in a month end in odd ways, and the last two reach the limits of a plan.
@@ -52,4 +53,32 @@ fn prices() -> Prices {
 
 fn price_in_singles(low: Int, high: Int) -> Price? {
   if Sim.below(5) == 0 { none } else { 100 * (low + Sim.below(high - low + 1)) }
+}
+
+// Most of them count on the plan's first day, and the rest only just fail to.
+pub fn holdings(start: Date, tariff: Tariff) -> Holdings {
+  term = Term.all[Sim.below(3)]
+
+  // With the fee on top of a whole number of singles, handing in often ties with keeping.
+  usual: Int = tariff.pass_price(term) else (30 * tariff.single)
+  paid = 220 + usual + tariff.single * Sim.below(10)
+  pass = HeldPass {
+    term,
+    first_day: some_day_before(start, term.months * 32),
+    paid: if Sim.below(8) > 0 { paid } else { none },
+  }
+
+  bundle = HeldBundle {
+    first_day: some_day_before(start, (tariff.bundle?.months else 1) * 32),
+    rides_left: 1 + Sim.below((tariff.bundle?.rides else 1) + 1),
+  }
+
+  Holdings {
+    pass: if Sim.below(5) > 0 { pass } else { none },
+    bundle: if Sim.below(3) > 0 { bundle } else { none },
+  }
+}
+
+fn some_day_before(start: Date, days: Int) -> Date {
+  start.plus_days(1 - Sim.below(days + 1)) else panic("too early")
 }

@@ -44,6 +44,8 @@ pub fn HeldPass.kept(self) -> Ticket {
 
 // The tickets that count, with the pass kept to its end.
 pub fn Holdings.kept(self, tariff: Tariff, period: Period) -> Wallet {
+  claim never panics
+
   var counted = Wallet {}
   if @pass is some(pass) and pass.objection(period.first) is none { counted.pass = pass.kept() }
   if @bundle is some(bundle)
@@ -56,6 +58,40 @@ pub fn Holdings.kept(self, tariff: Tariff, period: Period) -> Wallet {
   }
 
   counted
+}
+
+// The refund rule, month by month. A pass that needs a blank price is worth nothing.
+pub spec fn HeldPass.worth_after(self, months: Int, tariff: Tariff) -> Int {
+  paid = @paid else return 0
+  used = match (months, tariff.one_month, tariff.three_months) {
+    (1, some(one), _) => one
+    (2, some(one), _) => one + one
+    (3, _, some(three)) => three
+    (4, some(one), some(three)) => three + one
+    (5, some(one), some(three)) => three + one + one
+    else => return 0
+  }
+
+  paid - 220 - used
+}
+
+// The pass counts, and this month isn't its last, isn't over yet, and leaves something to refund.
+pub spec fn HeldPass.is_offered(self, months: Months, tariff: Tariff, period: Period) -> Bool {
+  months < @term.months
+    and rank(@first_day) <= rank(period.first) < fares.expiry(@first_day, months)
+    and @worth_after(months, tariff) > 0
+}
+
+pub spec fn HeldPass.ends_in(self, period: Period) -> Bool {
+  every day: Date { day <= period.last or not @kept().works_on(day) }
+}
+
+// A plan may begin with any of the tickets that count, and keep the pass or hand it in.
+pub spec fn Holdings.allows(self, wallet: Wallet, tariff: Tariff, period: Period) -> Bool {
+  wallet.is_within(@kept(tariff, period))
+    or (wallet.pass?.fare.hand_in() is some(hand_in)
+      and @handed_in(hand_in.months, tariff, period) is some(offered)
+      and wallet.is_within(offered))
 }
 
 // What she gets back after some of its months. It's none if a price that's needed is blank, or
@@ -86,6 +122,18 @@ fn HeldPass.outlasts(self, period: Period) -> Bool {
 // The tickets that count, with the pass handed in after some of its months. It's none if it can't
 // be.
 pub fn Holdings.handed_in(self, months: Months, tariff: Tariff, period: Period) -> Wallet? {
+  claim never panics
+  claim (result is not none)
+    == (@pass is some(pass) and pass.is_offered(months, tariff, period) and pass.ends_in(period))
+  claim if result is some(wallet) and @pass is some(pass) {
+    wallet.bundle == @kept(tariff, period).bundle
+      and wallet.pass is some(ticket)
+      and ticket.first_day == pass.first_day
+      and ticket.fare.term() == pass.term
+      and ticket.fare.hand_in()?.months == months
+      and ticket.fare.refund() == pass.worth_after(months, tariff)
+  }
+
   pass = try @pass
   offer = try pass.offer(months, tariff, period)
   if pass.outlasts(period) { none } else { Wallet { ..@kept(tariff, period), pass: offer } }
@@ -93,6 +141,13 @@ pub fn Holdings.handed_in(self, months: Months, tariff: Tariff, period: Period) 
 
 // The pass's last day, if all that stops her from handing it in is that the period ends sooner.
 pub fn Holdings.day_to_plan_through(self, tariff: Tariff, period: Period) -> Date? {
+  claim never panics
+  claim (result is not none)
+    == (@pass is some(pass)
+      and not pass.ends_in(period)
+      and any months in 1..=12 { pass.is_offered(months, tariff, period) })
+  claim if result is some(last) and @pass is some(pass) { last == pass.kept().last_day() }
+
   pass = try @pass
   for months in 1..pass.term.months {
     if pass.offer(months, tariff, period) is not none and pass.outlasts(period) {

@@ -1,7 +1,8 @@
 // A slow, plain way to find the lowest total, which shares no code with the search. It tries every
 // ticket for every trip, and may hold any number of bundles and passes at once.
 import time { Date }
-import ./fares { Tariff }
+import ./fares { Period, Tariff }
+import ./holdings { HeldPass, Holdings }
 
 data Held { last_day: Date, rides: Int }
 
@@ -13,6 +14,57 @@ pub fn last_day(first: Date, months: Int) -> Date {
 }
 
 pub fn lowest_total(trips: [Date], tariff: Tariff) -> Int { lowest_with([], trips, tariff) }
+
+// The last day of the pass that she holds, if it counts.
+pub fn held_pass_end(held: Holdings, start: Date) -> Date? {
+  pass = try held.pass
+  end = last_day(pass.first_day, pass.term.months)
+  if pass.first_day <= start <= end { end } else { none }
+}
+
+fn held_rides(held: Holdings, start: Date, tariff: Tariff) -> List<Held> {
+  (some(bundle), some(sold)) = (held.bundle, tariff.bundle) else return []
+  end = last_day(bundle.first_day, sold.months)
+  if not (bundle.first_day <= start <= end) or bundle.rides_left > sold.rides { return [] }
+  [Held { last_day: end, rides: bundle.rides_left }]
+}
+
+// What the railway gives back for the pass on a day, if it takes it then.
+fn refund_on(day: Date, pass: HeldPass, tariff: Tariff) -> Int? {
+  var refund: Int = (try pass.paid) - 220, months = 1
+  while last_day(pass.first_day, months) < day { months += 1 }
+
+  if last_day(pass.first_day, months) != day or months >= pass.term.months { return none }
+  while months >= 3 {
+    (refund, months) = (refund - try tariff.three_months, months - 3)
+  }
+
+  for _ in 0..months { refund -= try tariff.one_month }
+
+  if refund > 0 { refund } else { none }
+}
+
+// The lowest total, and the last day on which she has the held pass. It tries to hand that in on
+// every day of the period.
+pub fn lowest_holding(
+  held: Holdings,
+  trips: [Date],
+  tariff: Tariff,
+  period: Period,
+) -> (Int, Date?) {
+  rides = held_rides(held, period.first, tariff)
+  (some(pass), some(end)) = (held.pass, held_pass_end(held, period.first))
+    else return (lowest_with(rides, trips, tariff), none)
+  var best = (lowest_with(rides, trips.filter(trip => trip > end), tariff), some(end))
+  if end > period.last { return best }
+  for day in period.first.through(end).reversed() {
+    refund = refund_on(day, pass, tariff) else continue
+    total = lowest_with(rides, trips.filter(trip => trip > day), tariff) - refund
+    if total < best.0 { best = (total, some(day)) }
+  }
+
+  best
+}
 
 fn lowest_with(held: List<Held>, trips: [Date], tariff: Tariff) -> Int {
   today = trips.first() else return 0

@@ -2,6 +2,7 @@
 import time { Date }
 import ./advice { Advice, Verdict }
 import ./fares { Tariff }
+import ./holdings { Holdings }
 import ./schedule { Day, Days, Schedule, period_of, round_trip, trips_in }
 import ./what_if
 
@@ -18,7 +19,7 @@ fn turn_of(day: Day) -> Int {
 }
 
 fn answer_for(days: Days, tariff: Tariff) -> Advice {
-  advice.advise(trips_in(days), tariff, period_of(days))
+  advice.advise(trips_in(days), tariff, period_of(days), Holdings {})
 }
 
 fn with_round_trip(days: Days, position: Size) -> Days {
@@ -121,7 +122,7 @@ pub proof fn the_calendar_agrees(
   spec (tried, made) = (with_round_trip(days, position), after.days())
   claim trips_in(made) == trips_in(tried) and period_of(made) == period_of(tried)
   claim if answer_for(tried, tariff) returns promised
-      and advice.advise(trips_in(made), tariff, period_of(made)) returns given {
+      and advice.advise(trips_in(made), tariff, period_of(made), Holdings {}) returns given {
     promised.verdict == given.verdict and promised.plan.total == given.plan.total
   }
 

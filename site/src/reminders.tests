@@ -51,15 +51,19 @@ fn events(file: Str) -> List<(Date, Text)> {
 
 fn file_for(saved: Commute) -> Text {
   days = saved.schedule.days()
-  best =
-    advice.advise(schedule.trips_in(days), saved.prices.tariff(), schedule.period_of(days)).plan
+  best = advice.advise(
+    schedule.trips_in(days),
+    saved.prices.tariff(),
+    schedule.period_of(days),
+    saved.held,
+  ).plan
   calendar_file(list(best.tickets, diary.stretches(diary.entries(days, best))), Clock.now())
 }
 
 test "someone who does just what the calendar file says pays the plan's total" (_seed: u32) {
   saved = drawn.commute(12)
   (days, tariff) = (saved.schedule.days(), saved.prices.tariff())
-  best = advice.advise(schedule.trips_in(days), tariff, schedule.period_of(days)).plan
+  best = advice.advise(schedule.trips_in(days), tariff, schedule.period_of(days), saved.held).plan
   file = file_for(saved)
   expect model.cost_of_following(events(file), best.trips, tariff) == best.total
 

@@ -26,9 +26,10 @@ pub live is_commute_lost = @is_example and @saved.is_unreadable
 pub live schedule = @saved.value.schedule
 pub live prices = @saved.value.prices
 pub live tariff = @prices.tariff()
+pub live held = @saved.value.held
 pub live days = @schedule.days()
 pub live trips = trips_in(@days)
-pub live best = advice.advise(@trips, @tariff, period_of(@days))
+pub live best = advice.advise(@trips, @tariff, period_of(@days), @held)
 pub live entries = diary.entries(@days, @best.plan)
 pub live to_do = reminders.list(@best.plan.tickets, diary.stretches(@entries))
 

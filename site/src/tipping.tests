@@ -122,7 +122,9 @@ fn headline_of(saved: Commute) -> Text {
   days = saved.schedule.days()
   trips = schedule.trips_in(days)
   if trips.is_empty() { return "No trips to pay for" }
-  wording.headline(advice.advise(trips, saved.prices.tariff(), schedule.period_of(days)).verdict)
+  wording.headline(
+    advice.advise(trips, saved.prices.tariff(), schedule.period_of(days), saved.held).verdict
+  )
 }
 
 fn is_weekday_at_home(week: Schedule, on: Date) -> Bool {

@@ -4,6 +4,7 @@
 // them spread evenly over the period. The whole plan is then worked out again.
 import ./advice { Verdict }
 import ./fares { Tariff }
+import ./holdings { Holdings }
 import ./schedule { Day, Days, period_of, round_trip, trips_in }
 
 // `to_add` and `to_drop` are positions in `days`. The first `free_weekdays` of those to add are
@@ -134,7 +135,7 @@ pub fn Choices.outcome(self, extra_days: Int, tariff: Tariff) -> Outcome {
   spec changed = trips_in(@days_with(extra_days))
   claim result.extra_days == extra_days
     and result.extra_trips == changed.size - @days.sum(day => day.trips)
-  spec answer = advice.advise(changed, tariff, period_of(@days))
+  spec answer = advice.advise(changed, tariff, period_of(@days), Holdings {})
   claim result.verdict == answer.verdict and result.total == answer.plan.total
   claim result.singles == answer.singles.total and result.renewal == answer.renewal?.plan.total
 
@@ -144,7 +145,7 @@ pub fn Choices.outcome(self, extra_days: Int, tariff: Tariff) -> Outcome {
   claim if tariff.sells_no_pass() { result.verdict == :no_pass }
 
   trips = trips_in(@days_with(extra_days))
-  best = advice.advise(trips, tariff, period_of(@days))
+  best = advice.advise(trips, tariff, period_of(@days), Holdings {})
   Outcome {
     extra_days,
     extra_trips: trips.size - @days.sum(day => day.trips),
