@@ -21,6 +21,9 @@ pub view Answer() {
         </span>
         " " <span class="pattern">{pattern(state.schedule)}</span>
       </p>
+      if @best.held_pass() is some(pass) {
+        <p class="held-pass" aria-live="polite">{wording.keep_or_hand_in(pass)}</p>
+      }
       if state.trips.is_empty() {
         <h2>"No trips to pay for"</h2>
         <p class="reason">"Choose your office days, and the cheapest tickets will show up here."</p>
@@ -28,6 +31,11 @@ pub view Answer() {
         <h2 aria-live="polite">{wording.headline(@best.verdict)}</h2>
         <p class="reason">{reason(@best)}</p>
         <a class="next-change" href="#tipping-title">{next_change()}</a>
+      }
+      if state.held.day_to_plan_through(state.tariff, state.period) is some(day) {
+        <p class="plan-through">
+          "Plan through {wording.short_date(day)} to see whether to hand it in"
+        </p>
       }
       <MadeUpSpells/>
     </div>
@@ -89,11 +97,13 @@ fn how_to_pay(best: Advice) -> Text {
   if bundles > 0 { parts.push(bundles.with_noun("ride bundle", "ride bundles")) }
   if singles > 0 { parts.push(singles.with_noun("single", "singles")) }
   if parts.is_empty() { return "You need no other tickets." }
-  "Pay {if best.verdict is :no_pass { "" } else { "for the rest " }}with {wording.joined(parts)}."
+  is_all = best.verdict is :no_pass and best.plan.wallet.size() == 0
+  "Pay {if is_all { "" } else { "for the rest " }}with {wording.joined(parts)}."
 }
 
 fn comparison(best: Advice) -> Text {
   saving = best.saving() else return ""
+  if saving == 0 and best.held_pass() is not none { return "Always renewing would cost the same." }
   if saving == 0 {
     return "Renewing from your first trip to your last would cost the same."
   }

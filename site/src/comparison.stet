@@ -40,11 +40,12 @@ live ways = List.filled_by(@plans.size, position => {
 
 // A pass that outlasts the period is counted in full, so the page says when that happens.
 fn detail(way: Plan) -> Text {
-  count = way.tickets.size.with_noun("ticket", "tickets")
+  noun = if way.wallet.size() == 0 { "ticket" } else { "new ticket" }
+  count = way.bought().size.with_noun(noun, "{noun}s")
   last_pass = way.tickets.last_where(ticket => ticket.fare is :pass(_, _)) else return count
   end = last_pass.last_day()
   if end <= state.schedule.last_day() { return count }
-  "{count}, and a pass runs on to {wording.date_range(end, end)}"
+  "{count}, and a pass runs on to {wording.short_date(end)}"
 }
 
 pub view Comparison() {
@@ -64,7 +65,13 @@ pub view Comparison() {
 
   <section class="panel comparison" aria-labelledby="comparison-title">
     <h2 id="comparison-title"><Icon name={icons.scale}/>"Compared with always renewing"</h2>
-    <p class="muted">"Renewing is counted from your first trip to your last."</p>
+    <p class="muted">
+      if state.best.held_pass() is none {
+        "Renewing is counted from your first trip to your last."
+      } else {
+        "The other ways keep your pass to its end. Renewing is counted from then, or from your first trip if that’s later, to your last."
+      }
+    </p>
     <data_table.Table table={@table} label="Ways to pay" cards={false} class="two-line-rows">
       view cell(way, field) {
         match field {

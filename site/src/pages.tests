@@ -2,7 +2,9 @@
 import json
 import test_tabs { BrowserTab, css, open_blank_tab }
 import ./commute { Commute, Prices }
+import ./fares { Price, Term }
 import ./helpers { date }
+import ./holdings { HeldBundle, HeldPass }
 import ./schedule { Schedule, Spell, Weekday }
 
 // From April to June 2027 she goes in on Tuesdays, and on every weekday from 1 June. With 4 May a
@@ -60,3 +62,43 @@ pub fn plain_week(start: Str, months: Int, office_days: List<Weekday>) -> Commut
     prices: commute.example(date(start)).prices,
   }
 }
+
+pub fn with_pass(take saved: Commute, term: Term, first_day: Str, paid: Price?) -> Commute {
+  saved.held.pass = HeldPass { term, first_day: date(first_day), paid }
+  saved
+}
+
+// The example's days and spells, for the second half of its year.
+pub fn autumn() -> Commute {
+  var saved = commute.example(date("2027-03-15"))
+  (saved.schedule.start, saved.schedule.months) = (date("2027-10-01"), 6)
+  saved
+}
+
+// Two days a week don't pay for the 6-month pass that she has had since 1 April.
+pub fn underused_pass() -> Commute {
+  with_pass(plain_week("2027-05-10", 6, [:tuesday, :thursday]), :six_months, "2027-04-01", 77_760)
+}
+
+// Handing her pass in on 30 April ties with keeping it if she paid ¥35,740.
+pub fn close_call(paid: Price) -> Commute {
+  week = plain_week("2027-04-01", 3, [:monday, :tuesday, :thursday])
+  with_pass(week, :three_months, "2027-04-01", paid)
+}
+
+// She has a pass for April, and 9 rides that expire on 13 May.
+pub fn pass_and_rides() -> Commute {
+  week = plain_week("2027-04-01", 2, [:tuesday, :thursday])
+  var saved = with_pass(week, :one_month, "2027-04-01", none)
+  saved.held.bundle = HeldBundle { first_day: date("2027-02-14"), rides_left: 9 }
+  saved
+}
+
+// She has a pass for April, and goes in every weekday until the end of October.
+pub fn full_time() -> Commute {
+  week = plain_week("2027-04-01", 7, Weekday.all[..5].list())
+  with_pass(week, :one_month, "2027-04-01", 14_400)
+}
+
+// The line about her pass, the headline and the total.
+pub fn answer(tab: BrowserTab) -> Text { text_of(tab, ".ticket .held-pass, .ticket h2, .total") }

@@ -29,7 +29,8 @@ pub live tariff = @prices.tariff()
 pub live held = @saved.value.held
 pub live days = @schedule.days()
 pub live trips = trips_in(@days)
-pub live best = advice.advise(@trips, @tariff, period_of(@days), @held)
+pub live period = period_of(@days)
+pub live best = advice.advise(@trips, @tariff, @period, @held)
 pub live entries = diary.entries(@days, @best.plan)
 pub live to_do = reminders.list(@best.plan.tickets, diary.stretches(@entries))
 

@@ -1,27 +1,30 @@
 // How amounts, dates and tickets are written.
 import time { Date }
 import ./advice { Verdict }
-import ./fares { Fare, Term }
+import ./fares { Fare, Term, Ticket }
 import ./schedule { Day }
 
-pub fn yen(amount: Int) -> Text { "¥{amount.with_commas()}" }
+pub fn yen(amount: Int) -> Text {
+  "{if amount < 0 { "−" } else { "" }}¥{amount.abs().with_commas()}"
+}
 
 pub fn month_name(day: Date) -> Str { time.month_names[day.month - 1] }
 
 // As in "5 Apr".
 pub fn day_and_month(day: Date) -> Text { "{day.day} {month_name(day)[..3]}" }
 
+// As in "5 Apr 2027".
+pub fn short_date(day: Date) -> Text { "{day_and_month(day)} {day.year}" }
+
 // As in "Mon 5 Apr 2027".
-pub fn full_date(day: Date) -> Text {
-  "{schedule.weekday_of(day).label[..3]} {day_and_month(day)} {day.year}"
-}
+pub fn full_date(day: Date) -> Text { "{schedule.weekday_of(day).label[..3]} {short_date(day)}" }
 
 // As in "5 Apr – 4 May 2027". The year is only given twice if it changes.
 pub fn date_range(first: Date, last: Date) -> Text {
-  end = "{day_and_month(last)} {last.year}"
+  end = short_date(last)
   if first == last { return end }
   if first.year == last.year { return "{day_and_month(first)} – {end}" }
-  "{day_and_month(first)} {first.year} – {end}"
+  "{short_date(first)} – {end}"
 }
 
 pub fn pass_name(term: Term) -> Text { "{term.months}-month pass" }
@@ -34,6 +37,13 @@ pub fn fare_name(fare: Fare) -> Text {
     :held_bundle(bundle, _) => "held {bundle.rides}-ride bundle"
     :held_pass(term, _) => "held {pass_name(term)}"
   }
+}
+
+// The line above the headline.
+pub fn keep_or_hand_in(held_pass: Ticket) -> Text {
+  last_day = short_date(held_pass.last_day())
+  hand_in = held_pass.fare.hand_in() else return "Keep your pass to {last_day}"
+  "Hand in your pass on {last_day}, for {yen(hand_in.refund)} back"
 }
 
 pub fn headline(verdict: Verdict) -> Text {

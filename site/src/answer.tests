@@ -1,0 +1,88 @@
+import test_tabs
+import ./helpers { date }
+import ./pages { answer, open_with, text_of, total, underused_pass, with_pass }
+
+with test_tabs
+
+test "a held pass is kept, and the headline and the comparisons count only what's left to buy" {
+  expect answer(open_with(pages.autumn())) == "Buy three 1-month passes | ¥74,880"
+  tab = open_with(with_pass(pages.autumn(), :three_months, "2027-09-08", 41_040))
+  expect answer(tab) == "Keep your pass to 7 Dec 2027 | Buy one 1-month pass | ¥43,200"
+  expect text_of(tab, ".trips") == "for 200 trips" and text_of(tab, ".plan-through") == ""
+  expect text_of(tab, ".way b, .way-total")
+    == "This plan | ¥43,200 | Singles only | ¥52,800 | Always renew a 1-month pass | ¥57,600"
+      + " | Always renew a 6-month pass | ¥77,760 | Always renew a 3-month pass | ¥82,080"
+}
+
+test "a pass that's worth more handed in gives a total below zero" {
+  tab = open_with(underused_pass())
+  hand_in = "Hand in your pass on 31 May 2027, for ¥48,740 back"
+  expect answer(tab) == "{hand_in} | Don’t buy a pass | −¥8,420"
+  expect text_of(tab, ".running-total, .trips") == "Cheapest −¥8,420 | for 104 trips"
+  expect text_of(tab, ".reason")
+    == "Pay for the rest with 8 ride bundles and 4 singles. That’s ¥37,220 less than always renewing."
+  expect text_of(tab, "tr:nth-child(2) :is(.way, .way-total, .way-extra)")
+    == "Singles only 22 new tickets | ¥10,560 | +¥18,980"
+  tab.click("Tuesday")
+  tab.click("Thursday")
+  expect answer(tab) == "{hand_in} | No trips to pay for | −¥48,740"
+}
+
+test "the day to hand in follows the plan's first day, the fares and the price paid" {
+  var saved = underused_pass()
+  expected = match each(0..4) {
+    0 => {
+      saved.schedule.start = date("2027-05-31")
+      "Hand in your pass on 31 May 2027, for ¥48,740 back | −¥4,100"
+    }
+    1 => {
+      saved.schedule.start = date("2027-06-01")
+      "Hand in your pass on 30 Jun 2027, for ¥36,500 back | ¥460"
+    }
+    2 => {
+      saved.prices.one_month = none
+      "Hand in your pass on 30 Jun 2027, for ¥36,500 back | −¥3,860"
+    }
+    else => {
+      saved = with_pass(saved, :six_months, "2027-04-01", none)
+      "Keep your pass to 30 Sep 2027 | ¥9,600"
+    }
+  }
+
+  expect text_of(open_with(saved), ".ticket .held-pass, .total") == expected
+}
+
+test "a pass that outlasts the period is kept, and she's told how far to plan" {
+  tab = open_with(underused_pass())
+  tab.type("For", "4 months")
+  expect text_of(tab, ".ticket .held-pass, .plan-through")
+    == "Keep your pass to 30 Sep 2027 | Plan through 30 Sep 2027 to see whether to hand it in"
+  expect total(tab) == "¥0 | for 72 trips"
+  expect text_of(tab, ".way-total") == "¥0 | ¥0 | ¥0 | ¥0 | ¥0"
+}
+
+test "the pass is kept in a tie, and handed in to save one yen" {
+  expect answer(open_with(pages.close_call(35_740)))
+    == "Keep your pass to 30 Jun 2027 | Don’t buy a pass | ¥0"
+  expect answer(open_with(pages.close_call(35_741)))
+    == "Hand in your pass on 30 Apr 2027, for ¥21,121 back | Don’t buy a pass | −¥1"
+}
+
+test "she's told to keep renewing from the day after her pass ends" {
+  tab = open_with(pages.full_time())
+  expect answer(tab) == "Keep your pass to 30 Apr 2027 | Keep renewing a 6-month pass | ¥77,760"
+}
+
+test "so she is if the renewals start on the 31st, and a short month stretches one of them" {
+  // They run from 31 January to 28 February, and then through March.
+  var saved = pages.plain_week("2027-01-01", 3, schedule.Weekday.all.list())
+  saved.prices.three_months = none
+  expect answer(open_with(with_pass(saved, :one_month, "2026-12-31", none)))
+    == "Keep your pass to 30 Jan 2027 | Keep renewing a 1-month pass | ¥28,800"
+}
+
+test "a new pass after handing in is named, since always renewing would keep the old one" {
+  tab = open_with(with_pass(pages.full_time(), :three_months, "2027-04-01", 41_040))
+  expect answer(tab)
+    == "Hand in your pass on 30 Apr 2027, for ¥26,420 back | Buy one 6-month pass | ¥51,340"
+}
