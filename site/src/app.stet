@@ -4,6 +4,7 @@ import widgets/tooltips
 import ./answer { Answer }
 import ./calendar { Calendar }
 import ./comparison { Comparison }
+import ./held_form { HeldForm }
 import ./masthead { Masthead }
 import ./price_form { PriceForm }
 import ./shopping_list { ShoppingList }
@@ -18,7 +19,7 @@ view Page() {
     <Masthead/>
     <main class="layout">
       <div class="summary"><Answer/></div>
-      <div class="inputs"><WeekForm/><PriceForm/><Spells/></div>
+      <div class="inputs"><WeekForm/><HeldForm/><PriceForm/><Spells/></div>
       <div class="details">
         <Comparison/>
         <Calendar/>

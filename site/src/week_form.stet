@@ -34,7 +34,6 @@ pub view WeekForm() {
         </select>
       </label>
     </div>
-    <small class="muted">"If you hold a pass now, plan from the day after it ends."</small>
   </section>
 }
 

@@ -1,0 +1,99 @@
+// The forms for a pass and for a bundle that she holds. Each Save is one step for Undo.
+import time { Date }
+import widgets/dialog
+import ./fares { Price, RidesLeft, Term, max_price, max_rides }
+import ./holdings { HeldBundle, HeldPass }
+import ./state
+import ./typed_number
+import ./wording
+
+pub view PassDialog(original: HeldPass?, on.close) {
+  var term: Term = original?.term else Term.one_month
+  var first: Date? = original?.first_day
+  var typed_price: Text = original?.paid?.with_commas() else ""
+  var problem = ""
+
+  fn save() {
+    first_day = @first else {
+      @problem = "Choose the first day."
+      return
+    }
+
+    paid = Price.of(typed_number.read(@typed_price) else 0)
+    if paid is none and not @typed_price.is_blank() {
+      @problem = "The price paid needs a whole number from 1 to {max_price.with_commas()}."
+      return
+    }
+
+    pass = HeldPass { term: @term, first_day, paid }
+    state.change(it => it.held.pass = pass)
+    on.close()
+  }
+
+  <HeldDialog title="Your pass" problem={edit @problem} on.save={save()} on.close={on.close()}>
+    <div class="pair">
+      <label>"First day" <input type="date" value={edit @first}/></label>
+      <label>
+        "Length"
+        <select value={edit @term}>
+          for choice in Term.all {
+            <option value={choice.name}>{choice.months.with_noun("month", "months")}</option>
+          }
+        </select>
+      </label>
+    </div>
+    <label>
+      "Price paid"
+      <span class="input">
+        <span>"¥"</span>
+        <input aria-label="Price paid" inputmode="numeric" value={edit @typed_price}/>
+      </span>
+    </label>
+    <small class="muted">"Leave the price blank if the pass can’t be refunded."</small>
+  </HeldDialog>
+}
+
+pub view BundleDialog(original: HeldBundle?, on.close) {
+  var first: Date? = original?.first_day
+  var typed_rides: Text = original?.rides_left.with_commas() else ""
+  var problem = ""
+
+  fn save() {
+    first_day = @first else {
+      @problem = "Choose the first day."
+      return
+    }
+
+    rides_left = RidesLeft.of(typed_number.read(@typed_rides) else 0) else {
+      @problem = "The rides left need a whole number from 1 to {max_rides}."
+      return
+    }
+
+    state.change(it => it.held.bundle = HeldBundle { first_day, rides_left })
+    on.close()
+  }
+
+  <HeldDialog title="Your bundle" problem={edit @problem} on.save={save()} on.close={on.close()}>
+    <p class="muted">"It’s taken to be of the kind in “Your fares”."</p>
+    <label>"First day" <input type="date" value={edit @first}/></label>
+    <label>
+      "Rides left on {wording.short_date(state.schedule.start)}"
+      <input inputmode="numeric" value={edit @typed_rides}/>
+    </label>
+  </HeldDialog>
+}
+
+// A click outside would close a plain Dialog, and lose what she has typed.
+view HeldDialog(title: Str, edit problem: Text, children: view(), on.save, on.close) {
+  <dialog.AlertDialog role="dialog" aria-labelledby="held-dialog-title" on.close={on.close()}>
+    <form on.submit={on.save()} on.input={@problem = ""}>
+      <h2 id="held-dialog-title">{title}</h2>
+      children()
+      if not @problem.is_empty() { <p class="alert danger" role="alert">{@problem}</p> }
+      <footer>
+        <button type="button" on.click={on.close()}>"Cancel"</button>
+        <button class="primary">"Save"</button>
+      </footer>
+    </form>
+  </dialog.AlertDialog>
+}
