@@ -90,6 +90,7 @@ body { background: var(--paper); }
   border-radius: 4px;
   print-color-adjust: exact;
 }
+.swatch.held { background: none; box-shadow: inset 0 0 0 2px var(--fare); }
 .swatch.away { background: var(--hatching); border: 1px solid var(--input); }
 .swatch.by-hand { background: var(--corner); width: 0.5rem; height: 0.5rem; border-radius: 0; }
 

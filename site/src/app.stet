@@ -24,7 +24,7 @@ view Page() {
         <Comparison/>
         <Calendar/>
         <Tipping/>
-        if not state.trips.is_empty() { <ShoppingList/> }
+        if not state.best.plan.tickets.is_empty() { <ShoppingList/> }
       </div>
     </main>
     <tooltips.Tooltips/>

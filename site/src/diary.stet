@@ -68,7 +68,7 @@ pub fn entries(days: Days, best: Plan) -> Diary {
   }
 
   bought = best.tickets.group_by(ticket => ticket.first_day)
-  passes = best.tickets.filter(ticket => ticket.fare is :pass(_, _))
+  passes = best.tickets.filter(ticket => ticket.fare.term() is not none)
   days.map(day => Entry {
     day,
     bought: bought.get(day.date) else [],

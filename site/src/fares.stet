@@ -205,6 +205,10 @@ pub fn Ticket.last_day(self) -> Date {
   last_day_of(@first_day, @fare.months() else return @first_day)
 }
 
+pub fn Ticket.is_handed_in_on(self, day: Date) -> Bool {
+  @fare.hand_in() is not none and @last_day() == day
+}
+
 // The harm: she's sold a new ticket while her old one would still work. The claims on a plan only
 // say that no ticket lasts too long, and "cheapest" takes `works_on` on trust.
 pub proof fn a_ticket_lasts_its_whole_term(ticket: Ticket, day: Date) {

@@ -1,5 +1,5 @@
-// What she has to do and when: buy a pass or a bundle, or let a pass lapse. Singles need no
-// reminder.
+// What she has to do and when: buy a pass or a bundle, let a pass lapse, or hand hers in. Singles
+// need no reminder.
 import time { Date }
 import ./diary { Diary, Stretch }
 import ./fares { Fare, Ticket }
@@ -9,7 +9,7 @@ import ./wording
 
 part proofs/reminders
 
-// `fare` is what to buy, or none at the start of a gap.
+// `fare` is what to buy or to hand in, or none at the start of a gap.
 pub data Reminder { date: Date, text: Text, fare: Fare? }
 
 // The harms: she renews out of habit, or lets a pass lapse that she needs. She's told to stop on
@@ -77,17 +77,28 @@ pub proof fn a_gap_ends_when_it_says(days: Days, best: Plan, reminder: Reminder,
 }
 
 pub fn list(tickets: [Ticket], stretches: [Stretch]) -> List<Reminder> {
+  require tickets.all(it => not it.fare.is_held() or fares.can_start_a_ticket(it.first_day))
   claim never panics
   claim every next in 1..result.size { result[next - 1].date <= result[next].date }
 
-  // Each pass and bundle gets one reminder, on its first day, and she's told to buy nothing else.
+  // Each new pass and bundle gets one reminder, on its first day, and she's told to buy no other.
   claim every ticket: Ticket {
-    result.count(it => it.fare == ticket.fare and it.date == ticket.first_day)
-      == if ticket.fare is :single(_) { 0 } else { tickets.count(it => it == ticket) }
+    ticket.fare.is_held()
+      or result.count(it => it.fare == ticket.fare and it.date == ticket.first_day)
+        == if ticket.fare is :single(_) { 0 } else { tickets.count(it => it == ticket) }
   }
 
   claim every reminder in result {
-    if reminder.fare is some(fare) { reminder.text == "Buy {wording.fare_name(fare)}" }
+    if reminder.fare is some(fare) {
+      reminder.text
+        == if fare.is_held() { "Hand in your pass" } else { "Buy {wording.fare_name(fare)}" }
+    }
+  }
+
+  // A held ticket only gets one if it's to be handed in, and then on its last day.
+  claim every date: Date {
+    result.count(it => it.fare?.is_held() == true and it.date == date)
+      == tickets.count(it => it.is_handed_in_on(date))
   }
 
   // So does each gap, unless the period begins with it.
@@ -123,9 +134,12 @@ pub fn list(tickets: [Ticket], stretches: [Stretch]) -> List<Reminder> {
         == gaps.count(it => it.fare is none and it.date == date)
     }
 
-    if ticket.fare is :single(_) { continue }
-    text = "Buy {wording.fare_name(ticket.fare)}"
-    found.push(Reminder { date: ticket.first_day, text, fare: ticket.fare })
+    if ticket.fare.hand_in() is not none {
+      found.push(Reminder { date: ticket.last_day(), text: wording.hand_in, fare: ticket.fare })
+    } else if ticket.fare is :bundle(_) | :pass(_, _) {
+      text = "Buy {wording.fare_name(ticket.fare)}"
+      found.push(Reminder { date: ticket.first_day, text, fare: ticket.fare })
+    }
   }
 
   found.sorted_by(reminder => reminder.date)

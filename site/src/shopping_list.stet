@@ -27,15 +27,21 @@ live lines = List.filled_by(@bought.size, position => {
 })
 
 fn name(purchase: Purchase) -> Text {
+  if purchase.refund > 0 { return "Refund" }
   if purchase.fare is :single(_) { return purchase.count.with_noun("single", "singles") }
-  wording.fare_name(purchase.fare)
+  wording.fare_title(purchase.fare)
 }
 
 // Spare rides are lost if the bundle ends within the period. Otherwise she may yet use them.
 fn usage(purchase: Purchase, period_end: Date) -> Text {
+  if purchase.refund > 0 { return wording.hand_in }
   trips = purchase.trips.with_noun("trip", "trips")
-  :bundle(bundle) = purchase.fare else return trips
-  spare = bundle.rides - purchase.trips
+  spare = match purchase.fare {
+    :bundle(bundle) => bundle.rides - purchase.trips
+    :held_bundle(_, rides_left) => rides_left - purchase.trips
+    else => 0
+  }
+
   if spare == 0 { return trips }
   if purchase.last_day > period_end {
     return "{trips}, {spare.with_noun("ride", "rides")} left over"
@@ -77,7 +83,7 @@ pub view ShoppingList() {
         match field {
           "name" => if @bought.get(line.position) is some(purchase) {
             <span class="name {colors.of_fare(purchase.fare)}">
-              <i class="swatch"></i>{line.name}
+              <i class="swatch" class.held={purchase.fare.is_held()}></i>{line.name}
             </span>
           }
           "cost" => "{yen(line.cost)}"

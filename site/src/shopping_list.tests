@@ -1,5 +1,5 @@
 import test_tabs { BrowserTab }
-import ./pages { june, open_with, spring, text_of }
+import ./pages { june, open_with, spring, text_of, underused_pass }
 
 with test_tabs
 
@@ -46,4 +46,49 @@ test "the reminders download as a calendar file, unless there are none" {
   [file] = tab.downloads() else panic("there should be one file")
   expect file.name == "commute-reminders.ics"
   expect file.text().contains("DATE:20270601\r\nSUMMARY:Commute: Buy 1-month pass\r\n")
+}
+
+test "held tickets are listed at ¥0, with the trips that they pay for" {
+  tab = open_with(pages.pass_and_rides())
+  expect cells(tab)
+    == "Held 1-month pass | 1 Apr – 30 Apr 2027 | 16 trips | ¥0"
+      + " | Held 11-ride bundle | 14 Feb – 13 May 2027 | 6 trips, 3 rides expire | ¥0"
+      + " | 8 singles | 18 May – 27 May 2027 | 8 trips | ¥3,840"
+}
+
+test "the refund has its own line, and is listed even with no trips" {
+  tab = open_with(underused_pass())
+  refund = "Refund | 31 May 2027 | Hand in your pass | −¥48,740"
+  expect cells(tab)
+    .starts_with("Held 6-month pass | 1 Apr – 31 May 2027 | 12 trips | ¥0 | {refund}")
+  expect text_of(tab, ".sum") == "In all −¥8,420"
+  tab.click("Tuesday")
+  tab.click("Thursday")
+  expect cells(tab) == "Held 6-month pass | 1 Apr – 31 May 2027 | 0 trips | ¥0 | {refund}"
+  expect text_of(tab, ".sum") == "In all −¥48,740"
+}
+
+// Each event's day and words, apart from those about bundles.
+fn pass_events(tab: BrowserTab) -> Text {
+  tab.click("Download reminders")
+  file = tab.downloads().last() else panic("there should be a file")
+  events = file.text()
+    .split_text("DTSTART;VALUE=DATE:")
+    .list()[1..]
+    .map(event => event.lines()[..2].join(" ").replace("SUMMARY:Commute: ", ""))
+  events.filter(event => not event.ends_with("bundle")).join(" | ")
+}
+
+test "she's reminded to hand her pass in, and of the gap after it, but never to buy it" {
+  expect pass_events(open_with(underused_pass()))
+    == "20270531 Hand in your pass | 20270601 Don’t renew"
+  expect pass_events(open_with(pages.pass_and_rides())) == "20270501 Don’t renew"
+  expect pass_events(open_with(pages.with_pass(pages.autumn(), :three_months, "2027-09-08", none)))
+    .starts_with("20271208 Leave a gap\\, and renew on ")
+}
+
+test "a pass that takes over from the held one has the only reminder" {
+  tab = open_with(pages.full_time())
+  expect pass_events(tab) == "20270501 Buy 6-month pass"
+  expect text_of(tab, ".notes li") == "1 Buy 6-month pass"
 }

@@ -39,11 +39,19 @@ pub fn fare_name(fare: Fare) -> Text {
   }
 }
 
+// A fare's name at the start of a line.
+pub fn fare_title(fare: Fare) -> Text {
+  name = fare_name(fare)
+  "{name[..1].upper_ascii()}{name[1..]}"
+}
+
+pub const hand_in = "Hand in your pass"
+
 // The line above the headline.
 pub fn keep_or_hand_in(held_pass: Ticket) -> Text {
   last_day = short_date(held_pass.last_day())
-  hand_in = held_pass.fare.hand_in() else return "Keep your pass to {last_day}"
-  "Hand in your pass on {last_day}, for {yen(hand_in.refund)} back"
+  refund = held_pass.fare.hand_in()?.refund else return "Keep your pass to {last_day}"
+  "{hand_in} on {last_day}, for {yen(refund)} back"
 }
 
 pub fn headline(verdict: Verdict) -> Text {
