@@ -37,6 +37,7 @@ h3 {
   border-radius: 5px;
   print-color-adjust: exact;
 }
+.notes .hand-in { --fare: var(--foreground); font-weight: 600; }
 .notes .gap b { color: var(--foreground); background: none; border-style: dashed; }
 
 .brush {

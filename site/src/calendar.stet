@@ -72,6 +72,12 @@ view Legend() {
     for fare in state.tariff.fares() key colors.of_fare(fare) {
       <li class={colors.of_fare(fare)}><i class="swatch"></i>{wording.fare_name(fare)}</li>
     }
+    for position, ticket in state.best.plan.wallet.tickets() key position {
+      <li class={colors.of_fare(ticket.fare)}>
+        <i class="swatch held"></i>
+        "{wording.fare_name(ticket.fare)}, {wording.yen(ticket.fare.price())}"
+      </li>
+    }
     <li><i class="swatch away"></i>"holiday or time off"</li>
     if not state.schedule.changes.is_empty() {
       <li><i class="swatch by-hand"></i>"changed by you"</li>
@@ -107,7 +113,10 @@ view MonthCard(month: Month) {
     <ul class="notes">
       for position, note in state.to_do key position {
         if note.date.year_month() != month.first.year_month() { continue }
-        <li class={note.fare.map(colors.of_fare) else "gap"}>
+        <li
+          class={note.fare.map(colors.of_fare) else "gap"}
+          class.hand-in={note.fare?.is_held() == true}
+        >
           <b>{note.date.day}</b>" {note.text}"
         </li>
       }

@@ -131,3 +131,23 @@ test "a day's tooltip stays when the arrows move down far enough to scroll the p
 
   expect tab.is_focused(day("2027-08-19")) and tab.bounding_box(day("2027-04-01")).y < top - 300.0
 }
+
+test "held tickets are shown as held at ¥0, even on their first day, and never as purchases" {
+  tab = open_with(pages.pass_and_rides())
+  expect tab.name_of(day("2027-04-01"))
+    == "Thu 1 Apr 2027. Held 1-month pass, ¥0, good through 30 Apr."
+      + " Held 11-ride bundle, ¥0, good through 13 May. 2 trips by held 1-month pass."
+  expect tab.name_of(day("2027-05-13")) == "Thu 13 May 2027. 2 trips by held 11-ride bundle."
+  expect text_of(tab, ".day:has(.rides .bundle.held)") == "6 | 11 | 13"
+  expect (tab.count(css(".day.held")), tab.count(css(".rides .one_month.held"))) == (30, 16)
+  expect text_of(tab, ".legend li:has(.held)") == "held 1-month pass, ¥0 | held 11-ride bundle, ¥0"
+  expect text_of(tab, ".purchase, .hand-in, .notes li") == "1 Don’t renew"
+}
+
+test "the day to hand in is marked, and the pass is good through it" {
+  tab = open_with(pages.underused_pass())
+  expect text_of(tab, ".day:has(.hand-in), .notes .hand-in") == "31 | 31 Hand in your pass"
+  expect tab.name_of(css(".day.pass-ends"))
+    == "Mon 31 May 2027. No trips. Hand in your pass, for ¥48,740 back."
+  expect tab.count(css(".day.held")) == 22 and tab.count(css(".day.six_months")) == 22
+}

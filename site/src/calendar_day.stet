@@ -15,6 +15,7 @@ pub view CalendarDay(entry: Entry, ...button) {
     class.travels={entry.day.trips > 0}
     class.pass-starts={entry.pass?.first_day == date}
     class.pass-ends={entry.pass?.last_day() == date}
+    class.held={entry.pass?.fare.is_held() == true}
     class.by-hand={entry.day.reason is :by_hand}
     class.away={entry.day.reason is :holiday(_) | :time_off(_)}
     style.grid-column={date.weekday()}
@@ -27,10 +28,12 @@ pub view CalendarDay(entry: Entry, ...button) {
     if purchase is some(ticket) {
       <span class="date purchase {colors.of_fare(ticket.fare)}">{date.day}</span>
     } else {
-      <span class="date">{date.day}</span>
+      <span class="date" class.hand-in={entry.is_day_to_hand_in()}>{date.day}</span>
     }
     <span class="rides">
-      for position, fare in entry.rides key position { <i class={colors.of_fare(fare)}></i> }
+      for position, fare in entry.rides key position {
+        <i class={colors.of_fare(fare)} class.held={fare.is_held()}></i>
+      }
     </span>
   </button>
 }
@@ -39,6 +42,8 @@ pub view CalendarDay(entry: Entry, ...button) {
 fn describe(entry: Entry) -> Text {
   var sentences: List<Text> = [wording.full_date(entry.day.date)]
   if why(entry.day) is some(reason) { sentences.push(reason) }
+  for ticket in entry.held { sentences.push(wording.held_ticket(ticket)) }
+
   for ticket in entry.bought {
     if ticket.fare is :single(_) { continue }
     sentences.push(
@@ -47,6 +52,10 @@ fn describe(entry: Entry) -> Text {
   }
 
   sentences.push(describe_rides(entry.rides))
+  if entry.is_day_to_hand_in() and entry.pass is some(pass) {
+    sentences.push("{wording.hand_in}, for {wording.yen(pass.fare.refund())} back")
+  }
+
   "{sentences.join(". ")}."
 }
 

@@ -59,3 +59,26 @@ test "the bundle's stop and the months' names are at their own days" {
     == [5.0, 0.0, 30.0, 61.0]
   expect text_of(tab, ".scale span") == "Apr | May | Jun"
 }
+
+test "the lines show the held pass, which only the plan hands in" {
+  tab = open_with(pages.underused_pass())
+  line = css("tr:has(.chosen) .line")
+  expect tab.attribute(line, "aria-label")
+    == "Held 6-month pass, ¥0, 10 May – 31 May 2027, 12 trips, then hand it in."
+      + " No pass, 1 Jun – 9 Nov 2027, 92 trips"
+  expect tab.attribute(css("tr:nth-child(3) .line"), "aria-label")
+    == "Held 6-month pass, ¥0, 10 May – 30 Sep 2027, 82 trips."
+      + " 1-month pass, 1 Oct – 31 Oct 2027, 16 trips. 1-month pass, 1 Nov – 9 Nov 2027, 6 trips"
+  expect tab.count(css(".stretch.held")) == 5
+  (whole, mark) = (tab.bounding_box(line), tab.bounding_box(css(".line .hand-in")))
+  expect ((mark.x + mark.width - whole.x) / whole.width * 184.0).round() == 22.0
+}
+
+test "a held bundle is at the start of the line, and isn't counted as a ticket to buy" {
+  tab = open_with(pages.pass_and_rides())
+  expect tab.attribute(css("tr:has(.chosen) .line"), "aria-label")
+    == "Held 11-ride bundle, ¥0, good through 13 May."
+      + " Held 1-month pass, ¥0, 1 Apr – 30 Apr 2027, 16 trips. No pass, 1 May – 31 May 2027, 14 trips"
+  expect text_of(tab, ".chosen small") == "8 new tickets"
+  expect tab.count(css(".stop.bundle:not(.held)")) == 0 and tab.count(css(".stop.held")) == 5
+}

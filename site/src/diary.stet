@@ -5,8 +5,16 @@ import ./plan { Plan }
 import ./schedule { Day, Days }
 
 // `rides` has the fare that covers each of the day's trips. `pass` is the one that she holds that
-// day, whether or not she travels.
-pub data Entry { day: Day, bought: List<Ticket>, rides: List<Fare>, pass: Ticket? }
+// day, whether or not she travels. Only the first day has `held`, the tickets that she begins with.
+pub data Entry {
+  day: Day,
+  held: List<Ticket>,
+  bought: List<Ticket>,
+  rides: List<Fare>,
+  pass: Ticket?,
+}
+
+pub fn Entry.is_day_to_hand_in(self) -> Bool { @pass?.is_handed_in_on(@day.date) == true }
 
 // An entry for each day of a period, in order.
 pub type Diary = List<Entry>
@@ -17,7 +25,7 @@ pub type Diary = List<Entry>
 // An entry has just what the plan says of its day.
 pub spec fn Entry.is_true_to(self, best: Plan) -> Bool {
   date = @day.date
-  @bought == best.tickets.filter(ticket => ticket.first_day == date)
+  @bought == best.bought().filter(ticket => ticket.first_day == date)
     and @rides == fares_on(best, date, best.trips.size)
     and if @pass is some(pass) {
       best.tickets.has(pass) and pass.is_pass_for(date)
@@ -43,19 +51,34 @@ pub proof fn every_ticket_is_shown(days: Days, best: Plan, ticket: Ticket) {
   require best.trips == schedule.trips_in(days) and best.is_tidy() and best.tickets.has(ticket)
 
   spec diary = entries(days, best)
-  claim any entry in diary {
-    entry.day.date == ticket.first_day and entry.bought.has(ticket)
+  claim if ticket.fare.is_held() {
+    diary[0].held.has(ticket)
+  } else {
+    any entry in diary {
+      entry.day.date == ticket.first_day and entry.bought.has(ticket)
+    }
   }
 
-  spec position = position_of(ticket.first_day, diary)
-  prove 0 <= position < days.size and diary[position].day.date == ticket.first_day
-  prove diary[position].is_true_to(best)
+  if not ticket.fare.is_held() {
+    spec position = position_of(ticket.first_day, diary)
+    prove 0 <= position < days.size and diary[position].day.date == ticket.first_day
+    prove diary[position].is_true_to(best)
+  }
 }
 
 pub fn entries(days: Days, best: Plan) -> Diary {
   claim never panics
   claim result.size == days.size
   claim every position, entry in result { entry.day == days[position] and entry.is_true_to(best) }
+  claim every position, entry in result {
+    entry.held == if position == 0 { best.wallet.tickets() } else { [] }
+  }
+
+  // The harm: she's told to buy a ticket that she has already.
+  claim every entry in result {
+    every ticket in entry.bought { not ticket.fare.is_held() }
+  }
+
   claim every entry in result {
     entry.rides.size == best.trips.count(trip => trip == entry.day.date)
   }
@@ -67,10 +90,11 @@ pub fn entries(days: Days, best: Plan) -> Diary {
     rides.get_or_insert(date, []).push(best.tickets[best.paid_with[trip]].fare)
   }
 
-  bought = best.tickets.group_by(ticket => ticket.first_day)
+  bought = best.bought().group_by(ticket => ticket.first_day)
   passes = best.tickets.filter(ticket => ticket.fare.term() is not none)
   days.map(day => Entry {
     day,
+    held: if day.date == days[0].date { best.wallet.tickets() } else { [] },
     bought: bought.get(day.date) else [],
     rides: rides.get(day.date) else [],
     pass: passes.first_where(pass => pass.works_on(day.date)),

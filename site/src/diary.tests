@@ -21,7 +21,7 @@ fn expect_a_true_calendar(saved: commute.Commute) {
     advice.advise(trips_in(days), saved.prices.tariff(), schedule.period_of(days), saved.held).plan
   diary = entries(days, best)
   expect diary.all(entry => entry.rides.size == entry.day.trips)
-  expect diary.flat_map(entry => entry.bought) == best.tickets
+  expect diary.flat_map(entry => entry.bought) == best.bought()
 
   // No trip is paid for in another way while she holds a pass.
   expect diary.all(entry => entry.rides.all(fare => fare.term() == entry.pass?.fare.term()))

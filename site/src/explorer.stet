@@ -31,7 +31,11 @@ pub view Explorer(found: Outlook, edit extra_days: Int) {
     </div>
     <div class="readout">
       <div>
-        <p class="verdict"><b>"{@amount}:"</b>" {wording.headline(@chosen.verdict)}"</p>
+        <p class="verdict">
+          <b>"{@amount}:"</b>
+          if @chosen.held_pass is some(pass) { " {wording.keep_or_hand_in(pass)}." }
+          " {wording.headline(@chosen.verdict)}"
+        </p>
         <ul class="legend costs">
           <li><i class="key plan"></i>"Cheapest plan " <b>{yen(@chosen.total)}</b></li>
           if @chosen.renewal is some(renewal) {

@@ -104,3 +104,36 @@ test "each tipping point is the first day on which its answer applies" {
     expect position == 3 or text_of(tab, ".verdict").ends_with(": Buy one 1-month pass")
   }
 }
+
+test "a tipping point is the first day that changes the line about her pass, and shows it" {
+  tab = open_with(pages.underused_pass())
+  wait(1s)
+  now = "Hand in your pass on 31 May 2027, for ¥48,740 back. Don’t buy a pass"
+  expect readout(tab) == "As you travel now: {now} | −¥8,420 | ¥28,800 | ¥10,560"
+  tab.click(css(".point:first-child"))
+  promised = text_of(tab, ".point[aria-pressed=true] span, .costs li:first-child b")
+  expect promised.starts_with(
+    "Hand in your pass on 30 Jun 2027, for ¥36,500 back | Don’t buy a pass"
+  )
+  tab.press_in("Extra office days", "left")
+  expect text_of(tab, ".verdict").ends_with(now)
+  tab.press_in("Extra office days", "right")
+  tab.click("Try it on the calendar")
+  expect pages.answer(tab) == promised
+}
+
+test "fewer days can tip her into handing the pass in" {
+  tab = open_with(pages.close_call(35_740))
+  wait(1s)
+  expect text_of(tab, ".point:first-child span")
+    == "Hand in your pass on 30 Apr 2027, for ¥21,120 back | Don’t buy a pass"
+}
+
+// With no trips she gets ¥21,120 back, and with enough she keeps the pass and pays nothing.
+test "the chart reaches down to a total below zero" {
+  tab = open_with(pages.close_call(35_740))
+  wait(1s)
+  expect text_of(tab, ".grid") == "−¥22,500 | −¥15,000 | −¥7,500 | ¥0 | ¥7,500"
+  plan = points(tab, ".plan-line")
+  expect (plan[0], plan[plan.size - 1]) == ("0.00,95.40", "100.00,25.00")
+}

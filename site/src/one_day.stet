@@ -1,13 +1,13 @@
 // The one extra day that would change the answer by itself. Groups of days aren't tried.
 import time { Date }
 import ./advice { Advice, Verdict }
-import ./fares { Tariff }
+import ./fares { Tariff, Ticket }
 import ./holdings { Holdings }
 import ./schedule { Day, Days, Schedule, period_of, round_trip, trips_in }
 import ./what_if
 
 // A day as it is now, and the answer that she'd get by making it a round trip.
-pub data ExtraDay { day: Day, verdict: Verdict, total: Int }
+pub data ExtraDay { day: Day, held_pass: Ticket?, verdict: Verdict, total: Int }
 
 pub type Finding = no_day | first(ExtraDay)
 
@@ -18,9 +18,14 @@ fn turn_of(day: Day) -> Int {
   if day.trips == 1 { 0 } else if what_if.is_ordinary(day) { 1 } else { 2 }
 }
 
-fn answer_for(days: Days, tariff: Tariff) -> Advice {
-  advice.advise(trips_in(days), tariff, period_of(days), Holdings {})
+fn answer_for(days: Days, tariff: Tariff, held: Holdings) -> Advice {
+  advice.advise(trips_in(days), tariff, period_of(days), held)
 }
+
+// The answer changes with the line about her pass, or with the headline.
+type Gist = (Ticket?, Verdict)
+
+fn gist(answer: Advice) -> Gist { (answer.held_pass(), answer.verdict) }
 
 fn with_round_trip(days: Days, position: Size) -> Days {
   proved require position < days.size
@@ -36,52 +41,64 @@ fn with_round_trip(days: Days, position: Size) -> Days {
 }
 
 // Having no trips at all has a headline of its own, which any day would change.
-spec fn keeps_headline(days: Days, tariff: Tariff, position: Size) -> Bool {
+spec fn keeps_answer(days: Days, tariff: Tariff, held: Holdings, position: Size) -> Bool {
   if position >= days.size or days[position].trips == 2 { return true }
   if days.all(day => day.trips == 0) { return false }
-  if answer_for(days, tariff) returns now
-      and answer_for(with_round_trip(days, position), tariff) returns changed {
-    changed.verdict == now.verdict
+  if answer_for(days, tariff, held) returns now
+      and answer_for(with_round_trip(days, position), tariff, held) returns changed {
+    gist(changed) == gist(now)
   }
 }
 
 // Each day takes a whole search, so they're tried one at a time, and the page can draw between
 // them.
-pub type Trial { days: Days, tariff: Tariff, now: Verdict, turn: Int = 0, position: Size = 0 }
+pub type Trial {
+  days: Days,
+  tariff: Tariff,
+  held: Holdings,
+  now: Gist,
+  turn: Int = 0,
+  position: Size = 0,
+}
   claim 0 <= @turn <= turns and @position < @days.size
-  claim if answer_for(@days, @tariff) returns answer { @now == answer.verdict }
+  claim if answer_for(@days, @tariff, @held) returns answer { @now == gist(answer) }
   claim every tried, day in @days {
-    if (turn_of(day), tried) < (@turn, @position) { keeps_headline(@days, @tariff, tried) }
+    if (turn_of(day), tried) < (@turn, @position) { keeps_answer(@days, @tariff, @held, tried) }
   }
 
-pub fn Trial.new(days: Days, tariff: Tariff) -> Trial {
+pub fn Trial.new(days: Days, tariff: Tariff, held: Holdings) -> Trial {
   claim never panics except ["deep recursion"]
-  claim result.days == days and result.tariff == tariff
+  claim result.days == days and result.tariff == tariff and result.held == held
 
-  Trial { days, tariff, now: answer_for(days, tariff).verdict }
+  Trial { days, tariff, held, now: gist(answer_for(days, tariff, held)) }
 }
 
 // Moves on by one day, or returns what was found.
 pub fn Trial.advance(edit self) -> Finding? {
   claim never panics except ["deep recursion"]
   claim terminates
-  claim @days == old @days and @tariff == old @tariff
+  claim @days == old @days and @tariff == old @tariff and @held == old @held
   claim if result is none {
     @turn * @days.size + @position == old (@turn * @days.size + @position) + 1
   }
 
   claim if result is some(:no_day) {
-    every position in 0..@days.size { keeps_headline(@days, @tariff, position) }
+    every position in 0..@days.size { keeps_answer(@days, @tariff, @held, position) }
   }
 
-  claim if result is some(:first(extra)) { is_first(extra, @days, @tariff, @position) }
+  claim if result is some(:first(extra)) { is_first(extra, @days, @tariff, @held, @position) }
 
   if @turn == turns { return Finding.no_day }
   day = @days[@position]
   if day.trips < round_trip and turn_of(day) == @turn {
-    best = answer_for(with_round_trip(@days, @position), @tariff)
-    if best.verdict != @now or @days.all(it => it.trips == 0) {
-      return Finding.first(ExtraDay { day, verdict: best.verdict, total: best.plan.total })
+    best = answer_for(with_round_trip(@days, @position), @tariff, @held)
+    if gist(best) != @now or @days.all(it => it.trips == 0) {
+      return Finding.first(ExtraDay {
+        day,
+        held_pass: best.held_pass(),
+        verdict: best.verdict,
+        total: best.plan.total,
+      })
     }
   }
 
@@ -89,18 +106,27 @@ pub fn Trial.advance(edit self) -> Finding? {
   none
 }
 
-// The day changes the headline, to just what's promised, and no day that comes before it does.
-spec fn is_first(extra: ExtraDay, days: Days, tariff: Tariff, position: Size) -> Bool {
+// The day changes the answer, to just what's promised, and no day that comes before it does.
+spec fn is_first(
+  extra: ExtraDay,
+  days: Days,
+  tariff: Tariff,
+  held: Holdings,
+  position: Size,
+) -> Bool {
   days.get(position) == extra.day
     and extra.day.trips < 2
-    and answer_for(with_round_trip(days, position), tariff) returns _
-    and extra.verdict == answer_for(with_round_trip(days, position), tariff).verdict
-    and extra.total == answer_for(with_round_trip(days, position), tariff).plan.total
+    and answer_for(with_round_trip(days, position), tariff, held) returns _
+    and (extra.held_pass, extra.verdict)
+      == gist(answer_for(with_round_trip(days, position), tariff, held))
+    and extra.total == answer_for(with_round_trip(days, position), tariff, held).plan.total
     and (days.all(day => day.trips == 0)
-      or if answer_for(days, tariff) returns now { extra.verdict != now.verdict })
+      or if answer_for(days, tariff, held) returns now {
+        (extra.held_pass, extra.verdict) != gist(now)
+      })
     and every other, day in days {
       if (turn_of(day), other) < (turn_of(extra.day), position) {
-        keeps_headline(days, tariff, other)
+        keeps_answer(days, tariff, held, other)
       }
     }
 }
@@ -111,6 +137,7 @@ pub proof fn the_calendar_agrees(
   after: Schedule,
   position: Size,
   tariff: Tariff,
+  held: Holdings,
 ) {
   spec days = before.days()
 
@@ -121,9 +148,9 @@ pub proof fn the_calendar_agrees(
 
   spec (tried, made) = (with_round_trip(days, position), after.days())
   claim trips_in(made) == trips_in(tried) and period_of(made) == period_of(tried)
-  claim if answer_for(tried, tariff) returns promised
-      and advice.advise(trips_in(made), tariff, period_of(made), Holdings {}) returns given {
-    promised.verdict == given.verdict and promised.plan.total == given.plan.total
+  claim if answer_for(tried, tariff, held) returns promised
+      and advice.advise(trips_in(made), tariff, period_of(made), held) returns given {
+    gist(promised) == gist(given) and promised.plan.total == given.plan.total
   }
 
   proof schedule.only_the_period_sets_the_dates(before, after)

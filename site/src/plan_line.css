@@ -8,6 +8,10 @@
   border-radius: 7px;
   box-shadow: inset 0 0 0 1px var(--panel);
 }
+.stretch.held {
+  background: color-mix(in srgb, var(--fare) 15%, transparent);
+  box-shadow: inset 0 0 0 1px var(--panel), inset 0 0 0 3px var(--fare);
+}
 .stretch.gap {
   background: repeating-linear-gradient(90deg, var(--fare) 0 2px, transparent 2px 5px) center / 100% 2px no-repeat;
 }
@@ -21,6 +25,8 @@
   border: 2.5px solid var(--fare);
   border-radius: 50%;
 }
+.stop.held { left: 0; border-radius: 0; }
+.stop.hand-in { width: 3px; height: 20px; margin-left: -3px; background: var(--foreground); }
 .stop.single { width: 1px; height: 10px; background: var(--fare); }
 
 .scale {

@@ -1,12 +1,15 @@
 // A plan drawn like a railway line. A pass is a solid stretch, and each other ticket is a stop.
 import ./colors
 import ./diary { Diary, Stretch }
+import ./fares { Fare }
 import ./schedule { Day }
 import ./wording
 
 pub view PlanLine(entries: Diary) {
   live stretches = diary.stretches(entries)
-  live descriptions = @stretches.map(describe)
+  live held_rides = entries[0].held.filter(ticket => ticket.fare is :held_bundle(_, _))
+  live descriptions =
+    @held_rides.map(wording.held_ticket) + @stretches.map(stretch => describe(stretch, entries))
 
   // The mouse can ask about one stretch, and the keyboard gets them all at once.
   <div
@@ -19,9 +22,14 @@ pub view PlanLine(entries: Diary) {
     for stretch in @stretches {
       <span
         class="stretch {colors.of_pass(stretch.term)}"
+        class.held={held_pass(stretch, entries) is not none}
         style.flex-grow={stretch.days}
-        data-tip={describe(stretch)}
+        data-tip={describe(stretch, entries)}
       ></span>
+    }
+    if not @held_rides.is_empty() { <i class="stop bundle held"></i> }
+    if entries.find_where(entry => entry.is_day_to_hand_in()) is some(position) {
+      <i class="stop hand-in" style.left="{percent(position + 1, entries.size)}%"></i>
     }
     for position, entry in entries key position {
       ticket = entry.bought.last_where(it => it.fare is not :pass(_, _)) else continue
@@ -33,9 +41,22 @@ pub view PlanLine(entries: Diary) {
   </div>
 }
 
-fn describe(stretch: Stretch) -> Text {
+// A held pass only counts if it covers the first day, so its stretch is the first.
+fn held_pass(stretch: Stretch, entries: Diary) -> Fare? {
+  fare = (try entries[0].pass).fare
+  if fare.is_held() and stretch.first == entries[0].day.date { fare } else { none }
+}
+
+fn describe(stretch: Stretch, entries: Diary) -> Text {
+  use =
+    "{wording.date_range(stretch.first, stretch.last)}, {stretch.trips.with_noun("trip", "trips")}"
+  if held_pass(stretch, entries) is some(fare) {
+    ending = if fare.hand_in() is none { "" } else { ", then hand it in" }
+    return "{wording.fare_title(fare)}, {wording.yen(fare.price())}, {use}{ending}"
+  }
+
   name = if stretch.term is some(term) { wording.pass_name(term) } else { "No pass" }
-  "{name}, {wording.date_range(stretch.first, stretch.last)}, {stretch.trips.with_noun("trip", "trips")}"
+  "{name}, {use}"
 }
 
 pub view MonthScale(days: List<Day>) {

@@ -19,7 +19,7 @@
   background: var(--paper);
   border-radius: 10px;
 }
-.one-day b { flex-basis: 100%; }
+.one-day :is(b, .held-pass) { flex-basis: 100%; }
 .cost { color: var(--muted-foreground); }
 
 .points { display: grid; grid-template-columns: repeat(auto-fit, minmax(13rem, 1fr)); gap: 0.7rem; }

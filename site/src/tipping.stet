@@ -1,6 +1,7 @@
 // How many extra trips would change the answer.
 import icons { Icon }
 import ./explorer { Explorer }
+import ./fares { Ticket }
 import ./outlook
 import ./state
 import ./tipping_points { Outlook }
@@ -37,6 +38,7 @@ view OneDay() {
     match outlook.finding {
       some(:first(extra)) => {
         <b>{wording.one_more(extra.day)}</b>
+        <PassLine pass={extra.held_pass}/>
         " " <span>{wording.headline(extra.verdict)}</span>
         " " <span class="cost">{yen(extra.total)}</span>
       }
@@ -88,6 +90,13 @@ view Point(outcome: Outcome) {
   >
     <b>{wording.more_or_fewer(outcome.extra_trips, "trip")}</b>
     " " <small>{wording.more_or_fewer(outcome.extra_days, "office day")}</small>
+    <PassLine pass={outcome.held_pass}/>
     " " <span>{wording.headline(outcome.verdict)}</span>
   </button>
+}
+
+view PassLine(pass: Ticket?) {
+  held = pass else return
+
+  " " <span class="held-pass">{wording.keep_or_hand_in(held)}</span>
 }

@@ -197,3 +197,23 @@ test "with no trips at all, the first free weekday is named, since any day gives
   expect text_of(tab, ".one-day b, .one-day span")
     == "One more round trip, on Thu 6 May 2027 | Don’t buy a pass | ¥960"
 }
+
+test "a day that only changes the line about her pass is named, with that line" {
+  tab = open_with(pages.close_call(35_741))
+  wait(1s)
+  expect text_of(tab, ".next-change")
+    == "One more round trip, on Fri 7 May 2027, would change this answer"
+  promised = "Keep your pass to 30 Jun 2027 | Don’t buy a pass | ¥0"
+  expect text_of(tab, ".one-day span") == promised
+  tab.click(day("2027-05-07"))
+  expect pages.answer(tab) == promised
+}
+
+test "the what-ifs follow a change to what she holds" {
+  tab = open_with(pages.close_call(35_741))
+  wait(1s)
+  tab.click("Remove your pass")
+  expect tab.count(css(".stale")) == 1
+  wait(1s)
+  expect text_of(tab, ".one-day, .held-pass") == "No one extra day would change the answer"
+}

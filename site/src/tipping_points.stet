@@ -1,44 +1,51 @@
 // The smallest changes to her days that would change the answer.
 import ./advice { Verdict }
 import ./fares { Tariff }
+import ./holdings { Holdings }
 import ./schedule { Days }
 import ./what_if { Choices, Outcome }
 
 // The outcomes that have been worked out so far. Each takes a whole search, so they come one at a
 // time, and the page can draw between them.
-pub type Survey { choices: Choices, tariff: Tariff, outcomes: List<Outcome> }
-  claim are_worked_out(@outcomes, @choices, @tariff)
+pub type Survey { choices: Choices, tariff: Tariff, held: Holdings, outcomes: List<Outcome> }
+  claim are_worked_out(@outcomes, @choices, @tariff, @held)
 
 // A survey that has gone far enough to find every tipping point.
 pub type Outlook {
   pub readonly choices: Choices,
   pub readonly tariff: Tariff,
+  pub readonly held: Holdings,
   pub readonly outcomes: List<Outcome>,
 }
-  claim are_worked_out(@outcomes, @choices, @tariff)
+  claim are_worked_out(@outcomes, @choices, @tariff, @held)
   claim @outcomes.size > @choices.to_drop.size + @choices.free_weekdays
   claim @outcomes.size == @choices.to_drop.size + 1 + @choices.to_add.size
     or is_settled(@outcomes, @outcomes[@choices.to_drop.size])
 
 // They start with no office days at all, and each has one more than the last.
-spec fn are_worked_out(outcomes: [Outcome], choices: Choices, tariff: Tariff) -> Bool {
+spec fn are_worked_out(
+  outcomes: [Outcome],
+  choices: Choices,
+  tariff: Tariff,
+  held: Holdings,
+) -> Bool {
   outcomes.size <= choices.to_drop.size + 1 + choices.to_add.size
     and every position, it in outcomes {
-      it.extra_days == position - choices.to_drop.size and is_real(it, choices, tariff)
+      it.extra_days == position - choices.to_drop.size and is_real(it, choices, tariff, held)
     }
 }
 
-pub spec fn is_real(outcome: Outcome, choices: Choices, tariff: Tariff) -> Bool {
+pub spec fn is_real(outcome: Outcome, choices: Choices, tariff: Tariff, held: Holdings) -> Bool {
   choices.allows(outcome.extra_days)
-    and choices.outcome(outcome.extra_days, tariff) returns _
-    and outcome == choices.outcome(outcome.extra_days, tariff)
+    and choices.outcome(outcome.extra_days, tariff, held) returns _
+    and outcome == choices.outcome(outcome.extra_days, tariff, held)
 }
 
-pub fn Survey.new(days: Days, tariff: Tariff) -> Survey {
+pub fn Survey.new(days: Days, tariff: Tariff, held: Holdings) -> Survey {
   claim never panics
-  claim result.choices.days == days and result.tariff == tariff
+  claim result.choices.days == days and result.tariff == tariff and result.held == held
 
-  Survey { choices: what_if.choices(days), tariff, outcomes: [] }
+  Survey { choices: what_if.choices(days), tariff, held, outcomes: [] }
 }
 
 // Works out one more outcome, or returns the outlook if no more are needed. They run to every
@@ -46,9 +53,9 @@ pub fn Survey.new(days: Days, tariff: Tariff) -> Survey {
 pub fn Survey.advance(edit self) -> Outlook? {
   claim never panics except ["deep recursion"]
   claim terminates
-  claim @choices == old @choices and @tariff == old @tariff
+  claim @choices == old @choices and @tariff == old @tariff and @held == old @held
   claim if result is some(found) {
-    found.choices == @choices and found.tariff == @tariff
+    found.choices == @choices and found.tariff == @tariff and found.held == @held
   } else {
     @outcomes.size == old @outcomes.size + 1
   }
@@ -57,23 +64,23 @@ pub fn Survey.advance(edit self) -> Outlook? {
   if next > @choices.to_add.size
       or (next > @choices.free_weekdays
         and is_settled(@outcomes, @outcomes[@choices.to_drop.size])) {
-    return Outlook { choices: @choices, tariff: @tariff, outcomes: @outcomes }
+    return Outlook { choices: @choices, tariff: @tariff, held: @held, outcomes: @outcomes }
   }
 
-  @outcomes.push(@choices.outcome(next, @tariff))
+  @outcomes.push(@choices.outcome(next, @tariff, @held))
   none
 }
 
 // More outcomes would show nothing new, since no pass is on sale or both increases have been found.
 fn is_settled(outcomes: [Outcome], now: Outcome) -> Bool {
   now.renewal is none
-    or (outcomes.any(it => it.extra_days > 0 and it.verdict != now.verdict)
+    or (outcomes.any(it => it.extra_days > 0 and not it.agrees_with(now))
       and outcomes.any(it => it.extra_days >= 0 and it.verdict is :always_renew(_)))
 }
 
 pub fn Outlook.at(self, extra_days: Int) -> Outcome {
   require 0 <= extra_days + @choices.to_drop.size < @outcomes.size
-  claim result.extra_days == extra_days and is_real(result, @choices, @tariff)
+  claim result.extra_days == extra_days and is_real(result, @choices, @tariff, @held)
 
   @outcomes[extra_days + @choices.to_drop.size]
 }
@@ -82,52 +89,54 @@ pub fn Outlook.at(self, extra_days: Int) -> Outcome {
 pub fn Outlook.change_above(self) -> Outcome? {
   claim never panics
   claim if result is some(change) {
-    is_real(change, @choices, @tariff)
+    is_real(change, @choices, @tariff, @held)
       and change.extra_days > 0
-      and change.verdict != @at(0).verdict
+      and not change.agrees_with(@at(0))
   }
 
   claim every tried in 1..=@choices.to_add.size {
     (result is some(change) and tried >= change.extra_days)
-      or if @choices.outcome(tried, @tariff) returns other { other.verdict == @at(0).verdict }
+      or if @choices.outcome(tried, @tariff, @held) returns other { other.agrees_with(@at(0)) }
   }
 
   proof none_is_skipped(self)
-  now = @at(0).verdict
-  @outcomes.first_where(it => it.extra_days > 0 and it.verdict != now)
+  now = @at(0)
+  @outcomes.first_where(it => it.extra_days > 0 and not it.agrees_with(now))
 }
 
 // The smallest decrease that does.
 pub fn Outlook.change_below(self) -> Outcome? {
   claim never panics
   claim if result is some(change) {
-    is_real(change, @choices, @tariff)
+    is_real(change, @choices, @tariff, @held)
       and change.extra_days < 0
-      and change.verdict != @at(0).verdict
+      and not change.agrees_with(@at(0))
   }
 
   claim every tried in -@choices.to_drop.size..0 {
     (result is some(change) and tried <= change.extra_days)
-      or if @choices.outcome(tried, @tariff) returns other { other.verdict == @at(0).verdict }
+      or if @choices.outcome(tried, @tariff, @held) returns other { other.agrees_with(@at(0)) }
   }
 
   proof none_is_skipped(self)
-  now = @at(0).verdict
-  @outcomes.last_where(it => it.extra_days < 0 and it.verdict != now)
+  now = @at(0)
+  @outcomes.last_where(it => it.extra_days < 0 and not it.agrees_with(now))
 }
 
 // The smallest increase at which always renewing is the answer. It may be no increase at all.
 pub fn Outlook.renewal_point(self) -> Outcome? {
   claim never panics
   claim if result is some(point) {
-    is_real(point, @choices, @tariff)
+    is_real(point, @choices, @tariff, @held)
       and point.extra_days >= 0
       and point.verdict is :always_renew(_)
   }
 
   claim every tried in 0..=@choices.to_add.size {
     (result is some(point) and tried >= point.extra_days)
-      or if @choices.outcome(tried, @tariff) returns other { other.verdict is not :always_renew(_) }
+      or if @choices.outcome(tried, @tariff, @held) returns other {
+        other.verdict is not :always_renew(_)
+      }
   }
 
   proof none_is_skipped(self)
@@ -138,7 +147,7 @@ pub fn Outlook.renewal_point(self) -> Outcome? {
 proof fn none_is_skipped(found: Outlook) {
   spec before = found.choices.to_drop.size
   claim every tried in -before..found.outcomes.size - before {
-    if found.choices.outcome(tried, found.tariff) returns other {
+    if found.choices.outcome(tried, found.tariff, found.held) returns other {
       other == found.outcomes[tried + before] and other.extra_days == tried
     }
   }

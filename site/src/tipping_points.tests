@@ -7,7 +7,7 @@ fn june(office_days: List<Weekday>) -> Days {
 }
 
 fn outlook_for(days: Days, tariff: Tariff) -> Outlook {
-  var survey = Survey(days, tariff)
+  var survey = Survey(days, tariff, Holdings {})
   loop {
     if survey.advance() is some(found) { return found }
   }

@@ -3,7 +3,7 @@
 // That depends on where the days fall, so they're added or dropped in one fixed order that keeps
 // them spread evenly over the period. The whole plan is then worked out again.
 import ./advice { Verdict }
-import ./fares { Tariff }
+import ./fares { Tariff, Ticket }
 import ./holdings { Holdings }
 import ./schedule { Day, Days, period_of, round_trip, trips_in }
 
@@ -120,13 +120,19 @@ pub fn Choices.days_with(self, extra_days: Int) -> Days {
 pub data Outcome {
   extra_days: Int,
   extra_trips: Int,
+  held_pass: Ticket?,
   verdict: Verdict,
   total: Int,
   singles: Int,
   renewal: Int?,
 }
 
-pub fn Choices.outcome(self, extra_days: Int, tariff: Tariff) -> Outcome {
+// The answer changes with the headline, or with the line about her pass.
+pub fn Outcome.agrees_with(self, other: Outcome) -> Bool {
+  @verdict == other.verdict and @held_pass == other.held_pass
+}
+
+pub fn Choices.outcome(self, extra_days: Int, tariff: Tariff, held: Holdings) -> Outcome {
   proved require @allows(extra_days)
   claim never panics except ["deep recursion"]
   claim terminates
@@ -135,20 +141,24 @@ pub fn Choices.outcome(self, extra_days: Int, tariff: Tariff) -> Outcome {
   spec changed = trips_in(@days_with(extra_days))
   claim result.extra_days == extra_days
     and result.extra_trips == changed.size - @days.sum(day => day.trips)
-  spec answer = advice.advise(changed, tariff, period_of(@days), Holdings {})
+  spec answer = advice.advise(changed, tariff, period_of(@days), held)
   claim result.verdict == answer.verdict and result.total == answer.plan.total
+  claim result.held_pass == answer.held_pass()
   claim result.singles == answer.singles.total and result.renewal == answer.renewal?.plan.total
 
-  // More days are always round trips, and can't call for a pass if none is on sale.
+  // More days are always round trips, and can't change the answer if no pass is on sale.
   claim if extra_days >= 0 { result.extra_trips == 2 * extra_days }
   claim (result.renewal is none) == tariff.sells_no_pass()
-  claim if tariff.sells_no_pass() { result.verdict == :no_pass }
+  claim if tariff.sells_no_pass() {
+    result.verdict == :no_pass and result.held_pass == held.kept(tariff, period_of(@days)).pass
+  }
 
   trips = trips_in(@days_with(extra_days))
-  best = advice.advise(trips, tariff, period_of(@days), Holdings {})
+  best = advice.advise(trips, tariff, period_of(@days), held)
   Outcome {
     extra_days,
     extra_trips: trips.size - @days.sum(day => day.trips),
+    held_pass: best.held_pass(),
     verdict: best.verdict,
     total: best.plan.total,
     singles: best.singles.total,

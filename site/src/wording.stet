@@ -45,6 +45,11 @@ pub fn fare_title(fare: Fare) -> Text {
   "{name[..1].upper_ascii()}{name[1..]}"
 }
 
+// As in "Held 3-month pass, ¥0, good through 7 Dec".
+pub fn held_ticket(ticket: Ticket) -> Text {
+  "{fare_title(ticket.fare)}, {yen(ticket.fare.price())}, good through {day_and_month(ticket.last_day())}"
+}
+
 pub const hand_in = "Hand in your pass"
 
 // The line above the headline.
