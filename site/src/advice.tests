@@ -1,4 +1,5 @@
 import sim { Sim }
+import ./commute { Commute }
 import ./diary
 import ./drawn
 import ./fares { Bundle }
@@ -49,7 +50,7 @@ test "she's told to keep renewing just when a pass on every day of the period is
   (week, prices) = (saved.schedule, saved.prices.tariff())
   advice =
     advise(schedule.trips_in(week.days()), prices, schedule.period_of(week.days()), saved.held)
-  without_a_gap = model.cheapest_renewal(week.start, week.last_day(), prices)
+  without_a_gap = model.cheapest_renewal(model.first_open_day(saved), week.last_day(), prices)
   expect (advice.verdict is :always_renew(_))
     == (without_a_gap == advice.plan.total and advice.plan.total < advice.singles.total)
 }
@@ -85,17 +86,17 @@ test "surprise trips are counted just when they could use up the saving, and few
   for day in days {
     if trips.is_empty() or not (trips[0] <= day.date <= trips[trips.size - 1]) { continue }
     if advice.surprise_trips() is some(fewest) {
-      expect cost_with(to_do, trips, day.date, fewest - 1, prices) < renewing
+      expect cost_with(to_do, trips, day.date, fewest - 1, saved) < renewing
     }
 
-    if cost_with(to_do, trips, day.date, 100, prices) > advice.plan.total { can_use_up = true }
+    if cost_with(to_do, trips, day.date, 100, saved) > advice.plan.total { can_use_up = true }
   }
 
   expect (advice.surprise_trips() is not none) == (can_use_up and advice.plan.total < renewing)
 }
 
-fn cost_with(to_do: [(Date, Text)], trips: [Date], day: Date, extra: Int, prices: Tariff) -> Int {
-  model.cost_of_following(to_do, (trips + List.filled(extra, day)).sorted(), prices)
+fn cost_with(to_do: [(Date, Text)], trips: [Date], day: Date, extra: Int, saved: Commute) -> Int {
+  model.cost_of_following(to_do, (trips + List.filled(extra, day)).sorted(), saved)
 }
 
 // A pass from 31 May would cover all of June, so these trips stop short of it.
@@ -143,4 +144,18 @@ test "with held tickets, the answer agrees with trying every day and every ticke
   advice = advise(trips, cheap, period, held)
   expect (advice.plan.total, advice.held_pass()?.last_day())
     == model.lowest_holding(held, trips, cheap, period)
+}
+
+test "entering a ticket that she holds never raises her total" (_seed: u32) {
+  saved = drawn.commute(12)
+  (days, prices) = (saved.schedule.days(), saved.prices.tariff())
+  both = drawn.holdings(saved.schedule.start, prices)
+  [neither, pass, bundle, all] = [
+    Holdings {},
+    Holdings { pass: both.pass },
+    Holdings { bundle: both.bundle },
+    both,
+  ].map(held => advise(schedule.trips_in(days), prices, schedule.period_of(days), held).plan.total)
+    else panic("there are four")
+  expect all <= min(pass, bundle) and max(pass, bundle) <= neither
 }

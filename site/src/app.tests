@@ -64,7 +64,7 @@ test "the page fits a small phone, even at the highest prices" {
 test "nothing that someone clicks or types breaks the page" {
   set_time_limit(120s)
 
-  open_with(spring()).run_random_steps(120)
+  open_with(each(spring(), pages.pass_and_rides())).run_random_steps(120)
 }
 
 // The year from 1 April 2027 has a leap day, and so 732 trips.
@@ -109,6 +109,24 @@ fn notes(tab: BrowserTab, start: Date) -> List<(Date, Text)> {
   found
 }
 
+fn amount_in(price: Str) -> Int {
+  price.replace("−", "-").replace("¥", "").replace(",", "").to_int() else panic("{price} isn't yen")
+}
+
+fn expect_the_line_about_her_pass(tab: BrowserTab, saved: commute.Commute, to_do: [(Date, Text)]) {
+  last_held = model.first_open_day(saved).plus_days(-1) else panic("too early")
+  expected = if to_do.first_where(it => it.1 == "Hand in your pass") is some((day, text)) {
+    refund = -model.cost_of_following([(day, text)], [], saved)
+    "Hand in your pass on {wording.short_date(day)}, for {yen(refund)} back"
+  } else if last_held >= saved.schedule.start {
+    "Keep your pass to {wording.short_date(last_held)}"
+  } else {
+    ""
+  }
+
+  expect text_of(tab, ".ticket .held-pass") == expected
+}
+
 // No claim covers the views or `state`, so this checks what's drawn against the plain models.
 test "for any commute, the total, the headline and the saving agree with the calendar" (
   _seed: u32,
@@ -119,8 +137,11 @@ test "for any commute, the total, the headline and the saving agree with the cal
   (trips, tariff) = (schedule.trips_in(saved.schedule.days()), saved.prices.tariff())
   tab = open_with(saved)
   to_do = notes(tab, saved.schedule.start)
-  cost = model.cost_of_following(to_do, trips, tariff)
+  cost = model.cost_of_following(to_do, trips, saved)
   expect text_of(tab, ".total") == yen(cost) and tab.count(css(".rides i")) == trips.size
+  prices = tab.texts(css(".shopping tbody td:last-child")).map(amount_in)
+  expect prices.sum() == cost
+  expect_the_line_about_her_pass(tab, saved, to_do)
   if trips.is_empty() { return }
 
   headline = text_of(tab, ".ticket h2")
@@ -129,10 +150,12 @@ test "for any commute, the total, the headline and the saving agree with the cal
     expect headline.contains("{months}-month pass") == is_bought
   }
 
-  renewal = model.cheapest_renewal(trips[0], trips[trips.size - 1], tariff) else return
-  without_a_gap = model.cheapest_renewal(saved.schedule.start, saved.schedule.last_day(), tariff)
+  open_day = model.first_open_day(saved)
+  first = if open_day > trips[0] { open_day } else { trips[0] }
+  renewal = model.cheapest_renewal(first, trips[trips.size - 1], tariff) else return
+  without_a_gap = model.cheapest_renewal(open_day, saved.schedule.last_day(), tariff)
   expect headline.starts_with("Keep renewing")
-    == (without_a_gap == cost and cost < trips.size * tariff.single)
+    == (without_a_gap == cost and cost < model.cost_of_following([], trips, saved))
   expect text_of(tab, ".reason")
       .ends_with("That’s {yen(renewal - cost)} less than always renewing.")
     == (renewal > cost)

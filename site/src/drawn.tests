@@ -11,7 +11,12 @@ import ./schedule { Schedule, Spell, SpellKind, Weekday }
 const starts = ["2027-04-01", "2027-01-27", "2028-01-29", "2027-08-31", "2022-01-01", "2098-12-28"]
 
 pub fn commute(max_months: Int) -> Commute {
-  Commute { schedule: week(max_months), prices: prices() }
+  var drawn = Commute { schedule: week(max_months), prices: prices() }
+  if Sim.below(2) == 0 {
+    drawn.held = holdings(drawn.schedule.start, drawn.prices.tariff())
+  }
+
+  drawn
 }
 
 fn week(max_months: Int) -> Schedule {

@@ -1,6 +1,7 @@
 // A slow, plain way to find the lowest total, which shares no code with the search. It tries every
 // ticket for every trip, and may hold any number of bundles and passes at once.
 import time { Date }
+import ./commute { Commute }
 import ./fares { Period, Tariff }
 import ./holdings { HeldPass, Holdings }
 
@@ -16,7 +17,7 @@ pub fn last_day(first: Date, months: Int) -> Date {
 pub fn lowest_total(trips: [Date], tariff: Tariff) -> Int { lowest_with([], trips, tariff) }
 
 // The last day of the pass that she holds, if it counts.
-pub fn held_pass_end(held: Holdings, start: Date) -> Date? {
+fn held_pass_end(held: Holdings, start: Date) -> Date? {
   pass = try held.pass
   end = last_day(pass.first_day, pass.term.months)
   if pass.first_day <= start <= end { end } else { none }
@@ -27,6 +28,12 @@ fn held_rides(held: Holdings, start: Date, tariff: Tariff) -> List<Held> {
   end = last_day(bundle.first_day, sold.months)
   if not (bundle.first_day <= start <= end) or bundle.rides_left > sold.rides { return [] }
   [Held { last_day: end, rides: bundle.rides_left }]
+}
+
+// The first day of the period on which she would have no pass, if she kept the one that she holds.
+pub fn first_open_day(saved: Commute) -> Date {
+  end = held_pass_end(saved.held, saved.schedule.start) else return saved.schedule.start
+  end.plus_days(1) else panic("too late")
 }
 
 // What the railway gives back for the pass on a day, if it takes it then.
@@ -94,11 +101,21 @@ fn on_sale(tariff: Tariff) -> List<(Int, Int, Int)> {
   found
 }
 
-// What she pays if she buys just what her reminders name. At the gate she shows a pass if she has
-// one, or else the oldest bundle that still works, or else buys a single.
-pub fn cost_of_following(reminders: [(Date, Text)], trips: [Date], tariff: Tariff) -> Int {
-  var cost = 0, passes = List<(Date, Date)>(), bundles = List<(Date, Held)>()
+// What she pays if she buys and hands in just what her reminders name. At the gate she shows a pass
+// if she has one, or else the oldest bundle that still works, or else buys a single.
+pub fn cost_of_following(reminders: [(Date, Text)], trips: [Date], saved: Commute) -> Int {
+  tariff = saved.prices.tariff()
+  start: Date = saved.schedule.start
+  var cost = 0, passes = List<(Date, Date)>()
+  var bundles = held_rides(saved.held, start, tariff).map(rides => (start, rides))
+  if held_pass_end(saved.held, start) is some(end) { passes.push((start, end)) }
   for (day, text) in reminders {
+    if text == "Hand in your pass" {
+      pass = saved.held.pass else panic("she has no pass to hand in")
+      cost -= refund_on(day, pass, tariff) else panic("the railway won't take it on {day}")
+      passes[0].1 = day
+    }
+
     for (price, rides, months) in on_sale(tariff) {
       if rides == 999 and text == "Buy {months}-month pass" {
         passes.push((day, last_day(day, months)))

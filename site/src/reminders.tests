@@ -65,7 +65,7 @@ test "someone who does just what the calendar file says pays the plan's total" (
   (days, tariff) = (saved.schedule.days(), saved.prices.tariff())
   best = advice.advise(schedule.trips_in(days), tariff, schedule.period_of(days), saved.held).plan
   file = file_for(saved)
-  expect model.cost_of_following(events(file), best.trips, tariff) == best.total
+  expect model.cost_of_following(events(file), best.trips, saved) == best.total
 
   // A calendar app keeps one event for each id, and RFC 5545 limits a line to 75 bytes.
   ids = file.split_text("\r\n").list().filter(line => line.starts_with("UID:"))

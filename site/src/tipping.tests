@@ -118,13 +118,18 @@ test "the return on a one-way day is named if it would change the answer" {
     == "One more trip, on Tue 15 Jun 2027 | Keep renewing a 1-month pass | ¥28,400"
 }
 
-fn headline_of(saved: Commute) -> Text {
+// The line about her pass, and the headline.
+fn answer_of(saved: Commute) -> (Text?, Text) {
   days = saved.schedule.days()
   trips = schedule.trips_in(days)
-  if trips.is_empty() { return "No trips to pay for" }
-  wording.headline(
-    advice.advise(trips, saved.prices.tariff(), schedule.period_of(days), saved.held).verdict
-  )
+  best = advice.advise(trips, saved.prices.tariff(), schedule.period_of(days), saved.held)
+  headline: Text = if trips.is_empty() {
+    "No trips to pay for"
+  } else {
+    wording.headline(best.verdict)
+  }
+
+  (best.held_pass().map(wording.keep_or_hand_in), headline)
 }
 
 fn is_weekday_at_home(week: Schedule, on: Date) -> Bool {
@@ -136,11 +141,11 @@ fn is_weekday_at_home(week: Schedule, on: Date) -> Bool {
 
 // Sets each day of the period to a round trip by itself, as she would on the calendar.
 fn day_to_name(saved: Commute) -> Date? {
-  (week, now) = (saved.schedule, headline_of(saved))
+  (week, now) = (saved.schedule, answer_of(saved))
   telling = week.start.through(week.last_day()).filter(on => {
     var tried = saved
     tried.schedule.set_trips(on, 2)
-    headline_of(tried) != now
+    answer_of(tried) != now
   })
 
   telling.first_where(on => week.day(on).trips == 1)
@@ -169,7 +174,7 @@ test "for any commute, the first day that changes the headline is named, and doe
     or text_of(tab, ".next-change") == "{extra}, would change this answer"
   promised = text_of(tab, ".one-day span")
   tab.click(day("{named}"))
-  expect text_of(tab, ".ticket h2, .total") == promised
+  expect pages.answer(tab) == promised
 }
 
 test "after a change the evenly spread figures come first, and no day is named or ruled out early" {
