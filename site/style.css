@@ -61,6 +61,9 @@ body { background: var(--paper); }
 .pair { display: grid; grid-template-columns: minmax(0, 1.2fr) minmax(0, 1fr); gap: 0.6rem; }
 .pair :is(input, select) { width: 100%; min-width: 0; }
 
+/* A line could otherwise break between an amount's minus sign and its ¥. */
+.total, .running-total, .way-total, .cost, .costs b, .shopping td:last-child { white-space: nowrap; }
+
 [role="tooltip"] { max-width: min(26rem, 90vw); white-space: pre-line; }
 
 /* Each kind of ticket has one color throughout the page, and gives it to whatever is inside. */

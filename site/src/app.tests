@@ -61,6 +61,15 @@ test "the page fits a small phone, even at the highest prices" {
   expect not tab.overflows_horizontally(css("html"))
 }
 
+test "it fits one with the largest refund too, which stays on one line with its sign" {
+  tab = open_with(pages.with_pass(pages.underused_pass(), :six_months, "2027-04-01", 9_999_999))
+  tab.resize(340, 700)
+  wait(1s)
+  expect not tab.overflows_horizontally(css("html"))
+  heights = tab.bounding_boxes(css(".grid span")).map(label => label.height)
+  expect heights.min() == heights.max()
+}
+
 test "nothing that someone clicks or types breaks the page" {
   set_time_limit(120s)
 

@@ -8,7 +8,7 @@
 svg { position: absolute; inset: 0; width: 100%; height: 100%; overflow: hidden; }
 
 .grid { position: absolute; inset-inline: 0; border-top: 1px solid var(--border); }
-.grid span { position: absolute; right: calc(100% + 0.5rem); translate: 0 -50%; }
+.grid span { position: absolute; right: calc(100% + 0.5rem); translate: 0 -50%; white-space: nowrap; }
 
 polyline { fill: none; stroke-width: 2; stroke-linejoin: round; vector-effect: non-scaling-stroke; }
 .singles-line { stroke: var(--singles-line); }
