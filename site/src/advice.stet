@@ -251,6 +251,64 @@ pub proof fn the_saving_is_real(
   }
 }
 
+// The harm: she's worse off for having entered a ticket.
+pub proof fn a_held_ticket_never_raises_the_total(
+  trips: Trips,
+  tariff: Tariff,
+  period: Period,
+  fewer: Holdings,
+  held: Holdings,
+) {
+  require trips.is_empty() or period.first <= trips[0]
+  require fewer.pass is none or fewer.pass == held.pass
+  require fewer.bundle is none or fewer.bundle == held.bundle
+  claim if advise(trips, tariff, period, fewer) returns before
+      and advise(trips, tariff, period, held) returns after {
+    after.plan.total <= before.plan.total
+  }
+
+  if advise(trips, tariff, period, fewer) returns before {
+    prove is_allowed(before.plan, trips, tariff, period, held)
+  }
+}
+
+// The harm, in the calendar's own terms and by what she entered: she reaches the gate with a held
+// ticket that has expired, is empty, or is back with the railway.
+pub proof fn no_ride_is_on_a_spent_held_ticket(
+  best: Plan,
+  period: Period,
+  held: Holdings,
+  trip: Size,
+) {
+  require held.allows(best.wallet, best.tariff, period) and trip < best.trips.size
+
+  spec day = best.trips[trip]
+  spec ticket = best.tickets[best.paid_with[trip]]
+  claim if ticket.fare is :held_pass(_, _) {
+    held.pass is some(pass) and is_within_months(day, pass.first_day, pass.term.months)
+  }
+
+  // The line above the headline names that last day, and the refund is for no fewer months.
+  claim if ticket.fare is :held_pass(_, _) and best.wallet.pass is some(named) {
+    day <= named.last_day()
+      and if named.fare.hand_in() is some(hand_in) {
+        is_within_months(day, named.first_day, hand_in.months)
+      }
+  }
+
+  claim if ticket.fare is :held_bundle(_, _) {
+    held.bundle is some(bundle)
+      and best.tariff.bundle is some(sold)
+      and is_within_months(day, bundle.first_day, sold.months)
+      and best.paid_with.count(other => other == best.paid_with[trip]) <= bundle.rides_left
+  }
+}
+
+spec fn is_within_months(day: Date, first_day: Date, months: Int) -> Bool {
+  months_on = (day.year - first_day.year) * 12 + day.month - first_day.month
+  first_day <= day and (months_on < months or (months_on == months and day.day < first_day.day))
+}
+
 // The harm: the headline says to keep renewing, above a calendar on which her last pass runs out.
 pub proof fn keep_renewing_has_no_lapse(days: Days, tariff: Tariff, held: Holdings, day: Date) {
   spec trips = schedule.trips_in(days)

@@ -45,6 +45,18 @@ pub fn HeldPass.kept(self) -> Ticket {
 // The tickets that count, with the pass kept to its end.
 pub fn Holdings.kept(self, tariff: Tariff, period: Period) -> Wallet {
   claim never panics
+  claim result.pass
+    == if @pass is some(pass) and pass.kept().works_on(period.first) {
+      some(pass.kept())
+    } else {
+      none
+    }
+
+  claim (result.bundle is not none)
+    == (@bundle is some(bundle) and bundle.objection(period.first, tariff) is none)
+  claim if result.bundle is some(ticket) and @bundle is some(bundle) {
+    ticket.first_day == bundle.first_day and result.rides_left() == bundle.rides_left
+  }
 
   var counted = Wallet {}
   if @pass is some(pass) and pass.objection(period.first) is none { counted.pass = pass.kept() }

@@ -5,8 +5,11 @@
 // buys the same that day. Where it uses any of its bundles, the shadow rides on its own one bundle,
 // and buys another when that's empty or has expired. The hard part is that the shadow never buys
 // more bundles than the rival has, which is shown by counting rides.
-import ./fares { Bundle, rank }
-import ./least_cost { least_cost }
+//
+// The shadow sets out after the held pass. A held bundle counts as one that both of them have
+// bought already, and taken some rides from.
+import ./fares { Bundle, Fare, rank }
+import ./least_cost { least_cost, least_from, singles_make_up, spent_is_worthless }
 import ./moves { Problem }
 import ./plan { Plan }
 
@@ -14,16 +17,34 @@ part proofs/lower_bound
 
 pub proof fn no_plan_costs_less(problem: Problem, rival: Plan) {
   require is_for(rival, problem)
-  claim least_cost(problem, 0, 0, 0) <= rival.total
+  claim least_from(problem, problem.start()) <= rival.total + rival.wallet.refund()
 
   // If none is sold, the rival has no bundles, and any will do here.
   bundle = problem.tariff.bundle else Bundle { price: 1, rides: 2, months: 1 }
-  shadow(problem, rival, bundle, 0, 0, 0, 0, 0)
-  total_covers(rival, bundle, rival.tickets.size)
+  (held, all) = (rival.wallet, rival.tickets.size)
+  first = plan.trips_on_held_pass(problem.trips, problem.wallet)
+  held_rides_count(rival, bundle, first, all)
+  shadow(
+    problem,
+    rival,
+    bundle,
+    first,
+    Int(held.bundle is not none),
+    held.rides_left(),
+    held.rides_expiry(),
+    0,
+  )
+  if all > 0 { needs_less(rival, 0, first, 0, all) }
+  total_covers(rival, bundle, all)
+
+  // The search starts with at least the rival's rides, unless they've expired.
+  (rides, expiry) = (problem.wallet.rides_left(), problem.wallet.rides_expiry())
+  singles_make_up(problem, first, rides, expiry, held.rides_left(), held.rides_expiry(), 0)
+  spent_is_worthless(problem, first, rides, expiry)
 }
 
 spec fn is_for(rival: Plan, problem: Problem) -> Bool {
-  rival.trips == problem.trips and rival.tariff == problem.tariff
+  rival.makes_do_with(problem.trips, problem.tariff, problem.wallet)
 }
 
 // The shadow has bought `bought` bundles before `trip`, and the last has `rides` left until
@@ -43,6 +64,10 @@ proof fn shadow(
   require is_for(rival, problem)
     and (problem.tariff.bundle is none or problem.tariff.bundle == some(bundle))
   require 0 <= trip <= problem.trips.size and rides >= 0
+  require every later in trip..problem.trips.size {
+    not rival.wallet.has_pass_for(problem.trips[later])
+  }
+
   require trip == problem.trips.size or lapsed <= rank(problem.trips[trip])
   require bought <= bundles_ending_by(rival, expiry, all)
   require bought * bundle.rides - rides <= rides_gone(rival, trip, lapsed, all)
@@ -71,7 +96,7 @@ proof fn shadow(
         rides_stay_gone(rival, trip, end, lapsed, all)
         shadow(problem, rival, bundle, end, bought, rides, expiry, lapsed)
       }
-      :held_pass(_, _) => {}
+      :held_pass(_, _) => { prove rival.wallet.has_pass_for(today) }
       :bundle(_) | :held_bundle(_, _) => {
         needs_less(rival, trip, trip + 1, ticket, all)
         if rides > 0 and rank(today) < expiry {

@@ -252,7 +252,7 @@ pub spec fn Plan.renews(self, term: Term) -> Bool {
 }
 
 spec fn are_back_to_back(passes: [Ticket], term: Term) -> Bool {
-  (every pass in passes { pass.fare.term() == term })
+  (every pass in passes { pass.fare is :pass(its_term, _) and its_term == term })
     and every next in 1..passes.size { takes_over(passes[next - 1], passes[next]) }
 }
 
@@ -300,7 +300,7 @@ pub proof fn renewing_reaches(habit: Plan, term: Term, period: Period, day: Date
 // Buys a pass for the first trip, or as the held one ends, and renews it without a gap until the
 // last trip has been made. It's none if that pass isn't on sale.
 pub fn always_renewing(trips: Trips, tariff: Tariff, wallet: Wallet, term: Term) -> Plan? {
-  proved require wallet.fits(trips, tariff)
+  require wallet.fits(trips, tariff)
   claim never panics
   claim terminates
   claim (result is none) == (tariff.pass_price(term) is none)

@@ -46,12 +46,14 @@ pub fn Wallet.first_open_day(self, from: Date) -> Date {
 }
 
 // Its tickets have begun by the first trip, and its bundle is what's left of one that's on sale.
-pub spec fn Wallet.fits(self, trips: [Date], tariff: Tariff) -> Bool {
-  (if @pass is some(pass) and trips.size > 0 { rank(pass.first_day) <= rank(trips[0]) })
-    and (if @bundle is some(bundle) and trips.size > 0 { rank(bundle.first_day) <= rank(trips[0]) })
-    and if @bundle?.fare is some(:held_bundle(kind, rides_left)) {
-      tariff.bundle == some(kind) and rides_left <= kind.rides
-    }
+pub fn Wallet.fits(self, trips: [Date], tariff: Tariff) -> Bool {
+  if trips.first() is some(day) {
+    if @pass is some(pass) and rank(day) < rank(pass.first_day) { return false }
+    if @bundle is some(bundle) and rank(day) < rank(bundle.first_day) { return false }
+  }
+
+  some(:held_bundle(kind, rides_left)) = @bundle?.fare else return true
+  tariff.bundle == some(kind) and rides_left <= kind.rides
 }
 
 // It's the other wallet, or that with a ticket or two left out.

@@ -3,9 +3,18 @@ part of lower_bound
 
 // Each count is over the rival's first `count` tickets.
 
+spec fn bundle_of(fare: Fare) -> Bundle? {
+  if fare is :bundle(bundle) | :held_bundle(bundle, _) { bundle } else { none }
+}
+
+// The rides that were taken before the plan began.
+spec fn taken(fare: Fare) -> Int {
+  if fare is :held_bundle(bundle, rides_left) { max(bundle.rides - rides_left, 0) } else { 0 }
+}
+
 spec fn bundles(rival: Plan, count: Int) -> Int {
   if not (0 < count <= rival.tickets.size) { return 0 }
-  bundles(rival, count - 1) + Int(rival.tickets[count - 1].fare is :bundle(_))
+  bundles(rival, count - 1) + Int(bundle_of(rival.tickets[count - 1].fare) is not none)
 }
 
 spec fn bundles_ending_by(rival: Plan, expiry: Int, count: Int) -> Int {
@@ -13,7 +22,8 @@ spec fn bundles_ending_by(rival: Plan, expiry: Int, count: Int) -> Int {
 
   if not (0 < count <= rival.tickets.size) { return 0 }
   ticket = rival.tickets[count - 1]
-  ends = ticket.fare is :bundle(bundle) and fares.expiry(ticket.first_day, bundle.months) <= expiry
+  ends = bundle_of(ticket.fare) is some(bundle)
+    and fares.expiry(ticket.first_day, bundle.months) <= expiry
   bundles_ending_by(rival, expiry, count - 1) + Int(ends)
 }
 
@@ -24,9 +34,9 @@ spec fn rides_gone(rival: Plan, trip: Int, lapsed: Int, count: Int) -> Int {
   if not (0 < count <= rival.tickets.size and 0 <= trip <= rival.trips.size) { return 0 }
   earlier = rides_gone(rival, trip, lapsed, count - 1)
   ticket = rival.tickets[count - 1]
-  :bundle(bundle) = ticket.fare else return earlier
+  bundle = bundle_of(ticket.fare) else return earlier
   if fares.expiry(ticket.first_day, bundle.months) <= lapsed { return earlier + bundle.rides }
-  earlier + used_before(rival, count - 1, trip)
+  earlier + taken(ticket.fare) + used_before(rival, count - 1, trip)
 }
 
 spec fn used_before(rival: Plan, ticket: Int, trip: Int) -> Int {
@@ -46,7 +56,7 @@ spec fn still_needed(rival: Plan, trip: Int, count: Int) -> Int {
 
   if not (0 < count <= rival.tickets.size) { return 0 }
   fare = rival.tickets[count - 1].fare
-  price = if fare is not :bundle(_) and is_needed(rival, count - 1, trip) {
+  price = if bundle_of(fare) is none and is_needed(rival, count - 1, trip) {
     fare.price()
   } else {
     0
@@ -58,10 +68,25 @@ spec fn still_needed(rival: Plan, trip: Int, count: Int) -> Int {
 proof fn total_covers(rival: Plan, bundle: Bundle, count: Int) {
   require 0 <= count <= rival.tickets.size
   require rival.tariff.bundle is none or rival.tariff.bundle == some(bundle)
-  claim still_needed(rival, 0, count) + bundles(rival, count) * bundle.price
+
+  spec is_one_held = rival.wallet.bundle is not none and count >= rival.wallet.size()
+  claim still_needed(rival, 0, count) + (bundles(rival, count) - Int(is_one_held)) * bundle.price
     <= rival.tickets[..count].sum(ticket => ticket.fare.price())
 
   if count > 0 { total_covers(rival, bundle, count - 1) }
+}
+
+// The held bundle is among those that are counted, and so are the rides that it has lost.
+proof fn held_rides_count(rival: Plan, bundle: Bundle, trip: Int, count: Int) {
+  require 0 <= trip <= rival.trips.size and 0 <= count <= rival.tickets.size
+  require rival.wallet.fits(rival.trips, rival.tariff)
+  require rival.tariff.bundle is none or rival.tariff.bundle == some(bundle)
+  claim if rival.wallet.bundle is not none and count >= rival.wallet.size() {
+    bundles_ending_by(rival, rival.wallet.rides_expiry(), count) >= 1
+      and rides_gone(rival, trip, 0, count) >= bundle.rides - rival.wallet.rides_left()
+  }
+
+  if count > 0 { held_rides_count(rival, bundle, trip, count - 1) }
 }
 
 proof fn needs_less(rival: Plan, trip: Int, later: Int, ticket: Int, count: Int) {
@@ -69,7 +94,7 @@ proof fn needs_less(rival: Plan, trip: Int, later: Int, ticket: Int, count: Int)
 
   spec fare = rival.tickets[ticket].fare
   spec is_done = ticket < count
-    and fare is not :bundle(_)
+    and bundle_of(fare) is none
     and is_needed(rival, ticket, trip)
     and not is_needed(rival, ticket, later)
   claim still_needed(rival, later, count) + (if is_done { fare.price() } else { 0 })
@@ -90,6 +115,10 @@ proof fn uses_are_limited(rival: Plan, ticket: Int, trip: Int) {
   claim if rival.tickets[ticket].fare is :single(_) { used_before(rival, ticket, trip) <= 1 }
   claim if rival.tickets[ticket].fare is :bundle(bundle) {
     used_before(rival, ticket, trip) <= bundle.rides
+  }
+
+  claim if rival.tickets[ticket].fare is :held_bundle(_, rides_left) {
+    used_before(rival, ticket, trip) <= rides_left
   }
 
   uses_only_grow(rival, ticket, trip, rival.trips.size)
@@ -114,7 +143,7 @@ proof fn rides_stay_gone(rival: Plan, trip: Int, later: Int, lapsed: Int, count:
 
 proof fn a_ride_goes(rival: Plan, trip: Int, lapsed: Int, count: Int) {
   require 0 <= trip < rival.trips.size and 0 <= count <= rival.tickets.size
-  require rival.tickets[rival.paid_with[trip]].fare is :bundle(_)
+  require bundle_of(rival.tickets[rival.paid_with[trip]].fare) is not none
     and lapsed <= rank(rival.trips[trip])
   claim rides_gone(rival, trip + 1, lapsed, count)
     == rides_gone(rival, trip, lapsed, count) + Int(rival.paid_with[trip] < count)
@@ -123,6 +152,7 @@ proof fn a_ride_goes(rival: Plan, trip: Int, lapsed: Int, count: Int) {
 }
 
 proof fn lapsed_rides_are_gone(rival: Plan, bundle: Bundle, trip: Int, lapsed: Int, count: Int) {
+  require rival.wallet.fits(rival.trips, rival.tariff)
   require rival.tariff.bundle == some(bundle)
     and 0 <= trip <= rival.trips.size
     and 0 <= count <= rival.tickets.size
