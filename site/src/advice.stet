@@ -132,6 +132,7 @@ pub fn advise(trips: Trips, tariff: Tariff, period: Period, held: Holdings) -> A
   if renewal is some(habit)
       and habit.plan.total < singles.total
       and habit.plan.total <= found.total {
+    proof plan.renewing_only_saves_by_buying(habit.plan, habit.term, trips)
     verdict = if habit.fills(period) {
       Verdict.always_renew(habit.term)
     } else {

@@ -279,6 +279,13 @@ pub proof fn renewing_has_no_gap_or_overlap(habit: Plan, term: Term, day: Date) 
   }
 }
 
+// If the held pass leaves no trip to pay for, singles cost nothing either.
+pub proof fn renewing_only_saves_by_buying(habit: Plan, term: Term, trips: Trips) {
+  require habit.renews(term) and habit.trips == trips and habit.wallet.fits(trips, habit.tariff)
+  require habit.total < habit.wallet.trips_left(trips) * habit.tariff.single - habit.wallet.refund()
+  claim habit.bought().size > 0
+}
+
 // As many renewals as a period needs reach all of its days.
 pub proof fn renewing_reaches(habit: Plan, term: Term, period: Period, day: Date) {
   require habit.renews(term) and habit.bought().size > 0
