@@ -159,6 +159,8 @@ fn cheapest_of_all(trips: Trips, tariff: Tariff, period: Period, held: Holdings)
   var best = search.cheapest(trips, tariff, held.kept(tariff, period))
   for months in reverse 1..Term.six_months.months {
     invariant best.trips == trips and best.tariff == tariff and best.is_tidy()
+
+    // The best so far keeps the pass, or hands it in on a day that was offered.
     invariant is_hers(best.wallet, tariff, period, held)
     invariant best.wallet == kept or (best.wallet.pass?.fare.months() else 0) >= months
     invariant every rival: Plan {
@@ -176,6 +178,7 @@ fn cheapest_of_all(trips: Trips, tariff: Tariff, period: Period, held: Holdings)
   best
 }
 
+// It has every ticket that counts, with the pass kept or handed in on a day that's offered.
 spec fn is_hers(wallet: Wallet, tariff: Tariff, period: Period, held: Holdings) -> Bool {
   hand_in = wallet.pass?.fare.hand_in() else return wallet == held.kept(tariff, period)
   held.handed_in(hand_in.months, tariff, period) == wallet

@@ -96,7 +96,10 @@ proof fn shadow(
         rides_stay_gone(rival, trip, end, lapsed, all)
         shadow(problem, rival, bundle, end, bought, rides, expiry, lapsed)
       }
-      :held_pass(_, _) => { prove rival.wallet.has_pass_for(today) }
+      :held_pass(_, _) => {
+        // This can't happen, since the shadow set out after that pass had ended.
+        prove rival.wallet.has_pass_for(today)
+      }
       :bundle(_) | :held_bundle(_, _) => {
         needs_less(rival, trip, trip + 1, ticket, all)
         if rides > 0 and rank(today) < expiry {
