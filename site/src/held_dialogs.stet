@@ -7,6 +7,10 @@ import ./state
 import ./typed_number
 import ./wording
 
+fn read_price(typed: Str) -> Price? { Price.of(try typed_number.read(typed)) }
+
+fn read_rides(typed: Str) -> RidesLeft? { RidesLeft.of(try typed_number.read(typed)) }
+
 pub view PassDialog(original: HeldPass?, on.close) {
   var term: Term = original?.term else Term.one_month
   var first: Date? = original?.first_day
@@ -19,7 +23,7 @@ pub view PassDialog(original: HeldPass?, on.close) {
       return
     }
 
-    paid = Price.of(typed_number.read(@typed_price) else 0)
+    paid = read_price(@typed_price)
     if paid is none and not @typed_price.is_blank() {
       @problem = "The price paid needs a whole number from 1 to {max_price.with_commas()}."
       return
@@ -64,7 +68,7 @@ pub view BundleDialog(original: HeldBundle?, on.close) {
       return
     }
 
-    rides_left = RidesLeft.of(typed_number.read(@typed_rides) else 0) else {
+    rides_left = read_rides(@typed_rides) else {
       @problem = "The rides left need a whole number from 1 to {max_rides}."
       return
     }
