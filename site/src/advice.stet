@@ -15,6 +15,10 @@ pub fn Renewal.fills(self, period: Period) -> Bool {
   @plan.bought().size >= period.passes_needed(@plan.wallet.first_open_day(period.first), @term)
 }
 
+fn Renewal.verdict(self, period: Period) -> Verdict {
+  if @plan.bought().size > 0 and @fills(period) { :always_renew(@term) } else { verdict_on(@plan) }
+}
+
 // The answer in brief. For `passes`, it has the term of each pass to buy, longest first.
 pub type Verdict = no_pass | passes(List<Term>) | always_renew(Term)
 
@@ -53,8 +57,15 @@ pub spec fn is_cheapest_renewal(
 }
 
 // `renewal` is the cheapest way to hold a pass all the time, or none if no pass is on sale. It
-// keeps the held pass, and so does `singles`.
-pub data Advice { plan: Plan, verdict: Verdict, singles: Plan, renewal: Renewal? }
+// keeps the held pass, and so does `singles`. `given_up` is what the cheapest plan would save over
+// `plan`.
+pub data Advice {
+  plan: Plan,
+  verdict: Verdict,
+  singles: Plan,
+  renewal: Renewal?,
+  given_up: Int = 0,
+}
 
 // The held pass as the plan has it, kept or handed in. It's none if no pass counts.
 pub fn Advice.held_pass(self) -> Ticket? { @plan.wallet.pass }
@@ -77,8 +88,21 @@ pub spec fn is_preferred(best: Plan, rival: Plan) -> Bool {
       and (best.wallet.pass?.fare.months() else 0) >= (rival.wallet.pass?.fare.months() else 0))
 }
 
-// If singles or always renewing is as cheap as anything, that's suggested, since it's less bother.
+// The cheapest plan, or always renewing if the saving isn't worth the bother.
 pub fn advise(trips: Trips, tariff: Tariff, period: Period, held: Holdings) -> Advice {
+  require trips.is_empty() or period.first <= trips[0]
+
+  best = cheapest(trips, tariff, period, held)
+  (some(habit), some(amount)) = (best.renewal, tariff.smallest_saving) else return best
+  saving = habit.plan.total - best.plan.total
+
+  // Whatever her amount, the suggested plan never costs more than singles alone.
+  if not (0 < saving < amount) or habit.plan.total > best.singles.total { return best }
+  Advice { ..best, plan: habit.plan, verdict: habit.verdict(period), given_up: saving }
+}
+
+// If singles or always renewing is as cheap as anything, that's chosen, since it's less bother.
+fn cheapest(trips: Trips, tariff: Tariff, period: Period, held: Holdings) -> Advice {
   require trips.is_empty() or period.first <= trips[0]
   spec kept = held.kept(tariff, period)
 
@@ -133,13 +157,7 @@ pub fn advise(trips: Trips, tariff: Tariff, period: Period, held: Holdings) -> A
       and habit.plan.total < singles.total
       and habit.plan.total <= found.total {
     proof plan.renewing_only_saves_by_buying(habit.plan, habit.term, trips)
-    verdict = if habit.fills(period) {
-      Verdict.always_renew(habit.term)
-    } else {
-      verdict_on(habit.plan)
-    }
-
-    return Advice { plan: habit.plan, verdict, singles, renewal }
+    return Advice { plan: habit.plan, verdict: habit.verdict(period), singles, renewal }
   }
 
   best = if singles.total <= found.total { singles } else { found }

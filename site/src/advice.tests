@@ -159,3 +159,42 @@ test "entering a ticket that she holds never raises her total" (_seed: u32) {
     else panic("there are four")
   expect all <= min(pass, bundle) and max(pass, bundle) <= neither
 }
+
+// Two 1-month passes and a single cost ¥600, and singles alone or a 3-month pass cost ¥700.
+fn quiet_may(prices: Tariff) -> Advice {
+  advise(trips_on(april + ["2027-05-15"] + june), prices, spring, Holdings {})
+}
+
+test "a saving of exactly her amount is worth the bother, and a smaller one isn't" {
+  (amount, verdict, total, given_up) = each(
+    (100, Verdict.passes([:one_month, :one_month]), 600, 0),
+    (101, Verdict.always_renew(:three_months), 700, 100),
+  )
+  advice = quiet_may(Tariff { ..tariff, smallest_saving: amount })
+  expect (advice.verdict, advice.plan.total, advice.given_up) == (verdict, total, given_up)
+}
+
+test "whatever her amount, she isn't told to renew if that costs more than singles alone" {
+  advice = quiet_may(Tariff { ..tariff, three_months: 701, smallest_saving: fares.max_price })
+  expect advice.verdict == :passes([:one_month, :one_month])
+  expect (advice.plan.total, advice.given_up) == (600, 0)
+}
+
+test "the pass that she's told to renew instead is the cheapest, and the longest in a tie" {
+  (six_months, term) = each((700, Term.six_months), (701, Term.three_months))
+  advice = quiet_may(Tariff { ..tariff, six_months, smallest_saving: 500 })
+  expect advice.verdict == :always_renew(term) and advice.given_up == 100
+}
+
+test "her amount doesn't undo a tie that singles win, since nothing is saved" {
+  prices = Tariff { single: 100, one_month: 300, smallest_saving: 500 }
+  advice = advise(trips_on(april), prices, spring, Holdings {})
+  expect advice.verdict == :no_pass and advice.given_up == 0
+}
+
+test "she keeps her pass if handing it in saves too little, and then has nothing to renew" {
+  prices = Tariff { ..tariff, smallest_saving: 2 }
+  advice = advise(trips_on(april + early_may + june), prices, spring, quarter_pass(971))
+  expect (advice.verdict, advice.plan.total, advice.given_up) == (Verdict.no_pass, 0, 1)
+  expect advice.held_pass()?.last_day() == date("2027-06-30")
+}
