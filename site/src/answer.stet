@@ -26,10 +26,11 @@ pub view Answer() {
       }
       if state.trips.is_empty() {
         <h2>"No trips to pay for"</h2>
-        <p class="reason">"Choose your office days, and the cheapest tickets will show up here."</p>
       } else {
         <h2 aria-live="polite">{wording.headline(@best.verdict)}</h2>
-        <p class="reason">{reason(@best)}</p>
+      }
+      <p class="reason">{reason(@best)}</p>
+      if not state.trips.is_empty() {
         <a class="next-change" href="#tipping-title">{next_change()}</a>
       }
       if state.held.day_to_plan_through(state.tariff, state.period) is some(day) {
@@ -86,6 +87,15 @@ fn next_change() -> Text {
 }
 
 fn reason(best: Advice) -> Text {
+  // Even with no trips, she may be giving up a refund.
+  if best.given_up > 0 {
+    return "The cheapest plan would save only {yen(best.given_up)}."
+  }
+
+  if best.plan.trips.is_empty() {
+    return "Choose your office days, and the cheapest tickets will show up here."
+  }
+
   if best.verdict is :always_renew(_) { return "No gap in your passes would save you anything." }
   "{how_to_pay(best)} {comparison(best)}".trim()
 }

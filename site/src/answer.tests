@@ -1,6 +1,10 @@
 import test_tabs
 import ./helpers { date }
-import ./pages { answer, open_with, text_of, total, underused_pass, with_pass }
+import ./holdings { HeldBundle }
+import ./pages {
+  amount_field, answer, open_with, text_of, total, underused_pass, with_amount, with_pass,
+}
+import ./schedule { Spell }
 
 with test_tabs
 
@@ -85,4 +89,97 @@ test "a new pass after handing in is named, since always renewing would keep the
   tab = open_with(with_pass(pages.full_time(), :three_months, "2027-04-01", 41_040))
   expect answer(tab)
     == "Hand in your pass on 30 Apr 2027, for ¥26,420 back | Buy one 6-month pass | ¥51,340"
+}
+
+test "a saving of ¥720 is worth the bother with the field blank, or at 720" {
+  tab = open_with(with_amount(pages.small_saving(), each(none, some(720))))
+  expect answer(tab) == "Buy one 3-month pass and two 1-month passes | ¥77,040"
+  expect text_of(tab, ".running-total, .trips") == "Cheapest ¥77,040 | for 192 trips"
+  expect text_of(tab, ".reason")
+    == "Pay for the rest with 1 ride bundle and 5 singles. That’s ¥720 less than always renewing."
+}
+
+test "at 721 it isn't, and the whole page shows always renewing" {
+  tab = open_with(pages.small_saving())
+  tab.type(amount_field, "721")
+  expect answer(tab) == "Keep renewing a 6-month pass | ¥77,760"
+  expect text_of(tab, ".reason") == "The cheapest plan would save only ¥720."
+  expect text_of(tab, ".running-total, .margin, .sum") == "This plan ¥77,760 | In all ¥77,760"
+  expect text_of(tab, "tr:has(.chosen) :is(.way b, .way-total)") == "This plan | ¥77,760"
+  expect text_of(tab, ".shopping tbody td")
+    == "6-month pass | 6 May – 5 Nov 2027 | 192 trips | ¥77,760"
+  expect text_of(tab, ".notes li") == "6 Buy 6-month pass"
+  tab.click("Download reminders")
+  [file] = tab.downloads() else panic("there should be one file")
+  expect file.text().lines().count(line => line == "BEGIN:VEVENT") == 1
+  expect file.text().contains("DATE:20270506\r\nSUMMARY:Commute: Buy 6-month pass\r\n")
+}
+
+test "the headline still names the pass if starting late saves one" {
+  var saved = pages.four_days("2027-04-01", 7)
+  saved.schedule.add_spell(Spell {
+    name: "Leave",
+    kind: :time_off,
+    first: date("2027-04-01"),
+    last: date("2027-05-09"),
+  })
+
+  tab = open_with(saved)
+  expect text_of(tab, ".total") == "¥76,080"
+  tab.type(amount_field, "3000")
+  expect answer(tab) == "Buy one 6-month pass | ¥77,760"
+  expect text_of(tab, ".reason") == "The cheapest plan would save only ¥1,680."
+  expect text_of(tab, ".shopping tbody td:nth-child(2)") == "10 May – 9 Nov 2027"
+}
+
+test "she isn't told to hand her pass in for less than her amount" {
+  tab = open_with(with_amount(pages.close_call(35_741), 1))
+  expect answer(tab)
+    == "Hand in your pass on 30 Apr 2027, for ¥21,121 back | Don’t buy a pass | −¥1"
+  tab.type(amount_field, "2")
+  expect answer(tab) == "Keep your pass to 30 Jun 2027 | Don’t buy a pass | ¥0"
+  expect text_of(tab, ".reason") == "The cheapest plan would save only ¥1."
+  expect text_of(tab, ".shopping .name, .notes li") == "Held 3-month pass"
+  expect tab.is_disabled("Download reminders")
+}
+
+test "with no trips, she's still told of the refund that she gives up" {
+  var saved = pages.close_call(35_741)
+  saved.schedule.office_days = []
+  tab = open_with(with_amount(saved, 21_121))
+  expect text_of(tab, ".reason, .total")
+    == "Choose your office days, and the cheapest tickets will show up here. | −¥21,121"
+  tab.type(amount_field, "21122")
+  expect answer(tab) == "Keep your pass to 30 Jun 2027 | No trips to pay for | ¥0"
+  expect text_of(tab, ".reason") == "The cheapest plan would save only ¥21,121."
+}
+
+test "renewing instead uses none of her held rides" {
+  var saved = pages.four_days("2027-04-01", 6)
+  saved.held.bundle = HeldBundle { first_day: date("2027-03-10"), rides_left: 6 }
+  tab = open_with(saved)
+  expect text_of(tab, ".total") == "¥76,080"
+  tab.type(amount_field, "3000")
+  expect answer(tab) == "Keep renewing a 6-month pass | ¥77,760"
+  expect text_of(tab, ".reason") == "The cheapest plan would save only ¥1,680."
+  expect text_of(tab, ".shopping tbody tr:first-child td")
+    == "Held 11-ride bundle | 10 Mar – 9 Jun 2027 | 0 trips, 6 rides expire | ¥0"
+}
+
+test "her amount changes nothing if renewing is cheapest anyway, or no pass is on sale" {
+  week = pages.plain_week("2027-04-01", 6, schedule.Weekday.all[..5].list())
+  tab = open_with(with_amount(week, 5000))
+  expect answer(tab) == "Keep renewing a 6-month pass | ¥77,760"
+  expect text_of(tab, ".running-total, .reason")
+    == "Cheapest ¥77,760 | No gap in your passes would save you anything."
+  for months in [1, 3, 6] { tab.type("{months}-month pass", "") }
+
+  expect answer(tab) == "Don’t buy a pass | ¥107,520"
+}
+
+test "nor does it if renewing would cost more than singles alone" {
+  tab = open_with(with_amount(pages.june(), 3000))
+  expect answer(tab) == "Don’t buy a pass | ¥1,000"
+  expect text_of(tab, ".running-total, .reason")
+    == "Cheapest ¥1,000 | Pay with 10 singles. That’s ¥500 less than always renewing."
 }

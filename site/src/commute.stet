@@ -14,6 +14,7 @@ pub data Prices {
   one_month: Price?,
   three_months: Price?,
   six_months: Price?,
+  smallest_saving: Price? = none,
 }
 
 pub fn Prices.tariff(self) -> Tariff {
@@ -23,6 +24,7 @@ pub fn Prices.tariff(self) -> Tariff {
     one_month: @one_month,
     three_months: @three_months,
     six_months: @six_months,
+    smallest_saving: @smallest_saving,
   }
 }
 
@@ -40,7 +42,7 @@ pub Commute is Json
 // The first visit shows a year in which passes only pay some of the time. It starts next month.
 pub fn example(today: Date) -> Commute {
   claim every spell in result.schedule.spells { spell.is_made_up }
-  claim result.held == Holdings {}
+  claim result.held == Holdings {} and result.prices.smallest_saving is none
 
   next_month = today.with_day(1).plus_months(1) else today
   start = Start.of(next_month) else Date { year: 2027, month: 1, day: 1 }

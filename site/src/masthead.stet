@@ -12,7 +12,10 @@ pub view Masthead() {
         "Put in your own days and fares. They’re kept in this browser, and go nowhere else."
       </p>
     </hgroup>
-    <p class="running-total"><small>"Cheapest"</small>" {wording.yen(state.best.plan.total)}"</p>
+    <p class="running-total">
+      <small>if state.best.given_up > 0 { "This plan" } else { "Cheapest" }</small>
+      " {wording.yen(state.best.plan.total)}"
+    </p>
     <div class="history">
       <button
         class="ghost icon"

@@ -100,5 +100,19 @@ pub fn full_time() -> Commute {
   with_pass(week, :one_month, "2027-04-01", 14_400)
 }
 
+pub const amount_field = "Smallest saving worth the bother"
+
+pub fn with_amount(take saved: Commute, amount: Price?) -> Commute {
+  saved.prices.smallest_saving = amount
+  saved
+}
+
+pub fn four_days(start: Str, months: Int) -> Commute {
+  plain_week(start, months, Weekday.all[..4].list())
+}
+
+// Three passes, a bundle and five singles cost ¥77,040, which is ¥720 less than a 6-month pass.
+pub fn small_saving() -> Commute { four_days("2027-05-01", 6) }
+
 // The line about her pass, the headline and the total.
 pub fn answer(tab: BrowserTab) -> Text { text_of(tab, ".ticket .held-pass, .ticket h2, .total") }

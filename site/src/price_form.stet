@@ -33,6 +33,7 @@ pub view PriceForm() {
     />
     if state.prices.bundle is not none { <BundleTerms/> }
     <small class="muted">"Leave a price blank if your railway doesn’t sell that ticket."</small>
+    <SmallestSaving/>
   </section>
 }
 
@@ -44,16 +45,41 @@ view PriceRow(label: Str, color: Literal, fare: Fare?, is_optional: Bool = true,
         if is_optional { "{break_even(fare, state.prices.single)}" } else { "One way" }
       </small>
     </span>
-    <span class="input">
-      <span>"¥"</span>
-      <NumberField
-        label={label}
-        number={fare?.price()}
-        limits={Limits { least: 1, most: max_price, may_be_blank: is_optional }}
-        on.enter={on.enter(value.map(amount => Price(amount)))}
-      />
-    </span>
+    <YenField
+      label={label}
+      yen={fare?.price()}
+      is_optional={is_optional}
+      on.enter={on.enter(value)}
+    />
   </label>
+}
+
+view SmallestSaving() {
+  label = "Smallest saving worth the bother"
+
+  <label class="price smallest-saving">
+    <span>{label}</span>
+    <YenField
+      label={label}
+      yen={state.prices.smallest_saving}
+      on.enter={state.change(it => it.prices.smallest_saving = value)}
+    />
+  </label>
+  <small class="muted">
+    "For a smaller saving, always renewing is suggested, unless singles alone would cost less."
+  </small>
+}
+
+view YenField(label: Str, yen: Int?, is_optional: Bool = true, on.enter: Price?) {
+  <span class="input">
+    <span>"¥"</span>
+    <NumberField
+      label={label}
+      number={yen}
+      limits={Limits { least: 1, most: max_price, may_be_blank: is_optional }}
+      on.enter={on.enter(value.map(amount => Price(amount)))}
+    />
+  </span>
 }
 
 fn break_even(fare: Fare?, single: Price) -> Text {

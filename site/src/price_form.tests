@@ -1,5 +1,6 @@
-import test_tabs { BrowserTab, css }
-import ./pages { open_with, spring, text_of, total }
+import json
+import test_tabs { BrowserTab, css, open_blank_tab }
+import ./pages { amount_field, open_with, spring, text_of, total }
 
 with test_tabs
 
@@ -95,4 +96,41 @@ test "a pass that only matches the singles isn't suggested, and the page says th
   enter(tab, "1-month pass", "1000")
   expect text_of(tab, ".ticket h2, .reason")
     == "Don’t buy a pass | Pay with 10 singles. Renewing from your first trip to your last would cost the same."
+}
+
+test "her amount is undone, redone and saved, and a bad one is turned down" {
+  tab = open_with(pages.small_saving())
+  tab.type(amount_field, "3")
+  for key in ["0", "0", "0", "tab"] { tab.press(key) }
+
+  expect text_of(tab, ".total") == "¥77,760"
+  tab.click("Undo")
+  expect tab.value(amount_field) == "" and text_of(tab, ".total") == "¥77,040"
+  tab.click("Redo")
+  tab.reload()
+  expect tab.value(amount_field) == "3,000" and text_of(tab, ".total") == "¥77,760"
+  enter(tab, amount_field, each("0", "1.5", "10,000,000"))
+  expect text_of(tab, ".toast")
+    .contains("{amount_field} needs a whole number from 1 to 9,999,999, so it wasn’t changed.")
+  expect tab.value(amount_field) == "3,000" and text_of(tab, ".total") == "¥77,760"
+}
+
+test "her amount can be as large as a price, and can be cleared" {
+  tab = open_with(pages.small_saving())
+  enter(tab, amount_field, "9,999,999")
+  expect text_of(tab, ".total") == "¥77,760"
+  enter(tab, amount_field, "")
+  expect text_of(tab, ".total, .toast") == "¥77,040"
+}
+
+test "her amount is blank in the example, and in a commute that was saved without one" {
+  tab = open_blank_tab()
+  tab.visit("/")
+  expect tab.value(amount_field) == ""
+  older = json.encode(pages.with_amount(pages.small_saving(), 721))
+    .replace(",\"smallest_saving\":721", "")
+  expect not older.contains("smallest_saving")
+  tab.store(:local, "commute", older)
+  tab.reload()
+  expect tab.value(amount_field) == "" and text_of(tab, ".total") == "¥77,040"
 }
