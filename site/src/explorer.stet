@@ -16,6 +16,13 @@ pub view Explorer(found: Outlook, edit extra_days: Int) {
     "With {wording.more_or_fewer(@chosen.extra_trips, "trip")}"
   }
 
+  // The legend names the chart's whole line, and not just the point that's chosen.
+  live plan_name = if found.outcomes.any(it => it.given_up > 0) {
+    "Suggested plan"
+  } else {
+    "Cheapest plan"
+  }
+
   <div class="explorer">
     <CostChart outcomes={found.outcomes} now={found.at(0)} chosen={@chosen}/>
     <input
@@ -37,7 +44,7 @@ pub view Explorer(found: Outlook, edit extra_days: Int) {
           " {wording.headline(@chosen.verdict)}"
         </p>
         <ul class="legend costs">
-          <li><i class="key plan"></i>"Cheapest plan " <b>{yen(@chosen.total)}</b></li>
+          <li><i class="key plan"></i>"{@plan_name} " <b>{yen(@chosen.total)}</b></li>
           if @chosen.renewal is some(renewal) {
             <li><i class="key renewal"></i>"Always renewing " <b>{yen(renewal)}</b></li>
           }

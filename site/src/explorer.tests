@@ -137,3 +137,30 @@ test "the chart reaches down to a total below zero" {
   plan = points(tab, ".plan-line")
   expect (plan[0], plan[plan.size - 1]) == ("0.00,95.40", "100.00,25.00")
 }
+
+test "the slider and the tipping points use her amount, and the line is then not called cheapest" {
+  // A ¥1,000 bundle pays for 12 trips, so 14 trips cost ¥1,200, and 16 cost ¥1,400.
+  var saved = june()
+  (saved.prices.bundle, saved.prices.bundle_rides) = (1000, 12)
+  tab = open_with(saved)
+  wait(1s)
+  expect text_of(tab, ".point b, .costs li:first-child") == "8 extra trips | Cheapest plan ¥1,000"
+
+  // With 14 trips the saving is less than her amount too, but singles cost less than the pass.
+  tab.type(pages.amount_field, "400")
+  wait(1s)
+  expect text_of(tab, ".point b, .costs li:first-child") == "6 extra trips | Suggested plan ¥1,000"
+  tab.click(css(".point"))
+  expect readout(tab)
+    == "With 6 extra trips: Keep renewing a 1-month pass | ¥1,500 | ¥1,500 | ¥1,600"
+  tab.click("Try it on the calendar")
+  expect text_of(tab, ".reason, .total") == "The cheapest plan would save only ¥100. | ¥1,500"
+}
+
+test "when her amount has changed the plan, only the line that says so speaks of the cheapest" {
+  tab = open_with(pages.with_amount(pages.small_saving(), 721))
+  wait(1s)
+  expect text_of(tab, ".costs li:first-child") == "Suggested plan ¥77,760"
+  rest = tab.screen().replace("The cheapest plan would save only ¥720.", "")
+  expect not rest.lower_ascii().contains("cheapest")
+}

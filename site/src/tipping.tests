@@ -222,3 +222,17 @@ test "the what-ifs follow a change to what she holds" {
   wait(1s)
   expect text_of(tab, ".one-day, .held-pass") == "No one extra day would change the answer"
 }
+
+test "one extra day can take the saving below her amount" {
+  var saved = pages.autumn()
+  saved.schedule.start = date("2027-09-07")
+  tab = open_with(pages.with_amount(saved, 3120))
+  wait(1s)
+  expect pages.answer(tab) == "Buy one 3-month pass | ¥74,640"
+  expect text_of(tab, ".reason").ends_with("That’s ¥3,120 less than always renewing.")
+  expect text_of(tab, ".one-day b, .one-day span")
+    == "One more round trip, on Wed 8 Dec 2027 | Keep renewing a 6-month pass | ¥77,760"
+  tab.type(pages.amount_field, "")
+  wait(1s)
+  expect text_of(tab, ".one-day") == "No one extra day would change the answer"
+}

@@ -116,13 +116,14 @@ pub fn Choices.days_with(self, extra_days: Int) -> Days {
   days
 }
 
-// The best that she could do with more office days, or fewer.
+// What she'd be told with more office days, or fewer.
 pub data Outcome {
   extra_days: Int,
   extra_trips: Int,
   held_pass: Ticket?,
   verdict: Verdict,
   total: Int,
+  given_up: Int,
   singles: Int,
   renewal: Int?,
 }
@@ -143,7 +144,7 @@ pub fn Choices.outcome(self, extra_days: Int, tariff: Tariff, held: Holdings) ->
     and result.extra_trips == changed.size - @days.sum(day => day.trips)
   spec answer = advice.advise(changed, tariff, period_of(@days), held)
   claim result.verdict == answer.verdict and result.total == answer.plan.total
-  claim result.held_pass == answer.held_pass()
+  claim result.held_pass == answer.held_pass() and result.given_up == answer.given_up
   claim result.singles == answer.singles.total and result.renewal == answer.renewal?.plan.total
 
   // More days are always round trips, and can't change the answer if no pass is on sale.
@@ -161,6 +162,7 @@ pub fn Choices.outcome(self, extra_days: Int, tariff: Tariff, held: Holdings) ->
     held_pass: best.held_pass(),
     verdict: best.verdict,
     total: best.plan.total,
+    given_up: best.given_up,
     singles: best.singles.total,
     renewal: best.renewal?.plan.total,
   }
