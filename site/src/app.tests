@@ -170,6 +170,43 @@ test "for any commute, the total, the headline and the saving agree with the cal
     == (renewal > cost)
 }
 
+test "with any amount, the calendar and the total follow the rule, and she's told what she gives up" (
+  _seed: u32,
+) {
+  set_time_limit(120s)
+
+  var saved = drawn.commute(5)
+  trips = schedule.trips_in(saved.schedule.days())
+  tab = open_with(saved)
+  lowest = amount_in(text_of(tab, ".total"))
+  words = ".running-total, .ticket .held-pass, .ticket h2, .reason, .notes li, .shopping td"
+  when_blank = text_of(tab, words)
+  saving = (model.cost_of_renewing(trips, saved) else lowest) - lowest
+  for amount in [max(saving, 1), saving + 1, fares.max_price] {
+    saved.prices.smallest_saving = amount
+    tab.type(pages.amount_field, "{amount}")
+    cost = model.suggested_total(lowest, trips, saved)
+    if cost == lowest {
+      expect text_of(tab, words) == when_blank
+      continue
+    }
+
+    expect text_of(tab, ".running-total, .reason, .total")
+      == "This plan {yen(cost)} | The cheapest plan would save only {yen(saving)}. | {yen(cost)}"
+    to_do = notes(tab, saved.schedule.start)
+    expect model.cost_of_following(to_do, trips, saved) == cost
+    expect tab.texts(css(".shopping tbody td:last-child")).map(amount_in).sum() == cost
+    expect_the_line_about_her_pass(tab, saved, to_do)
+    without_a_gap = model.cheapest_renewal(
+      model.first_open_day(saved),
+      saved.schedule.last_day(),
+      saved.prices.tariff(),
+    )
+    expect text_of(tab, ".ticket h2").starts_with("Keep renewing")
+      == (cost > 0 and without_a_gap == cost)
+  }
+}
+
 fn shows_tip_of_focus(tab: BrowserTab) -> Bool {
   wait(500ms)
   tip = tab.attribute(css(":focus"), "data-tip") else return true

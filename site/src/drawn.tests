@@ -19,6 +19,13 @@ pub fn commute(max_months: Int) -> Commute {
   drawn
 }
 
+// Her amount is blank half of the time.
+pub fn commute_with_amount(max_months: Int) -> Commute {
+  var drawn = commute(max_months)
+  if Sim.below(2) == 0 { drawn.prices.smallest_saving = 100 * (1 + Sim.below(20)) }
+  drawn
+}
+
 fn week(max_months: Int) -> Schedule {
   start = some_day_from(date(starts[Sim.below(starts.size)]), 4)
   months = 1 + Sim.below(max_months)

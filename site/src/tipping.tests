@@ -158,7 +158,7 @@ test "for any commute, the first day that changes the headline is named, and doe
 ) {
   set_time_limit(120s)
 
-  saved = drawn.commute(3)
+  saved = drawn.commute_with_amount(3)
   tab = open_with(saved)
   wait(1s)
   named = day_to_name(saved) else {
