@@ -35,8 +35,8 @@ pub spec fn Verdict.describes(self, best: Plan) -> Bool {
   }
 }
 
-// It renews a pass for just these trips, and renewing no other pass would cost less. It's none only
-// if no pass is on sale.
+// It renews a pass for just these trips, and renewing no other pass would cost less, nor a longer
+// one the same. It's none only if no pass is on sale.
 pub spec fn is_cheapest_renewal(
   renewal: Renewal?,
   trips: Trips,
@@ -51,7 +51,8 @@ pub spec fn is_cheapest_renewal(
     and best.plan.is_tidy()
     and every term: Term {
       if plan.always_renewing(trips, tariff, wallet, term) returns some(other) {
-        best.plan.total <= other.total
+        best.plan.total < other.total
+          or (best.plan.total == other.total and best.term.months >= term.months)
       }
     }
 }
@@ -91,13 +92,50 @@ pub spec fn is_preferred(best: Plan, rival: Plan) -> Bool {
 // The cheapest plan, or always renewing if the saving isn't worth the bother.
 pub fn advise(trips: Trips, tariff: Tariff, period: Period, held: Holdings) -> Advice {
   require trips.is_empty() or period.first <= trips[0]
+  spec kept = held.kept(tariff, period)
+  claim never panics except ["deep recursion"]
+  claim terminates
+
+  // Her amount changes the plan in just this case, and never what it's compared with.
+  spec lowest = cheapest(trips, tariff, period, held)
+  spec is_not_worth_it = lowest.renewal is some(renewal)
+    and tariff.smallest_saving is some(smallest)
+    and lowest.plan.total < renewal.plan.total < lowest.plan.total + smallest
+    and renewal.plan.total <= lowest.singles.total
+  claim if is_not_worth_it { result.plan == lowest.renewal?.plan } else { result == lowest }
+  claim result.singles == lowest.singles and result.renewal == lowest.renewal
+  claim result.given_up == result.plan.total - lowest.plan.total
+  claim (result.given_up > 0) == is_not_worth_it
+
+  // The headline then only names the passes if there are none, or a gap at one end saves one.
+  claim if is_not_worth_it {
+    (result.verdict is :always_renew(_))
+      == (result.plan.bought().size > 0 and result.renewal?.fills(period) == true)
+  }
+
+  // These hold whatever her amount is.
+  claim is_allowed(result.plan, trips, tariff, period, held) and result.plan.is_tidy()
+  claim (result.plan.wallet.pass is none) == (kept.pass is none)
+  claim result.plan.wallet.bundle == kept.bundle
+  claim result.verdict.describes(result.plan)
+  claim result.plan.total <= result.singles.total
+  claim every term: Term {
+    if plan.always_renewing(trips, tariff, kept, term) returns some(renewing) {
+      result.plan.total <= renewing.total
+    }
+  }
 
   best = cheapest(trips, tariff, period, held)
   (some(habit), some(amount)) = (best.renewal, tariff.smallest_saving) else return best
-  saving = habit.plan.total - best.plan.total
 
   // Whatever her amount, the suggested plan never costs more than singles alone.
-  if not (0 < saving < amount) or habit.plan.total > best.singles.total { return best }
+  if habit.plan.total > best.singles.total { return best }
+
+  // Both totals are far from overflowing.
+  prove -fares.max_price <= best.plan.total
+    and best.singles.total <= plan.max_trips * fares.max_price
+  saving = habit.plan.total - best.plan.total
+  if saving == 0 or saving >= amount { return best }
   Advice { ..best, plan: habit.plan, verdict: habit.verdict(period), given_up: saving }
 }
 
@@ -111,7 +149,7 @@ fn cheapest(trips: Trips, tariff: Tariff, period: Period, held: Holdings) -> Adv
   claim terminates
   claim is_allowed(result.plan, trips, tariff, period, held) and result.plan.is_tidy()
   claim (result.plan.wallet.pass is none) == (kept.pass is none)
-  claim result.plan.wallet.bundle == kept.bundle
+  claim result.plan.wallet.bundle == kept.bundle and result.given_up == 0
 
   // No other way of paying for the same trips costs less, or ties and hands the pass in later.
   claim every rival: Plan {
@@ -273,8 +311,35 @@ pub proof fn the_saving_is_real(
   }
 }
 
-// The harm: she's worse off for having entered a ticket.
-pub proof fn a_held_ticket_never_raises_the_total(
+// The harms: some plan would save more than she's told, none would save that much, or it's as much
+// as her amount. If she's told of no saving, the page calls her plan the cheapest.
+pub proof fn she_gives_up_just_what_she_is_told(
+  trips: Trips,
+  tariff: Tariff,
+  period: Period,
+  held: Holdings,
+) {
+  require trips.is_empty() or period.first <= trips[0]
+  claim if advise(trips, tariff, period, held) returns advice {
+    (every rival: Plan {
+      if is_allowed(rival, trips, tariff, period, held) {
+        advice.plan.total - rival.total <= advice.given_up
+      }
+    })
+      and (any rival: Plan {
+        is_allowed(rival, trips, tariff, period, held)
+          and advice.plan.total - rival.total == advice.given_up
+      })
+      and if tariff.smallest_saving is some(amount) {
+        0 <= advice.given_up < amount
+      } else {
+        advice.given_up == 0
+      }
+  }
+}
+
+// The harm: she's worse off for having entered a ticket. With an amount she may be, but by less.
+pub proof fn a_held_ticket_only_raises_the_total_by_less_than_her_amount(
   trips: Trips,
   tariff: Tariff,
   period: Period,
@@ -287,6 +352,7 @@ pub proof fn a_held_ticket_never_raises_the_total(
   claim if advise(trips, tariff, period, fewer) returns before
       and advise(trips, tariff, period, held) returns after {
     after.plan.total <= before.plan.total
+      or (tariff.smallest_saving is some(amount) and after.plan.total < before.plan.total + amount)
   }
 
   if advise(trips, tariff, period, fewer) returns before {

@@ -13,7 +13,9 @@ pub view Masthead() {
       </p>
     </hgroup>
     <p class="running-total">
-      <small>if state.best.given_up > 0 { "This plan" } else { "Cheapest" }</small>
+      <small>
+        if state.best.given_up > 0 { "This plan" } else { "Cheapest" }
+      </small>
       " {wording.yen(state.best.plan.total)}"
     </p>
     <div class="history">

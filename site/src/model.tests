@@ -157,7 +157,10 @@ pub fn cheapest_renewal(first: Date, last: Date, tariff: Tariff) -> Int? {
 // What it costs to keep her pass, and then renew from her first trip to her last.
 pub fn cost_of_renewing(trips: [Date], saved: Commute) -> Int? {
   (open_day, tariff) = (first_open_day(saved), saved.prices.tariff())
-  if trips.all(trip => trip < open_day) { return cheapest_renewal(open_day, open_day, tariff).map(_ => 0) }
+  if trips.all(trip => trip < open_day) {
+    return cheapest_renewal(open_day, open_day, tariff).map(_ => 0)
+  }
+
   first = if open_day > trips[0] { open_day } else { trips[0] }
   cheapest_renewal(first, trips[trips.size - 1], tariff)
 }
@@ -167,5 +170,9 @@ pub fn suggested_total(lowest: Int, trips: [Date], saved: Commute) -> Int {
   renewing = cost_of_renewing(trips, saved) else return lowest
   amount = saved.prices.smallest_saving else return lowest
   is_worth_the_bother = lowest + amount <= renewing
-  if is_worth_the_bother or cost_of_following([], trips, saved) < renewing { lowest } else { renewing }
+  if is_worth_the_bother or cost_of_following([], trips, saved) < renewing {
+    lowest
+  } else {
+    renewing
+  }
 }
