@@ -116,3 +116,6 @@ pub fn small_saving() -> Commute { four_days("2027-05-01", 6) }
 
 // The line about her pass, the headline and the total.
 pub fn answer(tab: BrowserTab) -> Text { text_of(tab, ".ticket .held-pass, .ticket h2, .total") }
+
+// What the answer warns her of, apart from made-up spells and how far to plan.
+pub fn cautions(tab: BrowserTab) -> Text { text_of(tab, ".ticket .caution") }

@@ -1,6 +1,6 @@
 import json
-import test_tabs { BrowserTab, css, open_blank_tab }
-import ./pages { amount_field, open_with, spring, text_of, total }
+import test_tabs { BrowserTab, css, open_blank_tab, open_tab }
+import ./pages { amount_field, answer, cautions, open_with, spring, text_of, total }
 
 with test_tabs
 
@@ -133,4 +133,42 @@ test "her amount is blank in the example, and in a commute that was saved withou
   tab.store(:local, "commute", older)
   tab.reload()
   expect tab.value(amount_field) == "" and text_of(tab, ".total") == "¥77,040"
+}
+
+const price_fields = ["Single ride", "1-month pass", "3-month pass", "6-month pass", "Ride bundle"]
+
+fn marked(tab: BrowserTab) -> List<Text> {
+  price_fields
+    .filter(
+      field => tab.count(css(".price:has([aria-label='{field}']) .badge", text: "Made up")) > 0
+    )
+    .map(field => "{field}")
+}
+
+test "the example's bundle is called made up until she blanks it, even after a reload" {
+  tab = open_tab("/")
+  expect text_of(tab, ".total") == "¥137,520"
+  expect marked(tab).size == 5 and cautions(tab) == "Uses 5 made-up prices"
+  tab.click("Remove made-up spells")
+  for position, price in ["990", "23000", "65550", "124200"] {
+    enter(tab, price_fields[position], price)
+  }
+
+  if each(false, true) { tab.reload() }
+  expect answer(tab) == "Don’t buy a pass | ¥129,600"
+  expect marked(tab) == ["Ride bundle"] and cautions(tab) == "Uses 1 made-up price"
+  enter(tab, "Ride bundle", "")
+  expect answer(tab) == "Keep renewing a 6-month pass | ¥248,400"
+  expect marked(tab).is_empty() and cautions(tab) == ""
+  tab.click("Undo")
+  expect answer(tab) == "Don’t buy a pass | ¥129,600"
+  expect marked(tab) == ["Ride bundle"] and cautions(tab) == "Uses 1 made-up price"
+}
+
+test "a refused price stays made up, and the same price typed again is hers" {
+  tab = open_tab("/")
+  enter(tab, "Single ride", "0")
+  expect tab.value("Single ride") == "480" and marked(tab).size == 5
+  enter(tab, "Single ride", "480")
+  expect cautions(tab) == "Uses 4 made-up prices" and text_of(tab, ".total") == "¥137,520"
 }
