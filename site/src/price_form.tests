@@ -1,5 +1,8 @@
 import json
+import random
 import test_tabs { BrowserTab, css, open_blank_tab, open_tab }
+import ./commute
+import ./helpers { date }
 import ./pages { amount_field, answer, cautions, open_with, spring, text_of, total }
 
 with test_tabs
@@ -137,13 +140,11 @@ test "her amount is blank in the example, and in a commute that was saved withou
 
 const price_fields = ["Single ride", "1-month pass", "3-month pass", "6-month pass", "Ride bundle"]
 
-fn marked(tab: BrowserTab) -> List<Text> {
-  price_fields
-    .filter(
-      field => tab.count(css(".price:has([aria-label='{field}']) .badge", text: "Made up")) > 0
-    )
-    .map(field => "{field}")
+fn is_marked(tab: BrowserTab, field: Str) -> Bool {
+  tab.count(css(".price:has([aria-label='{field}']) .badge", text: "Made up")) > 0
 }
+
+fn marked(tab: BrowserTab) -> List<Str> { price_fields.filter(field => is_marked(tab, field)) }
 
 test "the example's bundle is called made up until she blanks it, even after a reload" {
   tab = open_tab("/")
@@ -171,4 +172,68 @@ test "a refused price stays made up, and the same price typed again is hers" {
   expect tab.value("Single ride") == "480" and marked(tab).size == 5
   enter(tab, "Single ride", "480")
   expect cautions(tab) == "Uses 4 made-up prices" and text_of(tab, ".total") == "¥137,520"
+}
+
+// What each price's field holds, whether she has entered it, and how many other changes she has
+// made.
+data Entered { texts: List<Text>, is_hers: List<Bool>, other_changes: Int = 0 }
+
+test "whatever she does, just the prices that she hasn't entered are marked and counted" {
+  set_time_limit(120s)
+
+  // A short period is quicker to draw.
+  var example = commute.example(date("2027-03-01")), rng = random.new(each(0..10))
+  example.schedule.months = 1
+  tab = open_with(example)
+  var now = Entered {
+    texts: price_fields.map(field => tab.value(field)),
+    is_hers: List.filled(5, false),
+  }
+
+  var undoable = List<Entered>(), redoable = List<Entered>()
+  for _ in 0..25 {
+    (before, position) = (copy now, rng.below(5))
+    field = price_fields[position]
+    step = rng.below(10)
+    match step {
+      0..=3 => {
+        text = ["", "{1 + rng.below(999)}", before.texts[position]][rng.below(3)]
+        enter(tab, field, text)
+        if not (text.is_empty() and field == "Single ride") {
+          (now.texts[position], now.is_hers[position]) = (text, true)
+        }
+      }
+      // The last two are valid until their last key.
+      4 | 5 => enter(tab, field, ["0", "12.5", "10000000"][rng.below(3)])
+      6 => {
+        now.other_changes += 1
+        enter(tab, amount_field, "{now.other_changes}")
+      }
+      7 => if undoable.pop() is some(earlier) {
+        tab.click("Undo")
+        redoable.push(replace(edit now, earlier))
+      }
+      8 => if redoable.pop() is some(later) {
+        tab.click("Redo")
+        undoable.push(replace(edit now, later))
+      }
+      else => {
+        tab.reload()
+        (undoable, redoable) = ([], [])
+      }
+    }
+
+    if step <= 6 and now != before {
+      undoable.push(before)
+      redoable.clear()
+    }
+
+    for at, name in price_fields {
+      expect tab.value(name) == now.texts[at] and is_marked(tab, name) == not now.is_hers[at]
+    }
+
+    left = now.is_hers.count(is_hers => not is_hers)
+    count = left.with_noun("made-up price", "made-up prices")
+    expect cautions(tab) == if left == 0 { "" } else { "Uses {count}" }
+  }
 }
