@@ -26,6 +26,7 @@
 h2 { font-size: clamp(1.4rem, 2.5vw, 2rem); line-height: 1.15; color: inherit; text-wrap: balance; }
 .held-pass { font-size: 1.15rem; font-weight: 700; color: #ffd98a; }
 .plan-through { font-size: 0.92rem; color: #ffd98a; }
+.caution { font-weight: 600; color: #ffd98a; }
 .reason { font-size: 1.02rem; color: #e2f7ed; }
 .next-change {
   justify-self: start;

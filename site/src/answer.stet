@@ -38,6 +38,7 @@ pub view Answer() {
           "Plan through {wording.short_date(day)} to see whether to hand it in"
         </p>
       }
+      <MadeUpPrices/>
       <MadeUpSpells/>
     </div>
     <div class="stub">
@@ -47,6 +48,14 @@ pub view Answer() {
       <span class="trips">"for {state.trips.size.with_noun("trip", "trips")}"</span>
     </div>
   </section>
+}
+
+view MadeUpPrices() {
+  count = state.prices.made_up.size
+
+  if count == 0 { return }
+
+  <p class="caution">"Uses {count.with_noun("made-up price", "made-up prices")}"</p>
 }
 
 view MadeUpSpells() {

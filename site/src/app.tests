@@ -93,7 +93,7 @@ fn every_day(bundle: Int, rides: Int) -> commute.Commute {
 
 test "the longest plan lists every one of its tickets" {
   var saved = every_day(150, 2)
-  for term in fares.Term.all { saved.prices.set_pass(term, none) }
+  for term in fares.Term.all { saved.prices.enter(:pass(term), none) }
 
   tab = open_with(saved)
   expect total(tab) == "¥54,900 | for 732 trips" and tab.count(css(".shopping .name")) == 366

@@ -5,7 +5,11 @@ import ./fares { Bundle, Months, Price, Rides, Tariff, Term }
 import ./holdings { Holdings }
 import ./schedule { Schedule, Spell, SpellKind, Start }
 
+// What a price is for.
+pub type Product = single | pass(Term) | bundle
+
 // A blank price means that the ticket isn't on sale. A bundle's terms are kept even then.
+// `made_up` has the products whose prices are still the example's, since she hasn't entered them.
 pub data Prices {
   single: Price,
   bundle: Price?,
@@ -15,6 +19,7 @@ pub data Prices {
   three_months: Price?,
   six_months: Price?,
   smallest_saving: Price? = none,
+  made_up: Set<Product> = Set(),
 }
 
 pub fn Prices.tariff(self) -> Tariff {
@@ -28,12 +33,39 @@ pub fn Prices.tariff(self) -> Tariff {
   }
 }
 
-pub fn Prices.set_pass(edit self, term: Term, price: Price?) {
-  match term {
-    :one_month => @one_month = price
-    :three_months => @three_months = price
-    :six_months => @six_months = price
+// The price that plans are made with.
+spec fn Prices.charged_for(self, product: Product) -> Price? {
+  match product {
+    :single => @tariff().single
+    :pass(term) => @tariff().pass_price(term)
+    :bundle => @tariff().bundle?.price
   }
+}
+
+// A price that she enters is hers, even if it's the same. A blank single is refused.
+pub fn Prices.enter(edit self, product: Product, price: Price?) {
+  claim if product == :single and price is none {
+    identical(self, old self)
+  } else {
+    @charged_for(product) == price and not @made_up.has(product)
+  }
+
+  // The harm: entering one price makes another pass for hers.
+  claim every other: Product {
+    other == product
+      or (@charged_for(other) == (old self).charged_for(other)
+        and @made_up.has(other) == (old @made_up).has(other))
+  }
+
+  match product {
+    :single => @single = price else return
+    :pass(:one_month) => @one_month = price
+    :pass(:three_months) => @three_months = price
+    :pass(:six_months) => @six_months = price
+    :bundle => @bundle = price
+  }
+
+  _ = @made_up.swap_remove(product)
 }
 
 pub data Commute { schedule: Schedule, prices: Prices, held: Holdings = Holdings {} }
@@ -42,6 +74,7 @@ pub Commute is Json
 // The first visit shows a year in which passes only pay some of the time. It starts next month.
 pub fn example(today: Date) -> Commute {
   claim every spell in result.schedule.spells { spell.is_made_up }
+  claim every product: Product { result.prices.made_up.has(product) }
   claim result.held == Holdings {} and result.prices.smallest_saving is none
 
   next_month = today.with_day(1).plus_months(1) else today
@@ -64,6 +97,9 @@ pub fn example(today: Date) -> Commute {
       one_month: 14_400,
       three_months: 41_040,
       six_months: 77_760,
+      made_up: Set.of([
+        :single, :pass(:one_month), :pass(:three_months), :pass(:six_months), :bundle,
+      ]),
     },
   }
 }

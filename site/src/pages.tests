@@ -55,11 +55,11 @@ pub fn june() -> Commute {
   saved
 }
 
-// A plain week with no spells, at the example's prices.
+// A plain week with no spells, at the example's prices, entered as her own.
 pub fn plain_week(start: Str, months: Int, office_days: List<Weekday>) -> Commute {
   Commute {
     schedule: Schedule { start: date(start), months, office_days },
-    prices: commute.example(date(start)).prices,
+    prices: Prices { ..commute.example(date(start)).prices, made_up: Set() },
   }
 }
 

@@ -2,6 +2,7 @@
 import icons { Icon }
 import ./advice
 import ./colors
+import ./commute { Product }
 import ./fares { Fare, Price, Term, max_price, max_rides }
 import ./number_field { Limits, NumberField }
 import ./state
@@ -13,23 +14,22 @@ pub view PriceForm() {
     <PriceRow
       label="Single ride"
       color="single"
+      product={:single}
       fare={Fare.single(state.prices.single)}
-      is_optional={false}
-      on.enter={if value is some(price) { state.change(it => it.prices.single = price) }}
     />
     for term in Term.all {
       <PriceRow
         label={wording.pass_name(term)}
         color={colors.of_pass(term)}
+        product={:pass(term)}
         fare={state.tariff.pass_price(term).map(price => Fare.pass(term, price))}
-        on.enter={state.change(it => it.prices.set_pass(term, value))}
       />
     }
     <PriceRow
       label="Ride bundle"
       color="bundle"
+      product={:bundle}
       fare={state.tariff.bundle.map(bundle => Fare.bundle(bundle))}
-      on.enter={state.change(it => it.prices.bundle = value)}
     />
     if state.prices.bundle is not none { <BundleTerms/> }
     <small class="muted">"Leave a price blank if your railway doesn’t sell that ticket."</small>
@@ -37,10 +37,13 @@ pub view PriceForm() {
   </section>
 }
 
-view PriceRow(label: Str, color: Literal, fare: Fare?, is_optional: Bool = true, on.enter: Price?) {
+view PriceRow(label: Str, color: Literal, product: Product, fare: Fare?) {
+  is_optional = product != :single
+
   <label class="price {color}">
     <span>
       {label}
+      if state.prices.made_up.has(product) { " " <span class="badge warning">"Made up"</span> }
       <small>
         if is_optional { "{break_even(fare, state.prices.single)}" } else { "One way" }
       </small>
@@ -49,7 +52,7 @@ view PriceRow(label: Str, color: Literal, fare: Fare?, is_optional: Bool = true,
       label={label}
       yen={fare?.price()}
       is_optional={is_optional}
-      on.enter={on.enter(value)}
+      on.enter={state.change(it => it.prices.enter(product, value))}
     />
   </label>
 }

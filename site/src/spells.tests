@@ -145,12 +145,13 @@ test "a made-up spell that she saves from its dialog is hers, and stays" {
   expect tab.is_visible("Edit Obon") and text_of(tab, ".spell small") == "9 Aug – 20 Aug 2027"
 }
 
-test "every spell in a commute that was saved before any was marked is hers" {
+test "every spell and price in a commute that was saved before any was marked is hers" {
   tab = open_blank_tab()
   tab.store(:local, "commute", saved_without_marks)
   tab.visit("/")
   expect total(tab) == "¥137,520 | for 352 trips" and tab.count(css(".spell")) == 4
   expect tab.count(css(".made-up, .spell .badge, .example, .summary .alert")) == 0
+  expect tab.count(css(".price .badge, .caution")) == 0
 }
 
 const saved_without_marks = `{"schedule":{"start":"2027-04-01","months":12,`
