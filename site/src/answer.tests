@@ -1,8 +1,10 @@
-import test_tabs
+import json
+import test_tabs { open_blank_tab, wait }
+import ./commute { Commute }
 import ./helpers { date }
 import ./holdings { HeldBundle }
 import ./pages {
-  amount_field, answer, open_with, text_of, total, underused_pass, with_amount, with_pass,
+  amount_field, answer, cautions, open_with, text_of, total, underused_pass, with_amount, with_pass,
 }
 import ./schedule { Spell }
 
@@ -182,4 +184,40 @@ test "nor does it if renewing would cost more than singles alone" {
   expect answer(tab) == "Don’t buy a pass | ¥1,000"
   expect text_of(tab, ".running-total, .reason")
     == "Cheapest ¥1,000 | Pay with 10 singles. That’s ¥500 less than always renewing."
+}
+
+// In a page test, today is 1 March 2027.
+fn two_days_with_pass(start: Str, months: Int, first_day: Str) -> Commute {
+  with_pass(pages.plain_week(start, months, [:tuesday, :thursday]), :six_months, first_day, 77_760)
+}
+
+const too_late = "The day to hand in has passed. If you still hold the pass, plan from today"
+
+test "she's told that the plan has begun, and that the day to hand in has passed" {
+  tab = open_with(two_days_with_pass("2026-10-01", 6, "2026-10-01"))
+  expect text_of(tab, ".ticket .held-pass, .total")
+    == "Hand in your pass on 31 Oct 2026, for ¥63,140 back | −¥28,100"
+  expect cautions(tab) == "This plan began on 1 Oct 2026 | {too_late}"
+}
+
+test "today hasn't passed, either as the day to hand in or as the plan's first day" {
+  tab = open_with(two_days_with_pass("2027-02-10", 4, "2026-12-02"))
+  hand_in = "Hand in your pass on 1 Mar 2027, for ¥36,500 back"
+  expect text_of(tab, ".ticket .held-pass, .total") == "{hand_in} | −¥12,500"
+  expect cautions(tab) == "This plan began on 10 Feb 2027"
+  tab.type("Plan from", "2027-03-01")
+  expect text_of(tab, ".ticket .held-pass, .total") == "{hand_in} | −¥7,700" and cautions(tab) == ""
+}
+
+test "today is her device's date when the page loads" {
+  // It's 18:00 in Tokyo. Seven hours later it's 2 March there, but not in UTC.
+  tab = open_blank_tab()
+  tab.set_time_zone("Asia/Tokyo")
+  tab.store(:local, "commute", json.encode(two_days_with_pass("2027-03-01", 4, "2026-12-02")))
+  tab.visit("/")
+  wait(7h)
+  tab.click("Friday")
+  expect cautions(tab) == ""
+  tab.reload()
+  expect cautions(tab) == "This plan began on 1 Mar 2027 | {too_late}"
 }
