@@ -1,12 +1,14 @@
 import json
 import test_tabs { open_blank_tab, wait }
 import ./commute { Commute }
+import ./drawn
 import ./helpers { date }
 import ./holdings { HeldBundle }
 import ./pages {
   amount_field, answer, cautions, open_with, text_of, total, underused_pass, with_amount, with_pass,
 }
 import ./schedule { Spell }
+import ./wording { short_date }
 
 with test_tabs
 
@@ -220,4 +222,23 @@ test "today is her device's date when the page loads" {
   expect cautions(tab) == ""
   tab.reload()
   expect cautions(tab) == "This plan began on 1 Mar 2027 | {too_late}"
+}
+
+test "for any commute near today, the answer has just the cautions that it should" (_seed: u32) {
+  set_time_limit(120s)
+
+  (today, yesterday) = (date("2027-03-01"), date("2027-02-28"))
+  saved = drawn.commute_near(today)
+  tab = open_with(saved)
+  var expected = List<Text>()
+
+  // The day to hand in is read from the page, so this holds however the plan was chosen.
+  days_gone = saved.schedule.start.through(yesterday)
+  pass_line = text_of(tab, ".ticket .held-pass")
+  if days_gone.first() is some(day) { expected.push("This plan began on {short_date(day)}") }
+  if days_gone.any(day => pass_line.starts_with("Hand in your pass on {short_date(day)}")) {
+    expected.push(too_late)
+  }
+
+  expect cautions(tab) == expected.join(" | ")
 }

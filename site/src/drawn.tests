@@ -26,6 +26,24 @@ pub fn commute_with_amount(max_months: Int) -> Commute {
   drawn
 }
 
+// It starts within days or months of today, and her tickets often don't count.
+pub fn commute_near(today: Date) -> Commute {
+  start = some_day_near(today)
+  office_days = Weekday.all[..Sim.below(3)].list()
+  var drawn = Commute {
+    schedule: Schedule { start, months: 1 + Sim.below(6), office_days },
+    prices: prices(),
+  }
+
+  drawn.held = holdings(some_day_near(start), drawn.prices.tariff())
+  drawn
+}
+
+fn some_day_near(day: Date) -> Date {
+  most = [1, 10, 70][Sim.below(3)]
+  day.plus_days(Sim.below(2 * most + 1) - most) else panic("too early or too late")
+}
+
 fn week(max_months: Int) -> Schedule {
   start = some_day_from(date(starts[Sim.below(starts.size)]), 4)
   months = 1 + Sim.below(max_months)
