@@ -38,6 +38,7 @@ pub view Answer() {
           "Plan through {wording.short_date(day)} to see whether to hand it in"
         </p>
       }
+      <DaysGone/>
       <MadeUpPrices/>
       <MadeUpSpells/>
     </div>
@@ -48,6 +49,19 @@ pub view Answer() {
       <span class="trips">"for {state.trips.size.with_noun("trip", "trips")}"</span>
     </div>
   </section>
+}
+
+view DaysGone() {
+  if state.schedule.start < state.today {
+    <p class="caution">"This plan began on {wording.short_date(state.schedule.start)}"</p>
+  }
+  if state.best.held_pass() is some(pass)
+      and pass.fare.hand_in() is not none
+      and pass.last_day() < state.today {
+    <p class="caution">
+      "The day to hand in has passed. If you still hold the pass, plan from today"
+    </p>
+  }
 }
 
 view MadeUpPrices() {

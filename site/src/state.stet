@@ -9,7 +9,8 @@ import ./diary
 import ./reminders
 import ./schedule { period_of, trips_in }
 
-var today = locale.local_date(Clock.now()) else time.date(Clock.now())
+// This is her device's date when the page loaded.
+pub var today = locale.local_date(Clock.now()) else time.date(Clock.now())
 
 var history = undo.History<Commute>.new(max_steps: 200)
 
