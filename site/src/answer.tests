@@ -224,6 +224,36 @@ test "today is her device's date when the page loads" {
   expect cautions(tab) == "This plan began on 1 Mar 2027 | {too_late}"
 }
 
+fn plan_from(day: Str) -> Text { "Plan from {day} to see whether to hand it in that day" }
+
+test "a plan that starts next month points to this month's day to hand in" {
+  tab = open_with(two_days_with_pass("2027-04-01", 3, "2026-12-01"))
+  expect text_of(tab, ".ticket .held-pass, .total")
+    == "Hand in your pass on 30 Apr 2027, for ¥7,700 back | ¥6,700"
+  expect cautions(tab) == plan_from("31 Mar 2027")
+  tab.type("Plan from", "2027-03-31")
+  expect text_of(tab, ".ticket .held-pass, .total")
+    == "Hand in your pass on 31 Mar 2027, for ¥22,100 back | −¥980"
+  expect cautions(tab) == ""
+}
+
+test "it names the first such day, even if that's today" {
+  tab = open_with(two_days_with_pass("2027-04-01", 3, "2026-12-02"))
+  expect text_of(tab, ".total") == "−¥1,940" and cautions(tab) == plan_from("1 Mar 2027")
+  tab.type("Plan from", "2027-05-10")
+  expect cautions(tab) == plan_from("1 Mar 2027")
+}
+
+test "it names none for a pass that can't be refunded, and keeps the line on how far to plan" {
+  saved = two_days_with_pass("2027-04-01", 3, "2026-12-01")
+  tab = open_with(with_pass(saved, :six_months, "2026-12-01", none))
+  expect text_of(tab, ".total") == "¥8,160" and cautions(tab) == ""
+  expect text_of(
+    open_with(two_days_with_pass("2027-04-01", 1, "2026-12-01")),
+    ".plan-through, .caution",
+  ) == "Plan through 31 May 2027 to see whether to hand it in | {plan_from("31 Mar 2027")}"
+}
+
 test "for any commute near today, the answer has just the cautions that it should" (_seed: u32) {
   set_time_limit(120s)
 
