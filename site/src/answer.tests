@@ -4,6 +4,7 @@ import ./commute { Commute }
 import ./drawn
 import ./helpers { date }
 import ./holdings { HeldBundle }
+import ./model
 import ./pages {
   amount_field, answer, cautions, open_with, text_of, total, underused_pass, with_amount, with_pass,
 }
@@ -268,6 +269,10 @@ test "for any commute near today, the answer has just the cautions that it shoul
   if days_gone.first() is some(day) { expected.push("This plan began on {short_date(day)}") }
   if days_gone.any(day => pass_line.starts_with("Hand in your pass on {short_date(day)}")) {
     expected.push(too_late)
+  }
+
+  if model.first_refund_day_before_the_plan(saved, today) is some(day) {
+    expected.push(plan_from(short_date(day)))
   }
 
   expect cautions(tab) == expected.join(" | ")

@@ -51,6 +51,15 @@ fn refund_on(day: Date, pass: HeldPass, tariff: Tariff) -> Int? {
   if refund > 0 { refund } else { none }
 }
 
+// The first day from today on which the railway would take a pass that counts, if it's before the
+// plan starts.
+pub fn first_refund_day_before_the_plan(saved: Commute, today: Date) -> Date? {
+  (pass, start) = (try saved.held.pass, saved.schedule.start)
+  end = try held_pass_end(saved.held, start)
+  day = try today.through(end).first_where(it => refund_on(it, pass, saved.prices.tariff()) is not none)
+  if day < start { day } else { none }
+}
+
 // The lowest total, and the last day on which she has the held pass. It tries to hand that in on
 // every day of the period.
 pub fn lowest_holding(
