@@ -38,6 +38,11 @@ pub view Answer() {
           "Plan through {wording.short_date(day)} to see whether to hand it in"
         </p>
       }
+      if state.held.day_to_plan_from(state.tariff, state.period, state.today) is some(day) {
+        <p class="caution">
+          "Plan from {wording.short_date(day)} to see whether to hand it in that day"
+        </p>
+      }
       <DaysGone/>
       <MadeUpPrices/>
       <MadeUpSpells/>

@@ -169,3 +169,36 @@ pub fn Holdings.day_to_plan_through(self, tariff: Tariff, period: Period) -> Dat
 
   none
 }
+
+// The pass counts, and the refund rule would offer this day too, if the plan started on it.
+spec fn Holdings.has_earlier_offer_on(self, day: Date, tariff: Tariff, period: Period) -> Bool {
+  @pass is some(pass)
+    and pass.kept().works_on(period.first)
+    and day < period.first
+    and any months in 1..=12 {
+      pass.is_offered(months, tariff, Period { ..period, first: day })
+        and fares.last_day_of(pass.first_day, months) == day
+    }
+}
+
+// The first day to hand the pass in that's still to come, if the plan starts too late to weigh it.
+pub fn Holdings.day_to_plan_from(self, tariff: Tariff, period: Period, today: Date) -> Date? {
+  claim never panics
+  claim if result is some(day) { today <= day and @has_earlier_offer_on(day, tariff, period) }
+
+  // The harm: a refund that she could still get goes by before the day that she's told of, if any.
+  claim every day: Date {
+    if today <= day and @has_earlier_offer_on(day, tariff, period) {
+      result is some(named) and named <= day
+    }
+  }
+
+  pass = try @pass
+  if pass.objection(period.first) is not none { return none }
+  for months in 1..pass.term.months {
+    day = fares.last_day_of(pass.first_day, months)
+    if today <= day < period.first and pass.refund(months, tariff) is not none { return day }
+  }
+
+  none
+}

@@ -70,10 +70,24 @@ test "a pass that outlasts the period is kept, and she's told how far to plan if
   expect held.day_to_plan_through(tariff, period("2027-04-01", "2027-09-30")) is none
 }
 
+test "the day to plan from is the first with a refund, from today to the eve of the plan" {
+  (held, august) = (Holdings { pass: half_year }, period("2027-08-01", "2027-08-31"))
+  expect held.day_to_plan_from(tariff, august, date("2027-01-01")) == date("2027-04-30")
+  expect held.day_to_plan_from(tariff, august, date("2027-07-31")) == date("2027-07-31")
+  expect held.day_to_plan_from(tariff, august, date("2027-08-01")) is none
+
+  // Without a 1-month price, only the third month has a refund. By October the pass doesn't count.
+  today = date("2027-04-01")
+  expect held.day_to_plan_from(Tariff { ..tariff, one_month: none }, august, today)
+    == date("2027-06-30")
+  expect held.day_to_plan_from(tariff, period("2027-10-01", "2027-10-31"), today) is none
+}
+
 test "a ticket from either end of the calendar just isn't counted" {
   (first_day, spring) = (date(each("0001-01-01", "9999-12-31")), period("2027-04-01", "2027-06-30"))
   pass = HeldPass { ..half_year, first_day }
   held = Holdings { pass, bundle: HeldBundle { first_day, rides_left: 1 } }
   expect held.kept(tariff, spring) == Wallet {} and offers(pass, tariff, spring) == ""
   expect held.day_to_plan_through(tariff, spring) is none
+  expect held.day_to_plan_from(tariff, spring, first_day) is none
 }
