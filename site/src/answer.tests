@@ -255,6 +255,24 @@ test "it names none for a pass that can't be refunded, and keeps the line on how
   ) == "Plan through 31 May 2027 to see whether to hand it in | {plan_from("31 Mar 2027")}"
 }
 
+test "the answer says which held ticket isn't counted, and when to plan from to count a new pass" {
+  week = pages.plain_week("2027-04-01", 6, schedule.Weekday.all[..5].list())
+  tab = open_with(with_pass(week, :six_months, "2027-04-02", 77_760))
+  expect answer(tab) == "Keep renewing a 6-month pass | ¥77,760"
+  expect cautions(tab)
+    == "Your pass isn’t counted. It hasn’t begun by the plan’s first day."
+      + " Plan from 2 Apr 2027 to count it."
+  tab.type("Plan from", "2027-04-02")
+  expect text_of(tab, ".ticket .held-pass, .total") == "Keep your pass to 1 Oct 2027 | ¥0"
+  expect cautions(tab) == ""
+  tab.click("Add a bundle")
+  tab.type("First day", "2026-12-10")
+  tab.type("Rides left on 2 Apr 2027", "5")
+  tab.click("Save")
+  expect text_of(tab, ".total") == "¥0"
+  expect cautions(tab) == "Your bundle isn’t counted. It has ended by the plan’s first day."
+}
+
 test "for any commute near today, the answer has just the cautions that it should" (_seed: u32) {
   set_time_limit(120s)
 
