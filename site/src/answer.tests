@@ -1,5 +1,5 @@
 import json
-import test_tabs { open_blank_tab, wait }
+import test_tabs { BrowserTab, open_blank_tab, wait }
 import ./commute { Commute }
 import ./drawn
 import ./helpers { date }
@@ -273,13 +273,35 @@ test "the answer says which held ticket isn't counted, and when to plan from to 
   expect cautions(tab) == "Your bundle isn’t counted. It has ended by the plan’s first day."
 }
 
+// What should be said of each ticket of hers that the calendar doesn't have, whatever the reason.
+fn left_out(tab: BrowserTab, saved: Commute) -> List<Text> {
+  in_plan = text_of(tab, ".legend li:has(.held)")
+  var lines = List<Text>()
+  if saved.held.pass is some(pass) and not in_plan.contains("pass") {
+    is_to_come = pass.first_day > saved.schedule.start
+    remedy = if is_to_come { " Plan from {short_date(pass.first_day)} to count it." } else { "" }
+    lines.push("Your pass isn’t counted. {reason_in_form(tab, "pass")}{remedy}")
+  }
+
+  if saved.held.bundle is not none and not in_plan.contains("bundle") {
+    lines.push("Your bundle isn’t counted. {reason_in_form(tab, "bundle")}")
+  }
+
+  lines
+}
+
+fn reason_in_form(tab: BrowserTab, noun: Str) -> Text {
+  text_of(tab, "[aria-label='Edit your {noun}'] ~ .not-counted").strip_prefix("Not counted ")
+    else panic("the form gives no reason for the {noun}")
+}
+
 test "for any commute near today, the answer has just the cautions that it should" (_seed: u32) {
   set_time_limit(120s)
 
   (today, yesterday) = (date("2027-03-01"), date("2027-02-28"))
   saved = drawn.commute_near(today)
   tab = open_with(saved)
-  var expected = List<Text>()
+  var expected = left_out(tab, saved)
 
   // The day to hand in is read from the page, so this holds however the plan was chosen.
   days_gone = saved.schedule.start.through(yesterday)
