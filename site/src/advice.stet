@@ -360,6 +360,23 @@ pub proof fn a_held_ticket_only_raises_the_total_by_less_than_her_amount(
   }
 }
 
+// The harm: the plan leaves out a ticket of hers, and there's no reason to give her.
+pub proof fn a_ticket_is_left_out_just_when_there_is_an_objection(
+  trips: Trips,
+  tariff: Tariff,
+  period: Period,
+  held: Holdings,
+) {
+  require trips.is_empty() or period.first <= trips[0]
+  claim if advise(trips, tariff, period, held) returns advice and held.pass is some(pass) {
+    (advice.plan.wallet.pass is none) == (pass.objection(period.first) is not none)
+  }
+
+  claim if advise(trips, tariff, period, held) returns advice and held.bundle is some(bundle) {
+    (advice.plan.wallet.bundle is none) == (bundle.objection(period.first, tariff) is not none)
+  }
+}
+
 // The harm, in the calendar's own terms and by what she entered: she reaches the gate with a held
 // ticket that has expired, is empty, or is back with the railway.
 pub proof fn no_ride_is_on_a_spent_held_ticket(

@@ -33,6 +33,7 @@ pub view Answer() {
       if not state.trips.is_empty() {
         <a class="next-change" href="#tipping-title">{next_change()}</a>
       }
+      <NotCounted/>
       if state.held.day_to_plan_through(state.tariff, state.period) is some(day) {
         <p class="plan-through">
           "Plan through {wording.short_date(day)} to see whether to hand it in"
@@ -54,6 +55,22 @@ pub view Answer() {
       <span class="trips">"for {state.trips.size.with_noun("trip", "trips")}"</span>
     </div>
   </section>
+}
+
+view NotCounted() {
+  start = state.schedule.start
+
+  if state.held.pass is some(pass) and pass.objection(start) is some(why) {
+    <p class="caution">
+      "Your pass isn’t counted. {wording.why_not_counted(why)}"
+      if why is :not_begun {
+        " Plan from {wording.short_date(pass.first_day)} to count it."
+      }
+    </p>
+  }
+  if state.held.bundle?.objection(start, state.tariff) is some(why) {
+    <p class="caution">"Your bundle isn’t counted. {wording.why_not_counted(why)}"</p>
+  }
 }
 
 view DaysGone() {

@@ -88,15 +88,8 @@ view HeldRow(
     </button>
     if objection is some(why) {
       <p class="not-counted" role="status">
-        <span class="badge warning">"Not counted"</span> " {reason(why)}"
+        <span class="badge warning">"Not counted"</span> " {wording.why_not_counted(why)}"
       </p>
     }
   </div>
-}
-
-table reason(objection: Objection) -> Str {
-  :not_begun      => "It hasn’t begun by the plan’s first day."
-  :ended          => "It has ended by the plan’s first day."
-  :not_sold       => "No bundle is on sale in “Your fares”."
-  :too_many_rides => "It has more rides left than the bundle in “Your fares” holds."
 }

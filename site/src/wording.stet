@@ -2,6 +2,7 @@
 import time { Date }
 import ./advice { Verdict }
 import ./fares { Fare, Term, Ticket }
+import ./holdings { Objection }
 import ./schedule { Day }
 
 pub fn yen(amount: Int) -> Text {
@@ -57,6 +58,13 @@ pub fn keep_or_hand_in(held_pass: Ticket) -> Text {
   last_day = short_date(held_pass.last_day())
   refund = held_pass.fare.hand_in()?.refund else return "Keep your pass to {last_day}"
   "{hand_in} on {last_day}, for {yen(refund)} back"
+}
+
+pub table why_not_counted(objection: Objection) -> Str {
+  :not_begun      => "It hasn’t begun by the plan’s first day."
+  :ended          => "It has ended by the plan’s first day."
+  :not_sold       => "No bundle is on sale in “Your fares”."
+  :too_many_rides => "It has more rides left than the bundle in “Your fares” holds."
 }
 
 pub fn headline(verdict: Verdict) -> Text {
