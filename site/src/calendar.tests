@@ -1,4 +1,4 @@
-import test_tabs { css, open_tab, role, wait }
+import test_tabs { BrowserTab, css, open_tab, role, wait }
 import ./commute { Commute }
 import ./helpers { date }
 import ./pages { day, open_with, spring, text_of, total }
@@ -150,4 +150,48 @@ test "the day to hand in is marked, and the pass is good through it" {
   expect tab.name_of(css(".day.pass-ends"))
     == "Mon 31 May 2027. No trips. Hand in your pass, for ¥48,740 back."
   expect tab.count(css(".day.held")) == 22 and tab.count(css(".day.six_months")) == 22
+}
+
+fn point_at_number(tab: BrowserTab, date: Str) { tab.hover(css(".day[data-date='{date}'] .date")) }
+
+// Clicks whatever is under the pointer by now, and lets the what-ifs arrive.
+fn click_on_the_spot(tab: BrowserTab) {
+  tab.pointer_down()
+  tab.pointer_up()
+  wait(1s)
+}
+
+test "on a first visit, a second click on the same spot takes the day back" {
+  set_time_limit(120s)
+
+  (width, height) = each((1920, 1080), (1366, 768), (390, 800))
+  tab = open_tab("/")
+  tab.resize(width, height)
+  wait(1s)
+  point_at_number(tab, "2027-04-14")
+  click_on_the_spot(tab)
+  expect text_of(tab, ".day.by-hand") == "14"
+  click_on_the_spot(tab)
+  expect total(tab) == "¥137,520 | for 352 trips" and text_of(tab, ".day.by-hand") == ""
+}
+
+// A round trip on 19 May would make a pass pay.
+fn one_day_short_of_a_pass() -> Commute {
+  var saved = pages.plain_week("2027-04-01", 12, [:monday, :tuesday, :thursday])
+  for added in ["2027-05-12", "2027-05-14"] { saved.schedule.set_trips(date(added), 2) }
+  saved
+}
+
+test "so it does when the first click changes the answer" {
+  set_time_limit(120s)
+
+  tab = open_with(one_day_short_of_a_pass())
+  tab.resize(1920, 1080)
+  wait(1s)
+  expect text_of(tab, ".total") == "¥130,080"
+  point_at_number(tab, "2027-05-19")
+  click_on_the_spot(tab)
+  expect pages.answer(tab) == "Buy one 1-month pass | ¥130,560"
+  click_on_the_spot(tab)
+  expect text_of(tab, ".total, .day.by-hand") == "¥130,080 | 12 | 14"
 }
