@@ -1,4 +1,6 @@
-import test_tabs { BrowserTab, css, open_tab, role, wait }
+import json
+import random
+import test_tabs { BoundingBox, BrowserTab, css, open_tab, role, wait }
 import ./commute { Commute }
 import ./helpers { date }
 import ./pages { day, open_with, spring, text_of, total }
@@ -194,4 +196,64 @@ test "so it does when the first click changes the answer" {
   expect pages.answer(tab) == "Buy one 1-month pass | ¥130,560"
   click_on_the_spot(tab)
   expect text_of(tab, ".total, .day.by-hand") == "¥130,080 | 12 | 14"
+}
+
+// A month with one day's trips, which she set by hand. Clearing it shrinks nearly every panel.
+fn one_day_in_june() -> Commute {
+  var saved = pages.june()
+  saved.schedule.office_days = []
+  saved.schedule.set_trips(date("2027-06-16"), 2)
+  saved
+}
+
+// Clicks or taps a day, and looks at it at once, and again when the what-ifs have arrived.
+fn expect_it_to_stay(tab: BrowserTab, date: Str, is_tap: Bool) {
+  tab.hover(day(date))
+  before = tab.bounding_box(day(date))
+  if is_tap { tab.tap(day(date)) } else { tab.click(day(date)) }
+  expect_no_move(tab, date, before)
+  wait(1s)
+  expect_no_move(tab, date, before)
+}
+
+// A page scrolls by whole pixels, but is laid out in parts of one.
+fn expect_no_move(tab: BrowserTab, date: Str, before: BoundingBox) {
+  now = tab.bounding_box(day(date))
+  expect now.x == before.x and (now.y - before.y).abs() < 0.1
+}
+
+test "any day that's clicked or tapped stays where it is, in any window and wherever it's scrolled" {
+  set_time_limit(120s)
+
+  saved = each(one_day_in_june(), pages.close_call(35_740), spring())
+  (width, height) = each((1920, 1080), (1000, 2000), (390, 800))
+  tab = open_with(saved)
+  tab.resize(width, height)
+  wait(1s)
+  days = saved.schedule.days()
+  var rng = random.new(width + days.size)
+
+  // At either end the page can't always scroll to make up for what has shrunk.
+  for wheel in [-9999.0, 9999.0, -300.0] {
+    tab.scroll_by(css(".masthead"), 0.0, wheel)
+    wait(100ms)
+    drawn = "{days[rng.below(days.size)].date}"
+    for date in ["2027-06-16", drawn, drawn, "2027-06-16"] {
+      expect_it_to_stay(tab, date, width == 390)
+    }
+  }
+}
+
+test "it stays even if it's another tab that changes the page" {
+  tab = open_with(pages.june())
+  tab.resize(each(1920, 390), 1080)
+  tab.click(day("2027-06-16"))
+  before = tab.bounding_box(day("2027-06-16"))
+  for theirs in [pages.underused_pass(), one_day_in_june()] {
+    var saved = copy theirs
+    saved.schedule.start = date("2027-06-01")
+    tab.store(:local, "commute", json.encode(saved))
+    wait(1s)
+    expect_no_move(tab, "2027-06-16", before)
+  }
 }
