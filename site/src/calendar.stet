@@ -1,9 +1,10 @@
 // The plan, month by month.
 import icons { Icon }
 import time { Date }
-import ./calendar_day { CalendarDay }
+import ./calendar_day { CalendarDay, id_of }
 import ./colors
 import ./diary { Month }
+import ./pin
 import ./schedule { TripCount, Weekday, round_trip }
 import ./state
 import ./tips
@@ -32,9 +33,7 @@ table days_to_move(key: Str) -> Int? {
 }
 
 fn move_focus(from: Date, days: Int) {
-  if from.plus_days(days) is some(date) and is_shown(date) {
-    Window.focus("day-{date.day_number()}")
-  }
+  if from.plus_days(days) is some(date) and is_shown(date) { Window.focus(id_of(date)) }
 
   tips.restore()
 }
@@ -47,7 +46,7 @@ fn toggle(date: Date) {
 pub view Calendar() {
   live months = diary.months(state.entries)
 
-  <section class="panel" aria-labelledby="calendar-title">
+  <section id="calendar" class="panel" aria-labelledby="calendar-title">
     <header>
       <h2 id="calendar-title"><Icon name={icons.calendar_days}/>"What to buy, and when"</h2>
       <div class="brush">
@@ -101,7 +100,11 @@ view MonthCard(month: Month) {
           entry={entry}
           tabindex={if date == @tab_stop { 0 } else { -1 }}
           on.focus={@last_focused = date}
-          on.click={toggle(date)}
+          on.click={
+            // A key's click has no pointer to stay under.
+            if event.click_count > 0 { pin.hold(id_of(date)) }
+            toggle(date)
+          }
           on.keydown={
             days = days_to_move(event.key) else return
             event.prevent_default()

@@ -257,3 +257,45 @@ test "it stays even if it's another tab that changes the page" {
     expect_no_move(tab, "2027-06-16", before)
   }
 }
+
+fn gap_above_calendar(tab: BrowserTab) -> Int {
+  above = tab.bounding_box(css(".comparison"))
+  (tab.bounding_box(css("#calendar")).y - above.y - above.height).to_int_clamped(0, 999)
+}
+
+test "the day is let go, and any gap closes, once she scrolls, resizes, types or clicks elsewhere" {
+  tab = open_with(one_day_in_june())
+  tab.resize(1920, 1080)
+  usual_gap = gap_above_calendar(tab)
+  tab.click(day("2027-06-16"))
+  expect gap_above_calendar(tab) > usual_gap
+  match each(0..4) {
+    0 => tab.scroll_by(css(".masthead"), 0.0, 50.0)
+    1 => tab.resize(1600, 1080)
+    2 => tab.press_in("Single ride", "0")
+    else => tab.click("One-way trip")
+  }
+
+  wait(1s)
+  expect gap_above_calendar(tab) == usual_gap
+}
+
+test "a form stays under the pointer, though a day was clicked before it" {
+  tab = open_with(one_day_in_june())
+  tab.resize(1920, 1080)
+  tab.click(day("2027-06-16"))
+  before = tab.bounding_box("Friday")
+  tab.click("Friday")
+  wait(1s)
+  expect tab.bounding_box("Friday") == before
+}
+
+test "the arrows still scroll the page after a click" {
+  tab = open_with(spring())
+  tab.resize(390, 400)
+  tab.click(day("2027-04-07"))
+  for _ in 0..10 { tab.press("down") }
+
+  wait(1s)
+  expect tab.is_focused(day("2027-06-16")) and 0.0 < tab.bounding_box(day("2027-06-16")).y < 400.0
+}

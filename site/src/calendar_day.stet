@@ -1,9 +1,12 @@
 // One day of the calendar.
+import time { Date }
 import ./colors
 import ./diary { Entry }
 import ./fares { Fare }
 import ./schedule { Day }
 import ./wording
+
+pub fn id_of(date: Date) -> HtmlName { "day-{date.day_number()}" }
 
 pub view CalendarDay(entry: Entry, ...button) {
   date = entry.day.date
@@ -22,7 +25,7 @@ pub view CalendarDay(entry: Entry, ...button) {
     data-date="{date}"
     data-tip={description}
     aria-label={description}
-    id="day-{date.day_number()}"
+    id={id_of(date)}
     ...
   >
     if purchase is some(ticket) {

@@ -56,7 +56,8 @@ fn refund_on(day: Date, pass: HeldPass, tariff: Tariff) -> Int? {
 pub fn first_refund_day_before_the_plan(saved: Commute, today: Date) -> Date? {
   (pass, start) = (try saved.held.pass, saved.schedule.start)
   end = try held_pass_end(saved.held, start)
-  day = try today.through(end).first_where(it => refund_on(it, pass, saved.prices.tariff()) is not none)
+  day = try today.through(end)
+    .first_where(it => refund_on(it, pass, saved.prices.tariff()) is not none)
   if day < start { day } else { none }
 }
 
