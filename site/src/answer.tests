@@ -1,5 +1,5 @@
 import json
-import test_tabs { BrowserTab, open_blank_tab, wait }
+import test_tabs { BrowserTab, css, open_blank_tab, open_tab, wait }
 import ./commute { Commute }
 import ./drawn
 import ./helpers { date }
@@ -316,4 +316,44 @@ test "for any commute near today, the answer has just the cautions that it shoul
   }
 
   expect cautions(tab) == expected.join(" | ")
+}
+
+// Every line that warns her, in the page's order.
+fn warnings(tab: BrowserTab) -> List<Text> {
+  tab.texts(css(".ticket :is(.caution, .plan-through, .made-up span)"))
+}
+
+test "the warnings go from her tickets, through the days to plan for, to what's made up" {
+  tab = open_tab("/")
+  tab.click("Add a pass")
+  tab.type("Length", "6 months")
+  tab.type("First day", "2026-12-01")
+  tab.type("Price paid", "77760")
+  tab.click("Save")
+  tab.click("Add a bundle")
+  tab.type("First day", "2026-01-01")
+  tab.type("Rides left on 1 Apr 2027", "3")
+  tab.click("Save")
+  tab.type("For", "1 month")
+  expect text_of(tab, ".ticket .held-pass, .total") == "Keep your pass to 31 May 2027 | ¥0"
+  expect warnings(tab) == [
+    "Your bundle isn’t counted. It has ended by the plan’s first day.",
+    "Plan through 31 May 2027 to see whether to hand it in",
+    "Plan from 31 Mar 2027 to see whether to hand it in that day",
+    "Uses 5 made-up prices",
+    "Includes 4 made-up spells",
+  ]
+}
+
+test "her pass is warned of before her bundle, and both before the day that the plan began" {
+  week = pages.plain_week("2027-02-01", 3, [:tuesday, :thursday])
+  var saved = with_pass(week, :one_month, "2027-01-01", 14_400)
+  saved.held.bundle = HeldBundle { first_day: date("2027-02-02"), rides_left: 5 }
+  tab = open_with(saved)
+  expect answer(tab) == "Don’t buy a pass | ¥20,160" and text_of(tab, ".trips") == "for 46 trips"
+  expect warnings(tab) == [
+    "Your pass isn’t counted. It has ended by the plan’s first day.",
+    "Your bundle isn’t counted. It hasn’t begun by the plan’s first day.",
+    "This plan began on 1 Feb 2027",
+  ]
 }

@@ -108,6 +108,28 @@ test "a pass with no first day or a bad price isn't saved" {
   expect tab.count(css(".holding")) == 0 and tab.is_disabled("Undo")
 }
 
+test "the price paid is only read when she saves, and a stray click loses none of it" {
+  tab = open_tab("/")
+  tab.click("Add a pass")
+  tab.type("Price paid", "12.5")
+  tab.click("Save")
+  expect text_of(tab, "dialog .alert") == "Choose the first day."
+  tab.type("First day", "2027-04-01")
+  expect text_of(tab, "dialog .alert") == ""
+  tab.click("Save")
+  expect text_of(tab, "dialog .alert, .toast")
+    == "The price paid needs a whole number from 1 to 9,999,999."
+  tab.point_at(css("dialog"), -30.0, 30.0)
+  tab.pointer_down()
+  tab.pointer_up()
+  expect tab.count(role(:dialog)) == 1 and tab.value("Price paid") == "12.5"
+  tab.type("Price paid", "１４，４００円")
+  expect text_of(tab, ".total") == "¥137,520"
+  tab.press("enter")
+  expect tab.count(role(:dialog)) == 0
+  expect text_of(tab, ".ticket .held-pass, .total") == "Keep your pass to 30 Apr 2027 | ¥127,440"
+}
+
 test "a bundle needs a first day, and from 1 to 100 rides" {
   tab = open_with(spring())
   add_bundle(tab, "", "1")

@@ -174,6 +174,19 @@ test "a refused price stays made up, and the same price typed again is hers" {
   expect cautions(tab) == "Uses 4 made-up prices" and text_of(tab, ".total") == "¥137,520"
 }
 
+test "a bundle's rides and months don't make its price hers, and outlast a blank price" {
+  tab = open_tab("/")
+  enter(tab, "Rides in a bundle", "12")
+  tab.type("Expires after", "2 months")
+  expect text_of(tab, ".total") == "¥131,280" and cautions(tab) == "Uses 5 made-up prices"
+  enter(tab, "Ride bundle", "")
+  expect text_of(tab, ".total") == "¥145,680" and cautions(tab) == "Uses 4 made-up prices"
+  tab.reload()
+  enter(tab, "Ride bundle", "4800")
+  expect tab.value("Rides in a bundle") == "12" and tab.value("Expires after") == "2"
+  expect text_of(tab, ".total") == "¥131,280" and cautions(tab) == "Uses 4 made-up prices"
+}
+
 // What each price's field holds, whether she has entered it, and how many other changes she has
 // made.
 data Entered { texts: List<Text>, is_hers: List<Bool>, other_changes: Int = 0 }

@@ -1,4 +1,6 @@
 import test_tabs { BrowserTab }
+import ./helpers { date }
+import ./holdings { HeldBundle }
 import ./pages { june, open_with, spring, text_of, underused_pass }
 
 with test_tabs
@@ -66,6 +68,30 @@ test "the refund has its own line, and is listed even with no trips" {
   tab.click("Thursday")
   expect cells(tab) == "Held 6-month pass | 1 Apr – 31 May 2027 | 0 trips | ¥0 | {refund}"
   expect text_of(tab, ".sum") == "In all −¥48,740"
+}
+
+test "the refund is listed between what she holds and what she buys, and each reminder has its id" {
+  week = pages.plain_week("2027-04-01", 3, [:tuesday])
+  var saved = pages.with_pass(week, :three_months, "2027-04-01", 41_040)
+  saved.held.bundle = HeldBundle { first_day: date("2027-03-10"), rides_left: 4 }
+  tab = open_with(saved)
+  expect cells(tab)
+    == "Held 3-month pass | 1 Apr – 30 Apr 2027 | 8 trips | ¥0"
+      + " | Held 11-ride bundle | 10 Mar – 9 Jun 2027 | 4 trips | ¥0"
+      + " | Refund | 30 Apr 2027 | Hand in your pass | −¥26,420"
+      + " | 11-ride bundle | 25 May – 24 Aug 2027 | 11 trips | ¥4,800"
+      + " | 1 single | 29 Jun 2027 | 1 trip | ¥480"
+  expect text_of(tab, ".sum") == "In all −¥21,140"
+  tab.click("Download reminders")
+  [file] = tab.downloads() else panic("there should be one file")
+  expect file.text().lines().filter(it => it.starts_with("UID") or it.starts_with("SUMMARY")) == [
+    "UID:20270430-pass-commuter-pass",
+    "SUMMARY:Commute: Hand in your pass",
+    "UID:20270501-pass-commuter-pass",
+    "SUMMARY:Commute: Don’t renew",
+    "UID:20270525-bundle-commuter-pass",
+    "SUMMARY:Commute: Buy 11-ride bundle",
+  ]
 }
 
 // Each event's day and words, apart from those about bundles.

@@ -6,7 +6,7 @@ import ./drawn
 import ./helpers { date }
 import ./holidays
 import ./pages { day, june, open_with, plain_week, spring, text_of }
-import ./schedule { Schedule, Weekday }
+import ./schedule { Schedule, Spell, Weekday }
 
 with test_tabs
 
@@ -212,6 +212,24 @@ test "a day that only changes the line about her pass is named, with that line" 
   expect text_of(tab, ".one-day span") == promised
   tab.click(day("2027-05-07"))
   expect pages.answer(tab) == promised
+}
+
+test "moving only the day to hand in changes the answer, for the one day and the tipping point" {
+  var saved = pages.with_pass(pages.four_days("2027-04-01", 3), :three_months, "2027-04-01", 41_040)
+  (first, last) = (date("2027-06-01"), date("2027-06-30"))
+  saved.schedule.add_spell(Spell { name: "Leave", kind: :time_off, first, last })
+  saved.schedule.set_trips(date("2027-05-07"), 2)
+  tab = open_with(saved)
+  wait(1s)
+  expect pages.answer(tab)
+    == "Hand in your pass on 30 Apr 2027, for ¥26,420 back | Don’t buy a pass | −¥12,980"
+  expect text_of(tab, ".next-change")
+    == "One more round trip, on Fri 14 May 2027, would change this answer"
+  later = "Hand in your pass on 31 May 2027, for ¥12,020 back | Don’t buy a pass"
+  expect text_of(tab, ".one-day span") == "{later} | −¥12,020"
+  expect text_of(tab, ".point:first-child :is(b, span)") == "6 extra trips | {later}"
+  tab.click(day("2027-05-14"))
+  expect pages.answer(tab) == "{later} | −¥12,020"
 }
 
 test "the what-ifs follow a change to what she holds" {
