@@ -71,6 +71,21 @@ pub data Advice {
 // The held pass as the plan has it, kept or handed in. It's none if no pass counts.
 pub fn Advice.held_pass(self) -> Ticket? { @plan.wallet.pass }
 
+// The answer without its plan: the line about her pass, the headline and the total.
+pub data Gist { held_pass: Ticket?, verdict: Verdict, total: Int }
+
+pub fn Advice.gist(self) -> Gist {
+  claim result.held_pass == @held_pass() and result.verdict == @verdict
+  claim result.total == @plan.total
+
+  Gist { held_pass: @held_pass(), verdict: @verdict, total: @plan.total }
+}
+
+// "The answer changes" with the line about her pass or with the headline, and not with the total.
+pub fn Gist.agrees_with(self, other: Gist) -> Bool {
+  @held_pass == other.held_pass and @verdict == other.verdict
+}
+
 // It pays for the same trips, and does nothing with her tickets that she couldn't.
 pub spec fn is_allowed(
   rival: Plan,
@@ -137,6 +152,13 @@ pub fn advise(trips: Trips, tariff: Tariff, period: Period, held: Holdings) -> A
   saving = habit.plan.total - best.plan.total
   if saving == 0 or saving >= amount { return best }
   Advice { ..best, plan: habit.plan, verdict: habit.verdict(period), given_up: saving }
+}
+
+// The advice for the trips of these days, over the period that they make up.
+pub fn advise_on(days: Days, tariff: Tariff, held: Holdings) -> Advice {
+  claim result == advise(schedule.trips_in(days), tariff, schedule.period_of(days), held)
+
+  advise(schedule.trips_in(days), tariff, schedule.period_of(days), held)
 }
 
 // If singles or always renewing is as cheap as anything, that's chosen, since it's less bother.

@@ -3,7 +3,7 @@ import ./commute { Commute }
 import ./diary
 import ./drawn
 import ./fares { Bundle }
-import ./helpers { date, trips_on }
+import ./helpers { advice_for, date, trips_on }
 import ./holdings { HeldPass }
 import ./model
 import ./reminders
@@ -48,8 +48,7 @@ test "she's told to keep renewing just when a pass on every day of the period is
 ) {
   saved = drawn.commute(6)
   (week, prices) = (saved.schedule, saved.prices.tariff())
-  advice =
-    advise(schedule.trips_in(week.days()), prices, schedule.period_of(week.days()), saved.held)
+  advice = advice_for(saved)
   without_a_gap = model.cheapest_renewal(model.first_open_day(saved), week.last_day(), prices)
   expect (advice.verdict is :always_renew(_))
     == (without_a_gap == advice.plan.total and advice.plan.total < advice.singles.total)
@@ -73,9 +72,8 @@ test "surprise trips are counted just when they could use up the saving, and few
   // Few plans are without a gap unless she goes in every day.
   var saved = drawn.commute(7)
   if each(false, true) { saved.schedule.office_days = schedule.Weekday.all.list() }
-  (days, prices) = (saved.schedule.days(), saved.prices.tariff())
+  (days, advice) = (saved.schedule.days(), advice_for(saved))
   trips = schedule.trips_in(days)
-  advice = advise(trips, prices, schedule.period_of(days), saved.held)
   entries = diary.entries(days, advice.plan)
   to_do =
     reminders.list(advice.plan.tickets, diary.stretches(entries)).map(it => (it.date, it.text))
@@ -148,15 +146,13 @@ test "with held tickets, the answer agrees with trying every day and every ticke
 
 test "entering a ticket that she holds never raises her total" (_seed: u32) {
   saved = drawn.commute(12)
-  (days, prices) = (saved.schedule.days(), saved.prices.tariff())
-  both = drawn.holdings(saved.schedule.start, prices)
+  both = drawn.holdings(saved.schedule.start, saved.prices.tariff())
   [neither, pass, bundle, all] = [
     Holdings {},
     Holdings { pass: both.pass },
     Holdings { bundle: both.bundle },
     both,
-  ].map(held => advise(schedule.trips_in(days), prices, schedule.period_of(days), held).plan.total)
-    else panic("there are four")
+  ].map(held => advice_for(Commute { ..saved, held }).plan.total) else panic("there are four")
   expect all <= min(pass, bundle) and max(pass, bundle) <= neither
 }
 

@@ -5,8 +5,9 @@ import ./wording
 // The drawing is 100 by 100, and is stretched to fit. Its words are outside it, so they aren't.
 pub view CostChart(outcomes: List<Outcome>, now: Outcome, chosen: Outcome) {
   // A refund can take the plan's total below zero.
-  live depth = max(-(outcomes.map(it => it.total).min() else 0), 0)
-  live step = grid_step(@depth, outcomes.map(it => max(it.total, it.renewal else 0)).max() else 0)
+  live depth = max(-(outcomes.map(it => it.gist.total).min() else 0), 0)
+  live step =
+    grid_step(@depth, outcomes.map(it => max(it.gist.total, it.renewal else 0)).max() else 0)
   live scale = Scale {
     first_day: outcomes[0].extra_days,
     days: max(outcomes.size - 1, 1),
@@ -29,10 +30,14 @@ pub view CostChart(outcomes: List<Outcome>, now: Outcome, chosen: Outcome) {
     >
       <polyline class="singles-line" points={@scale.points(outcomes, it => it.singles)}/>
       <polyline class="renewal-line" points={@scale.points(outcomes, it => it.renewal)}/>
-      <polyline class="plan-line" points={@scale.points(outcomes, it => it.total)}/>
+      <polyline class="plan-line" points={@scale.points(outcomes, it => it.gist.total)}/>
     </svg>
     <span class="now" style.left="{@scale.x(now)}%"><span>"Now"</span></span>
-    <i class="chosen" style.left="{@scale.x(chosen)}%" style.top="{@scale.y(chosen.total)}%"></i>
+    <i
+      class="chosen"
+      style.left="{@scale.x(chosen)}%"
+      style.top="{@scale.y(chosen.gist.total)}%"
+    ></i>
   </div>
 }
 

@@ -1,8 +1,7 @@
-import ./advice
 import ./commute
 import ./drawn
-import ./helpers { date }
-import ./schedule { Weekday, trips_in }
+import ./helpers { advice_for, date }
+import ./schedule { Weekday }
 
 test "the calendar shows each trip and each ticket once" (office_days: List<Weekday>, offset: u8) {
   var saved = commute.example(date("2027-03-15"))
@@ -16,9 +15,7 @@ test "it does so for any prices, spells and period" (_seed: u32) {
 }
 
 fn expect_a_true_calendar(saved: commute.Commute) {
-  days = saved.schedule.days()
-  best =
-    advice.advise(trips_in(days), saved.prices.tariff(), schedule.period_of(days), saved.held).plan
+  (days, best) = (saved.schedule.days(), advice_for(saved).plan)
   diary = entries(days, best)
   expect diary.all(entry => entry.rides.size == entry.day.trips)
   expect diary.flat_map(entry => entry.bought) == best.bought()

@@ -40,11 +40,11 @@ pub view Explorer(found: Outlook, edit extra_days: Int) {
       <div>
         <p class="verdict">
           <b>"{@amount}:"</b>
-          if @chosen.held_pass is some(pass) { " {wording.keep_or_hand_in(pass)}." }
-          " {wording.headline(@chosen.verdict)}"
+          if @chosen.gist.held_pass is some(pass) { " {wording.keep_or_hand_in(pass)}." }
+          " {wording.headline(@chosen.gist.verdict)}"
         </p>
         <ul class="legend costs">
-          <li><i class="key plan"></i>"{@plan_name} " <b>{yen(@chosen.total)}</b></li>
+          <li><i class="key plan"></i>"{@plan_name} " <b>{yen(@chosen.gist.total)}</b></li>
           if @chosen.renewal is some(renewal) {
             <li><i class="key renewal"></i>"Always renewing " <b>{yen(renewal)}</b></li>
           }

@@ -1,4 +1,6 @@
 import time { Date }
+import ./advice { Advice }
+import ./commute { Commute }
 import ./fares { Bundle, RidesLeft, Term, Ticket }
 import ./plan { Trips }
 
@@ -12,4 +14,8 @@ pub fn held_pass(first_day: Str, term: Term) -> Ticket {
 
 pub fn held_rides(first_day: Str, bundle: Bundle, rides_left: RidesLeft) -> Ticket {
   Ticket { fare: :held_bundle(bundle, rides_left), first_day: date(first_day) }
+}
+
+pub fn advice_for(saved: Commute) -> Advice {
+  advice.advise_on(saved.schedule.days(), saved.prices.tariff(), saved.held)
 }

@@ -1,13 +1,13 @@
 // The one extra day that would change the answer by itself. Groups of days aren't tried.
 import time { Date }
-import ./advice { Advice, Verdict }
-import ./fares { Tariff, Ticket }
+import ./advice { Gist, advise_on }
+import ./fares { Tariff }
 import ./holdings { Holdings }
 import ./schedule { Day, Days, Schedule, period_of, round_trip, trips_in }
 import ./what_if
 
 // A day as it is now, and the answer that she'd get by making it a round trip.
-pub data ExtraDay { day: Day, held_pass: Ticket?, verdict: Verdict, total: Int }
+pub data ExtraDay { day: Day, gist: Gist }
 
 pub type Finding = no_day | first(ExtraDay)
 
@@ -17,15 +17,6 @@ const turns = 3
 fn turn_of(day: Day) -> Int {
   if day.trips == 1 { 0 } else if what_if.is_ordinary(day) { 1 } else { 2 }
 }
-
-fn answer_for(days: Days, tariff: Tariff, held: Holdings) -> Advice {
-  advice.advise(trips_in(days), tariff, period_of(days), held)
-}
-
-// The answer changes with the line about her pass, or with the headline.
-type Gist = (Ticket?, Verdict)
-
-fn gist(answer: Advice) -> Gist { (answer.held_pass(), answer.verdict) }
 
 fn with_round_trip(days: Days, position: Size) -> Days {
   proved require position < days.size
@@ -44,9 +35,9 @@ fn with_round_trip(days: Days, position: Size) -> Days {
 spec fn keeps_answer(days: Days, tariff: Tariff, held: Holdings, position: Size) -> Bool {
   if position >= days.size or days[position].trips == 2 { return true }
   if days.all(day => day.trips == 0) { return false }
-  if answer_for(days, tariff, held) returns now
-      and answer_for(with_round_trip(days, position), tariff, held) returns changed {
-    gist(changed) == gist(now)
+  if advise_on(days, tariff, held) returns now
+      and advise_on(with_round_trip(days, position), tariff, held) returns changed {
+    changed.gist().agrees_with(now.gist())
   }
 }
 
@@ -61,7 +52,7 @@ pub type Trial {
   position: Size = 0,
 }
   claim 0 <= @turn <= turns and @position < @days.size
-  claim if answer_for(@days, @tariff, @held) returns answer { @now == gist(answer) }
+  claim if advise_on(@days, @tariff, @held) returns answer { @now == answer.gist() }
   claim every tried, day in @days {
     if (turn_of(day), tried) < (@turn, @position) { keeps_answer(@days, @tariff, @held, tried) }
   }
@@ -70,7 +61,7 @@ pub fn Trial.new(days: Days, tariff: Tariff, held: Holdings) -> Trial {
   claim never panics except ["deep recursion"]
   claim result.days == days and result.tariff == tariff and result.held == held
 
-  Trial { days, tariff, held, now: gist(answer_for(days, tariff, held)) }
+  Trial { days, tariff, held, now: advise_on(days, tariff, held).gist() }
 }
 
 // Moves on by one day, or returns what was found.
@@ -91,14 +82,9 @@ pub fn Trial.advance(edit self) -> Finding? {
   if @turn == turns { return Finding.no_day }
   day = @days[@position]
   if day.trips < round_trip and turn_of(day) == @turn {
-    best = answer_for(with_round_trip(@days, @position), @tariff, @held)
-    if gist(best) != @now or @days.all(it => it.trips == 0) {
-      return Finding.first(ExtraDay {
-        day,
-        held_pass: best.held_pass(),
-        verdict: best.verdict,
-        total: best.plan.total,
-      })
+    gist = advise_on(with_round_trip(@days, @position), @tariff, @held).gist()
+    if not gist.agrees_with(@now) or @days.all(it => it.trips == 0) {
+      return Finding.first(ExtraDay { day, gist })
     }
   }
 
@@ -116,14 +102,10 @@ spec fn is_first(
 ) -> Bool {
   days.get(position) == extra.day
     and extra.day.trips < 2
-    and answer_for(with_round_trip(days, position), tariff, held) returns _
-    and (extra.held_pass, extra.verdict)
-      == gist(answer_for(with_round_trip(days, position), tariff, held))
-    and extra.total == answer_for(with_round_trip(days, position), tariff, held).plan.total
+    and advise_on(with_round_trip(days, position), tariff, held) returns _
+    and extra.gist == advise_on(with_round_trip(days, position), tariff, held).gist()
     and (days.all(day => day.trips == 0)
-      or if answer_for(days, tariff, held) returns now {
-        (extra.held_pass, extra.verdict) != gist(now)
-      })
+      or if advise_on(days, tariff, held) returns now { not extra.gist.agrees_with(now.gist()) })
     and every other, day in days {
       if (turn_of(day), other) < (turn_of(extra.day), position) {
         keeps_answer(days, tariff, held, other)
@@ -148,9 +130,9 @@ pub proof fn the_calendar_agrees(
 
   spec (tried, made) = (with_round_trip(days, position), after.days())
   claim trips_in(made) == trips_in(tried) and period_of(made) == period_of(tried)
-  claim if answer_for(tried, tariff, held) returns promised
-      and advice.advise(trips_in(made), tariff, period_of(made), held) returns given {
-    gist(promised) == gist(given) and promised.plan.total == given.plan.total
+  claim if advise_on(tried, tariff, held) returns promised
+      and advise_on(made, tariff, held) returns given {
+    promised.gist() == given.gist()
   }
 
   proof schedule.only_the_period_sets_the_dates(before, after)

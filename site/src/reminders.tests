@@ -1,8 +1,7 @@
-import ./advice
 import ./commute { Commute }
 import ./drawn
 import ./fares { Bundle }
-import ./helpers { date }
+import ./helpers { advice_for, date }
 import ./model
 
 test "a reminder is an all-day event, with its comma escaped" {
@@ -50,20 +49,13 @@ fn events(file: Str) -> List<(Date, Text)> {
 }
 
 fn file_for(saved: Commute) -> Text {
-  days = saved.schedule.days()
-  best = advice.advise(
-    schedule.trips_in(days),
-    saved.prices.tariff(),
-    schedule.period_of(days),
-    saved.held,
-  ).plan
+  (days, best) = (saved.schedule.days(), advice_for(saved).plan)
   calendar_file(list(best.tickets, diary.stretches(diary.entries(days, best))), Clock.now())
 }
 
 test "someone who does just what the calendar file says pays the plan's total" (_seed: u32) {
   saved = drawn.commute(12)
-  (days, tariff) = (saved.schedule.days(), saved.prices.tariff())
-  best = advice.advise(schedule.trips_in(days), tariff, schedule.period_of(days), saved.held).plan
+  best = advice_for(saved).plan
   file = file_for(saved)
   expect model.cost_of_following(events(file), best.trips, saved) == best.total
 

@@ -1,7 +1,7 @@
 // How many extra trips would change the answer.
 import icons { Icon }
+import ./advice { Gist }
 import ./explorer { Explorer }
-import ./fares { Ticket }
 import ./outlook
 import ./state
 import ./tipping_points { Outlook }
@@ -38,9 +38,8 @@ view OneDay() {
     match outlook.finding {
       some(:first(extra)) => {
         <b>{wording.one_more(extra.day)}</b>
-        <PassLine pass={extra.held_pass}/>
-        " " <span>{wording.headline(extra.verdict)}</span>
-        " " <span class="cost">{yen(extra.total)}</span>
+        <GistLines gist={extra.gist}/>
+        " " <span class="cost">{yen(extra.gist.total)}</span>
       }
       some(:no_day) => "No one extra day would change the answer"
       none => <span class="muted">"Trying each extra day by itself…"</span>
@@ -90,13 +89,13 @@ view Point(outcome: Outcome) {
   >
     <b>{wording.more_or_fewer(outcome.extra_trips, "trip")}</b>
     " " <small>{wording.more_or_fewer(outcome.extra_days, "office day")}</small>
-    <PassLine pass={outcome.held_pass}/>
-    " " <span>{wording.headline(outcome.verdict)}</span>
+    <GistLines gist={outcome.gist}/>
   </button>
 }
 
-view PassLine(pass: Ticket?) {
-  held = pass else return
-
-  " " <span class="held-pass">{wording.keep_or_hand_in(held)}</span>
+view GistLines(gist: Gist) {
+  if gist.held_pass is some(pass) {
+    " " <span class="held-pass">{wording.keep_or_hand_in(pass)}</span>
+  }
+  " " <span>{wording.headline(gist.verdict)}</span>
 }

@@ -1,9 +1,8 @@
 import test_tabs { css, wait }
 import time { Date }
-import ./advice
 import ./commute { Commute }
 import ./drawn
-import ./helpers { date }
+import ./helpers { advice_for, date }
 import ./holidays
 import ./pages { day, june, open_with, plain_week, spring, text_of }
 import ./schedule { Schedule, Spell, Weekday }
@@ -120,10 +119,8 @@ test "the return on a one-way day is named if it would change the answer" {
 
 // The line about her pass, and the headline.
 fn answer_of(saved: Commute) -> (Text?, Text) {
-  days = saved.schedule.days()
-  trips = schedule.trips_in(days)
-  best = advice.advise(trips, saved.prices.tariff(), schedule.period_of(days), saved.held)
-  headline: Text = if trips.is_empty() {
+  best = advice_for(saved)
+  headline: Text = if best.plan.trips.is_empty() {
     "No trips to pay for"
   } else {
     wording.headline(best.verdict)

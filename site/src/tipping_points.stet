@@ -1,5 +1,4 @@
 // The smallest changes to her days that would change the answer.
-import ./advice { Verdict }
 import ./fares { Tariff }
 import ./holdings { Holdings }
 import ./schedule { Days }
@@ -74,8 +73,8 @@ pub fn Survey.advance(edit self) -> Outlook? {
 // More outcomes would show nothing new, since no pass is on sale or both increases have been found.
 fn is_settled(outcomes: [Outcome], now: Outcome) -> Bool {
   now.renewal is none
-    or (outcomes.any(it => it.extra_days > 0 and not it.agrees_with(now))
-      and outcomes.any(it => it.extra_days >= 0 and it.verdict is :always_renew(_)))
+    or (outcomes.any(it => it.extra_days > 0 and not it.gist.agrees_with(now.gist))
+      and outcomes.any(it => it.extra_days >= 0 and it.gist.verdict is :always_renew(_)))
 }
 
 pub fn Outlook.at(self, extra_days: Int) -> Outcome {
@@ -91,17 +90,19 @@ pub fn Outlook.change_above(self) -> Outcome? {
   claim if result is some(change) {
     is_real(change, @choices, @tariff, @held)
       and change.extra_days > 0
-      and not change.agrees_with(@at(0))
+      and not change.gist.agrees_with(@at(0).gist)
   }
 
   claim every tried in 1..=@choices.to_add.size {
     (result is some(change) and tried >= change.extra_days)
-      or if @choices.outcome(tried, @tariff, @held) returns other { other.agrees_with(@at(0)) }
+      or if @choices.outcome(tried, @tariff, @held) returns other {
+        other.gist.agrees_with(@at(0).gist)
+      }
   }
 
   proof none_is_skipped(self)
   now = @at(0)
-  @outcomes.first_where(it => it.extra_days > 0 and not it.agrees_with(now))
+  @outcomes.first_where(it => it.extra_days > 0 and not it.gist.agrees_with(now.gist))
 }
 
 // The smallest decrease that does.
@@ -110,17 +111,19 @@ pub fn Outlook.change_below(self) -> Outcome? {
   claim if result is some(change) {
     is_real(change, @choices, @tariff, @held)
       and change.extra_days < 0
-      and not change.agrees_with(@at(0))
+      and not change.gist.agrees_with(@at(0).gist)
   }
 
   claim every tried in -@choices.to_drop.size..0 {
     (result is some(change) and tried <= change.extra_days)
-      or if @choices.outcome(tried, @tariff, @held) returns other { other.agrees_with(@at(0)) }
+      or if @choices.outcome(tried, @tariff, @held) returns other {
+        other.gist.agrees_with(@at(0).gist)
+      }
   }
 
   proof none_is_skipped(self)
   now = @at(0)
-  @outcomes.last_where(it => it.extra_days < 0 and not it.agrees_with(now))
+  @outcomes.last_where(it => it.extra_days < 0 and not it.gist.agrees_with(now.gist))
 }
 
 // The smallest increase at which always renewing is the answer. It may be no increase at all.
@@ -129,18 +132,18 @@ pub fn Outlook.renewal_point(self) -> Outcome? {
   claim if result is some(point) {
     is_real(point, @choices, @tariff, @held)
       and point.extra_days >= 0
-      and point.verdict is :always_renew(_)
+      and point.gist.verdict is :always_renew(_)
   }
 
   claim every tried in 0..=@choices.to_add.size {
     (result is some(point) and tried >= point.extra_days)
       or if @choices.outcome(tried, @tariff, @held) returns other {
-        other.verdict is not :always_renew(_)
+        other.gist.verdict is not :always_renew(_)
       }
   }
 
   proof none_is_skipped(self)
-  @outcomes.first_where(it => it.extra_days >= 0 and it.verdict is :always_renew(_))
+  @outcomes.first_where(it => it.extra_days >= 0 and it.gist.verdict is :always_renew(_))
 }
 
 // Each number of days that the survey reached has its outcome in the list.

@@ -2,10 +2,10 @@
 //
 // That depends on where the days fall, so they're added or dropped in one fixed order that keeps
 // them spread evenly over the period. The whole plan is then worked out again.
-import ./advice { Verdict }
-import ./fares { Tariff, Ticket }
+import ./advice { Gist }
+import ./fares { Tariff }
 import ./holdings { Holdings }
-import ./schedule { Day, Days, period_of, round_trip, trips_in }
+import ./schedule { Day, Days, period_of, round_trip }
 
 // `to_add` and `to_drop` are positions in `days`. The first `free_weekdays` of those to add are
 // ordinary weekdays at home, and the rest are weekends, holidays and days that she has cleared.
@@ -120,17 +120,10 @@ pub fn Choices.days_with(self, extra_days: Int) -> Days {
 pub data Outcome {
   extra_days: Int,
   extra_trips: Int,
-  held_pass: Ticket?,
-  verdict: Verdict,
-  total: Int,
+  gist: Gist,
   given_up: Int,
   singles: Int,
   renewal: Int?,
-}
-
-// The answer changes with the headline, or with the line about her pass.
-pub fn Outcome.agrees_with(self, other: Outcome) -> Bool {
-  @verdict == other.verdict and @held_pass == other.held_pass
 }
 
 pub fn Choices.outcome(self, extra_days: Int, tariff: Tariff, held: Holdings) -> Outcome {
@@ -139,29 +132,26 @@ pub fn Choices.outcome(self, extra_days: Int, tariff: Tariff, held: Holdings) ->
   claim terminates
 
   // It's the answer that the page would give for those days.
-  spec changed = trips_in(@days_with(extra_days))
+  spec changed = @days_with(extra_days)
   claim result.extra_days == extra_days
-    and result.extra_trips == changed.size - @days.sum(day => day.trips)
-  spec answer = advice.advise(changed, tariff, period_of(@days), held)
-  claim result.verdict == answer.verdict and result.total == answer.plan.total
-  claim result.held_pass == answer.held_pass() and result.given_up == answer.given_up
+    and result.extra_trips == changed.sum(day => day.trips) - @days.sum(day => day.trips)
+  spec answer = advice.advise_on(changed, tariff, held)
+  claim result.gist == answer.gist() and result.given_up == answer.given_up
   claim result.singles == answer.singles.total and result.renewal == answer.renewal?.plan.total
 
   // More days are always round trips, and can't change the answer if no pass is on sale.
   claim if extra_days >= 0 { result.extra_trips == 2 * extra_days }
   claim (result.renewal is none) == tariff.sells_no_pass()
   claim if tariff.sells_no_pass() {
-    result.verdict == :no_pass and result.held_pass == held.kept(tariff, period_of(@days)).pass
+    result.gist.verdict == :no_pass
+      and result.gist.held_pass == held.kept(tariff, period_of(@days)).pass
   }
 
-  trips = trips_in(@days_with(extra_days))
-  best = advice.advise(trips, tariff, period_of(@days), held)
+  best = advice.advise_on(@days_with(extra_days), tariff, held)
   Outcome {
     extra_days,
-    extra_trips: trips.size - @days.sum(day => day.trips),
-    held_pass: best.held_pass(),
-    verdict: best.verdict,
-    total: best.plan.total,
+    extra_trips: best.plan.trips.size - @days.sum(day => day.trips),
+    gist: best.gist(),
     given_up: best.given_up,
     singles: best.singles.total,
     renewal: best.renewal?.plan.total,
