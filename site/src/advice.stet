@@ -1,6 +1,6 @@
 // The suggested plan, and how it compares with the habits that it would replace.
 import time { Date }
-import ./fares { Fare, Period, Tariff, Term, Ticket }
+import ./fares { Fare, Period, Price, Tariff, Term, Ticket }
 import ./holdings { Holdings }
 import ./plan { Plan, Trips }
 import ./schedule { Days }
@@ -104,9 +104,15 @@ pub spec fn is_preferred(best: Plan, rival: Plan) -> Bool {
       and (best.wallet.pass?.fare.months() else 0) >= (rival.wallet.pass?.fare.months() else 0))
 }
 
+// All that the advice depends on, apart from her days. `smallest_saving` is her amount: the price
+// that she puts on the bother of doing anything but renew.
+pub data Situation { tariff: Tariff, held: Holdings = Holdings {}, smallest_saving: Price? = none }
+
 // The cheapest plan, or always renewing if the saving isn't worth the bother.
-pub fn advise(trips: Trips, tariff: Tariff, period: Period, held: Holdings) -> Advice {
+pub fn advise(trips: Trips, period: Period, situation: Situation) -> Advice {
   require trips.is_empty() or period.first <= trips[0]
+  spec tariff = situation.tariff
+  spec held = situation.held
   spec kept = held.kept(tariff, period)
   claim never panics except ["deep recursion"]
   claim terminates
@@ -114,7 +120,7 @@ pub fn advise(trips: Trips, tariff: Tariff, period: Period, held: Holdings) -> A
   // Her amount changes the plan in just this case, and never what it's compared with.
   spec lowest = cheapest(trips, tariff, period, held)
   spec is_not_worth_it = lowest.renewal is some(renewal)
-    and tariff.smallest_saving is some(smallest)
+    and situation.smallest_saving is some(smallest)
     and lowest.plan.total < renewal.plan.total < lowest.plan.total + smallest
     and renewal.plan.total <= lowest.singles.total
   claim if is_not_worth_it { result.plan == lowest.renewal?.plan } else { result == lowest }
@@ -140,8 +146,8 @@ pub fn advise(trips: Trips, tariff: Tariff, period: Period, held: Holdings) -> A
     }
   }
 
-  best = cheapest(trips, tariff, period, held)
-  (some(habit), some(amount)) = (best.renewal, tariff.smallest_saving) else return best
+  best = cheapest(trips, situation.tariff, period, situation.held)
+  (some(habit), some(amount)) = (best.renewal, situation.smallest_saving) else return best
 
   // Whatever her amount, the suggested plan never costs more than singles alone.
   if habit.plan.total > best.singles.total { return best }
@@ -155,10 +161,10 @@ pub fn advise(trips: Trips, tariff: Tariff, period: Period, held: Holdings) -> A
 }
 
 // The advice for the trips of these days, over the period that they make up.
-pub fn advise_on(days: Days, tariff: Tariff, held: Holdings) -> Advice {
-  claim result == advise(schedule.trips_in(days), tariff, schedule.period_of(days), held)
+pub fn advise_on(days: Days, situation: Situation) -> Advice {
+  claim result == advise(schedule.trips_in(days), schedule.period_of(days), situation)
 
-  advise(schedule.trips_in(days), tariff, schedule.period_of(days), held)
+  advise(schedule.trips_in(days), schedule.period_of(days), situation)
 }
 
 // If singles or always renewing is as cheap as anything, that's chosen, since it's less bother.
@@ -317,15 +323,11 @@ pub fn Advice.saving(self) -> Int? {
 }
 
 // The harm: she's promised a saving that she wouldn't get, because some pass is cheaper to renew.
-pub proof fn the_saving_is_real(
-  trips: Trips,
-  tariff: Tariff,
-  period: Period,
-  held: Holdings,
-  term: Term,
-) {
+pub proof fn the_saving_is_real(trips: Trips, period: Period, situation: Situation, term: Term) {
   require trips.is_empty() or period.first <= trips[0]
-  claim if advise(trips, tariff, period, held) returns advice
+
+  spec (tariff, held) = (situation.tariff, situation.held)
+  claim if advise(trips, period, situation) returns advice
       and plan.always_renewing(trips, tariff, held.kept(tariff, period), term) returns some(
         renewing
       ) {
@@ -337,12 +339,13 @@ pub proof fn the_saving_is_real(
 // as her amount. If she's told of no saving, the page calls her plan the cheapest.
 pub proof fn she_gives_up_just_what_she_is_told(
   trips: Trips,
-  tariff: Tariff,
   period: Period,
-  held: Holdings,
+  situation: Situation,
 ) {
   require trips.is_empty() or period.first <= trips[0]
-  claim if advise(trips, tariff, period, held) returns advice {
+
+  spec (tariff, held) = (situation.tariff, situation.held)
+  claim if advise(trips, period, situation) returns advice {
     (every rival: Plan {
       if is_allowed(rival, trips, tariff, period, held) {
         advice.plan.total - rival.total <= advice.given_up
@@ -352,7 +355,7 @@ pub proof fn she_gives_up_just_what_she_is_told(
         is_allowed(rival, trips, tariff, period, held)
           and advice.plan.total - rival.total == advice.given_up
       })
-      and if tariff.smallest_saving is some(amount) {
+      and if situation.smallest_saving is some(amount) {
         0 <= advice.given_up < amount
       } else {
         advice.given_up == 0
@@ -363,21 +366,25 @@ pub proof fn she_gives_up_just_what_she_is_told(
 // The harm: she's worse off for having entered a ticket. With an amount she may be, but by less.
 pub proof fn a_held_ticket_only_raises_the_total_by_less_than_her_amount(
   trips: Trips,
-  tariff: Tariff,
   period: Period,
+  situation: Situation,
   fewer: Holdings,
-  held: Holdings,
 ) {
   require trips.is_empty() or period.first <= trips[0]
+
+  spec (tariff, held) = (situation.tariff, situation.held)
+
   require fewer.pass is none or fewer.pass == held.pass
   require fewer.bundle is none or fewer.bundle == held.bundle
-  claim if advise(trips, tariff, period, fewer) returns before
-      and advise(trips, tariff, period, held) returns after {
+
+  claim if advise(trips, period, Situation { ..situation, held: fewer }) returns before
+      and advise(trips, period, situation) returns after {
     after.plan.total <= before.plan.total
-      or (tariff.smallest_saving is some(amount) and after.plan.total < before.plan.total + amount)
+      or (situation.smallest_saving is some(amount)
+        and after.plan.total < before.plan.total + amount)
   }
 
-  if advise(trips, tariff, period, fewer) returns before {
+  if advise(trips, period, Situation { ..situation, held: fewer }) returns before {
     prove is_allowed(before.plan, trips, tariff, period, held)
   }
 }
@@ -385,16 +392,17 @@ pub proof fn a_held_ticket_only_raises_the_total_by_less_than_her_amount(
 // The harm: the plan leaves out a ticket of hers, and there's no reason to give her.
 pub proof fn a_ticket_is_left_out_just_when_there_is_an_objection(
   trips: Trips,
-  tariff: Tariff,
   period: Period,
-  held: Holdings,
+  situation: Situation,
 ) {
   require trips.is_empty() or period.first <= trips[0]
-  claim if advise(trips, tariff, period, held) returns advice and held.pass is some(pass) {
+
+  spec (tariff, held) = (situation.tariff, situation.held)
+  claim if advise(trips, period, situation) returns advice and held.pass is some(pass) {
     (advice.plan.wallet.pass is none) == (pass.objection(period.first) is not none)
   }
 
-  claim if advise(trips, tariff, period, held) returns advice and held.bundle is some(bundle) {
+  claim if advise(trips, period, situation) returns advice and held.bundle is some(bundle) {
     (advice.plan.wallet.bundle is none) == (bundle.objection(period.first, tariff) is not none)
   }
 }
@@ -437,24 +445,22 @@ spec fn is_within_months(day: Date, first_day: Date, months: Int) -> Bool {
 }
 
 // The harm: the headline says to keep renewing, above a calendar on which her last pass runs out.
-pub proof fn keep_renewing_has_no_lapse(days: Days, tariff: Tariff, held: Holdings, day: Date) {
+pub proof fn keep_renewing_has_no_lapse(days: Days, situation: Situation, day: Date) {
   spec trips = schedule.trips_in(days)
 
   require trips.size > 0 and trips[0] <= day <= days[days.size - 1].date
 
-  claim if advise(trips, tariff, schedule.period_of(days), held) returns advice
-      and advice.verdict is :always_renew(_) {
+  claim if advise_on(days, situation) returns advice and advice.verdict is :always_renew(_) {
     advice.plan.has_pass_for(day)
   }
 
-  if advise(trips, tariff, schedule.period_of(days), held) returns advice
-      and advice.verdict is :always_renew(term) {
+  if advise_on(days, situation) returns advice and advice.verdict is :always_renew(term) {
     plan.renewing_reaches(advice.plan, term, schedule.period_of(days), day)
   }
 }
 
 // The fewest trips, each paid for with a single, that would use up a saving or match a price.
-pub fn singles_to_reach(amount: Int, single: fares.Price) -> Int {
+pub fn singles_to_reach(amount: Int, single: Price) -> Int {
   claim (result - 1) * single < amount <= result * single
 
   amount.ceil_div(single)
@@ -470,7 +476,7 @@ pub fn Advice.surprise_trips(self) -> Int? {
 
 // The fewest trips on one ticket that would cost as much in singles. It's none if the ticket runs
 // out before then.
-pub fn break_even(fare: Fare, single: fares.Price) -> Int? {
+pub fn break_even(fare: Fare, single: Price) -> Int? {
   claim if result is some(fewest) { fare.allows(fewest) }
   claim every trips: Int {
     if fare.allows(trips) {

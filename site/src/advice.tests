@@ -15,31 +15,27 @@ const june = ["2027-06-01", "2027-06-01", "2027-06-30"].list()
 const spring = Period { first: date("2027-04-01"), last: date("2027-06-30") }
 
 test "a quiet month is left as a gap between two passes" {
-  advice = advise(trips_on(april + ["2027-05-15"] + june), tariff, spring, Holdings {})
+  advice = advise(trips_on(april + ["2027-05-15"] + june), spring, Situation { tariff })
   expect advice.verdict == :passes([:one_month, :one_month])
   expect (advice.plan.total, advice.singles.total, advice.saving()) == (600, 700, some(100))
 }
 
 test "the cheapest pass is renewed when every month is busy" {
-  advice = advise(trips_on(april + may + june), tariff, spring, Holdings {})
+  advice = advise(trips_on(april + may + june), spring, Situation { tariff })
   expect advice.verdict == :always_renew(:three_months)
   expect advice.plan.total == 700 and advice.saving() == 0
 }
 
 test "singles win a tie with a pass or a bundle" {
   bundle = Bundle { price: 300, rides: 3, months: 1 }
-  advice =
-    advise(trips_on(april), Tariff { single: 100, bundle, one_month: 300 }, spring, Holdings {})
+  prices = Tariff { single: 100, bundle, one_month: 300 }
+  advice = advise(trips_on(april), spring, Situation { tariff: prices })
   expect advice.verdict == :no_pass and advice.plan.tickets.size == 3
 }
 
 test "always renewing wins a tie with a plan that has gaps" {
-  advice = advise(
-    trips_on(april + ["2027-05-15"] + june),
-    Tariff { ..tariff, three_months: 600 },
-    spring,
-    Holdings {},
-  )
+  prices = Tariff { ..tariff, three_months: 600 }
+  advice = advise(trips_on(april + ["2027-05-15"] + june), spring, Situation { tariff: prices })
   expect advice.verdict == :always_renew(:three_months)
 }
 
@@ -55,11 +51,12 @@ test "she's told to keep renewing just when a pass on every day of the period is
 }
 
 test "there's no saving to report when no pass is on sale" {
-  expect advise(trips_on(april), Tariff { single: 100 }, spring, Holdings {}).saving() is none
+  expect advise(trips_on(april), spring, Situation { tariff: Tariff { single: 100 } }).saving()
+    is none
 }
 
 test "no trips need no pass" {
-  expect advise([], tariff, spring, Holdings {}).verdict == :no_pass
+  expect advise([], spring, Situation { tariff }).verdict == :no_pass
 }
 
 test "a saving is used up by the trip that reaches it" {
@@ -100,14 +97,15 @@ fn cost_with(to_do: [(Date, Text)], trips: [Date], day: Date, extra: Int, saved:
 // A pass from 31 May would cover all of June, so these trips stop short of it.
 const early_may = ["2027-05-01", "2027-05-01", "2027-05-02"].list()
 
-fn quarter_pass(paid: fares.Price) -> Holdings {
+fn quarter_pass(paid: Price) -> Holdings {
   Holdings { pass: HeldPass { term: :three_months, first_day: date("2027-04-01"), paid } }
 }
 
 test "in a tie the pass is kept, or else handed in as late as can be" {
   // May and June each cost a 1-month pass, which is just what a month's refund is.
   (paid, total, last_day) = each((970, 0, "2027-06-30"), (971, -1, "2027-05-31"))
-  advice = advise(trips_on(april + early_may + june), tariff, spring, quarter_pass(paid))
+  situation = Situation { tariff, held: quarter_pass(paid) }
+  advice = advise(trips_on(april + early_may + june), spring, situation)
   expect advice.plan.total == total and advice.held_pass()?.last_day() == date(last_day)
 }
 
@@ -117,7 +115,7 @@ test "after handing in, singles still win a tie, and then passes that follow bac
   (one_month, first_days) =
     each((300, ["2027-06-10", "2027-06-10", "2027-06-11"].list()), (299, ["2027-06-01"].list()))
   prices = Tariff { single: 100, one_month, bundle: Bundle { price: 300, rides: 3, months: 1 } }
-  advice = advise(trips, prices, spring, quarter_pass(9000))
+  advice = advise(trips, spring, Situation { tariff: prices, held: quarter_pass(9000) })
   expect advice.plan.bought().map(it => it.first_day) == trips_on(first_days)
   expect advice.verdict is not :always_renew(_)
 }
@@ -139,7 +137,7 @@ test "with held tickets, the answer agrees with trying every day and every ticke
   }
 
   held = drawn.holdings(period.first, cheap)
-  advice = advise(trips, cheap, period, held)
+  advice = advise(trips, period, Situation { tariff: cheap, held })
   expect (advice.plan.total, advice.held_pass()?.last_day())
     == model.lowest_holding(held, trips, cheap, period)
 }
@@ -157,8 +155,9 @@ test "entering a ticket that she holds never raises her total" (_seed: u32) {
 }
 
 // Two 1-month passes and a single cost ¥600, and singles alone or a 3-month pass cost ¥700.
-fn quiet_may(prices: Tariff) -> Advice {
-  advise(trips_on(april + ["2027-05-15"] + june), prices, spring, Holdings {})
+fn quiet_may(prices: Tariff, amount: Price) -> Advice {
+  situation = Situation { tariff: prices, smallest_saving: amount }
+  advise(trips_on(april + ["2027-05-15"] + june), spring, situation)
 }
 
 test "a saving of exactly her amount is worth the bother, and a smaller one isn't" {
@@ -166,31 +165,31 @@ test "a saving of exactly her amount is worth the bother, and a smaller one isn'
     (100, Verdict.passes([:one_month, :one_month]), 600, 0),
     (101, Verdict.always_renew(:three_months), 700, 100),
   )
-  advice = quiet_may(Tariff { ..tariff, smallest_saving: amount })
+  advice = quiet_may(tariff, amount)
   expect (advice.verdict, advice.plan.total, advice.given_up) == (verdict, total, given_up)
 }
 
 test "whatever her amount, she isn't told to renew if that costs more than singles alone" {
-  advice = quiet_may(Tariff { ..tariff, three_months: 701, smallest_saving: fares.max_price })
+  advice = quiet_may(Tariff { ..tariff, three_months: 701 }, fares.max_price)
   expect advice.verdict == :passes([:one_month, :one_month])
   expect (advice.plan.total, advice.given_up) == (600, 0)
 }
 
 test "the pass that she's told to renew instead is the cheapest, and the longest in a tie" {
   (six_months, term) = each((700, Term.six_months), (701, Term.three_months))
-  advice = quiet_may(Tariff { ..tariff, six_months, smallest_saving: 500 })
+  advice = quiet_may(Tariff { ..tariff, six_months }, 500)
   expect advice.verdict == :always_renew(term) and advice.given_up == 100
 }
 
 test "her amount doesn't undo a tie that singles win, since nothing is saved" {
-  prices = Tariff { single: 100, one_month: 300, smallest_saving: 500 }
-  advice = advise(trips_on(april), prices, spring, Holdings {})
+  prices = Tariff { single: 100, one_month: 300 }
+  advice = advise(trips_on(april), spring, Situation { tariff: prices, smallest_saving: 500 })
   expect advice.verdict == :no_pass and advice.given_up == 0
 }
 
 test "she keeps her pass if handing it in saves too little, and then has nothing to renew" {
-  prices = Tariff { ..tariff, smallest_saving: 2 }
-  advice = advise(trips_on(april + early_may + june), prices, spring, quarter_pass(971))
+  situation = Situation { tariff, held: quarter_pass(971), smallest_saving: 2 }
+  advice = advise(trips_on(april + early_may + june), spring, situation)
   expect (advice.verdict, advice.plan.total, advice.given_up) == (Verdict.no_pass, 0, 1)
   expect advice.held_pass()?.last_day() == date("2027-06-30")
 }

@@ -1,6 +1,7 @@
 // All that the commuter enters, as it's saved in her browser.
 import json { Json }
 import time { Date }
+import ./advice { Situation }
 import ./fares { Bundle, Months, Price, Rides, Tariff, Term }
 import ./holdings { Holdings }
 import ./schedule { Schedule, Spell, SpellKind, Start }
@@ -29,7 +30,6 @@ pub fn Prices.tariff(self) -> Tariff {
     one_month: @one_month,
     three_months: @three_months,
     six_months: @six_months,
-    smallest_saving: @smallest_saving,
   }
 }
 
@@ -70,6 +70,10 @@ pub fn Prices.enter(edit self, product: Product, price: Price?) {
 
 pub data Commute { schedule: Schedule, prices: Prices, held: Holdings = Holdings {} }
 pub Commute is Json
+
+pub fn Commute.situation(self) -> Situation {
+  Situation { tariff: @prices.tariff(), held: @held, smallest_saving: @prices.smallest_saving }
+}
 
 // The first visit shows a year in which passes only pay some of the time. It starts next month.
 pub fn example(today: Date) -> Commute {

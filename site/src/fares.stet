@@ -73,15 +73,13 @@ pub fn Fare.allows(self, trips: Int) -> Bool {
   }
 }
 
-// The prices on one route. Anything but a single fare may not be on sale. `smallest_saving` is the
-// price that she puts on the bother of doing anything but renew, and only the advice reads it.
+// The prices on one route. Anything but a single fare may not be on sale.
 pub data Tariff {
   single: Price,
   bundle: Bundle? = none,
   one_month: Price? = none,
   three_months: Price? = none,
   six_months: Price? = none,
-  smallest_saving: Price? = none,
 }
 
 pub fn Tariff.pass_price(self, term: Term) -> Price? {

@@ -17,5 +17,5 @@ pub fn held_rides(first_day: Str, bundle: Bundle, rides_left: RidesLeft) -> Tick
 }
 
 pub fn advice_for(saved: Commute) -> Advice {
-  advice.advise_on(saved.schedule.days(), saved.prices.tariff(), saved.held)
+  advice.advise_on(saved.schedule.days(), saved.situation())
 }

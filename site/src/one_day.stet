@@ -1,8 +1,6 @@
 // The one extra day that would change the answer by itself. Groups of days aren't tried.
 import time { Date }
-import ./advice { Gist, advise_on }
-import ./fares { Tariff }
-import ./holdings { Holdings }
+import ./advice { Gist, Situation, advise_on }
 import ./schedule { Day, Days, Schedule, period_of, round_trip, trips_in }
 import ./what_if
 
@@ -32,57 +30,50 @@ fn with_round_trip(days: Days, position: Size) -> Days {
 }
 
 // Having no trips at all has a headline of its own, which any day would change.
-spec fn keeps_answer(days: Days, tariff: Tariff, held: Holdings, position: Size) -> Bool {
+spec fn keeps_answer(days: Days, situation: Situation, position: Size) -> Bool {
   if position >= days.size or days[position].trips == 2 { return true }
   if days.all(day => day.trips == 0) { return false }
-  if advise_on(days, tariff, held) returns now
-      and advise_on(with_round_trip(days, position), tariff, held) returns changed {
+  if advise_on(days, situation) returns now
+      and advise_on(with_round_trip(days, position), situation) returns changed {
     changed.gist().agrees_with(now.gist())
   }
 }
 
 // Each day takes a whole search, so they're tried one at a time, and the page can draw between
 // them.
-pub type Trial {
-  days: Days,
-  tariff: Tariff,
-  held: Holdings,
-  now: Gist,
-  turn: Int = 0,
-  position: Size = 0,
-}
+pub type Trial { days: Days, situation: Situation, now: Gist, turn: Int = 0, position: Size = 0 }
   claim 0 <= @turn <= turns and @position < @days.size
-  claim if advise_on(@days, @tariff, @held) returns answer { @now == answer.gist() }
+  claim if advise_on(@days, @situation) returns answer { @now == answer.gist() }
   claim every tried, day in @days {
-    if (turn_of(day), tried) < (@turn, @position) { keeps_answer(@days, @tariff, @held, tried) }
+    if (turn_of(day), tried) < (@turn, @position) { keeps_answer(@days, @situation, tried) }
   }
 
-pub fn Trial.new(days: Days, tariff: Tariff, held: Holdings) -> Trial {
+pub fn Trial.new(days: Days, situation: Situation) -> Trial {
   claim never panics except ["deep recursion"]
-  claim result.days == days and result.tariff == tariff and result.held == held
+  claim result.days == days and result.situation == situation
 
-  Trial { days, tariff, held, now: advise_on(days, tariff, held).gist() }
+  Trial { days, situation, now: advise_on(days, situation).gist() }
 }
 
 // Moves on by one day, or returns what was found.
 pub fn Trial.advance(edit self) -> Finding? {
   claim never panics except ["deep recursion"]
   claim terminates
-  claim @days == old @days and @tariff == old @tariff and @held == old @held
+  claim @days == old @days and @situation == old @situation
   claim if result is none {
     @turn * @days.size + @position == old (@turn * @days.size + @position) + 1
   }
 
   claim if result is some(:no_day) {
-    every position in 0..@days.size { keeps_answer(@days, @tariff, @held, position) }
+    every position in 0..@days.size { keeps_answer(@days, @situation, position) }
   }
 
-  claim if result is some(:first(extra)) { is_first(extra, @days, @tariff, @held, @position) }
+  claim if result is some(:first(extra)) { is_first(extra, @days, @situation, @position) }
 
   if @turn == turns { return Finding.no_day }
   day = @days[@position]
   if day.trips < round_trip and turn_of(day) == @turn {
-    gist = advise_on(with_round_trip(@days, @position), @tariff, @held).gist()
+    gist = advise_on(with_round_trip(@days, @position), @situation).gist()
     if not gist.agrees_with(@now) or @days.all(it => it.trips == 0) {
       return Finding.first(ExtraDay { day, gist })
     }
@@ -93,22 +84,16 @@ pub fn Trial.advance(edit self) -> Finding? {
 }
 
 // The day changes the answer, to just what's promised, and no day that comes before it does.
-spec fn is_first(
-  extra: ExtraDay,
-  days: Days,
-  tariff: Tariff,
-  held: Holdings,
-  position: Size,
-) -> Bool {
+spec fn is_first(extra: ExtraDay, days: Days, situation: Situation, position: Size) -> Bool {
   days.get(position) == extra.day
     and extra.day.trips < 2
-    and advise_on(with_round_trip(days, position), tariff, held) returns _
-    and extra.gist == advise_on(with_round_trip(days, position), tariff, held).gist()
+    and advise_on(with_round_trip(days, position), situation) returns _
+    and extra.gist == advise_on(with_round_trip(days, position), situation).gist()
     and (days.all(day => day.trips == 0)
-      or if advise_on(days, tariff, held) returns now { not extra.gist.agrees_with(now.gist()) })
+      or if advise_on(days, situation) returns now { not extra.gist.agrees_with(now.gist()) })
     and every other, day in days {
       if (turn_of(day), other) < (turn_of(extra.day), position) {
-        keeps_answer(days, tariff, held, other)
+        keeps_answer(days, situation, other)
       }
     }
 }
@@ -118,8 +103,7 @@ pub proof fn the_calendar_agrees(
   before: Schedule,
   after: Schedule,
   position: Size,
-  tariff: Tariff,
-  held: Holdings,
+  situation: Situation,
 ) {
   spec days = before.days()
 
@@ -130,8 +114,8 @@ pub proof fn the_calendar_agrees(
 
   spec (tried, made) = (with_round_trip(days, position), after.days())
   claim trips_in(made) == trips_in(tried) and period_of(made) == period_of(tried)
-  claim if advise_on(tried, tariff, held) returns promised
-      and advise_on(made, tariff, held) returns given {
+  claim if advise_on(tried, situation) returns promised
+      and advise_on(made, situation) returns given {
     promised.gist() == given.gist()
   }
 

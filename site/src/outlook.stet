@@ -14,17 +14,17 @@ const pause_for_typing = 150ms
 const time_between_draws = 12ms
 
 task keep_up {
-  restart on state.days, state.tariff, state.held
+  restart on state.days, state.situation
 
   (@is_stale, @finding) = (true, none)
   await sleep(pause_for_typing)
-  var survey = Survey(state.days, state.tariff, state.held)
+  var survey = Survey(state.days, state.situation)
   @latest = await finish(() => survey.advance())
   @is_stale = false
 
   // The evenly spread figures are drawn first.
   await sleep(1ms)
-  var trial = Trial(state.days, state.tariff, state.held)
+  var trial = Trial(state.days, state.situation)
   @finding = await finish(() => trial.advance())
 }
 

@@ -28,10 +28,13 @@ pub live schedule = @saved.value.schedule
 pub live prices = @saved.value.prices
 pub live tariff = @prices.tariff()
 pub live held = @saved.value.held
+pub live situation = @saved.value.situation()
 pub live days = @schedule.days()
 pub live trips = trips_in(@days)
 pub live period = period_of(@days)
-pub live best = advice.advise(@trips, @tariff, @period, @held)
+
+// Unlike `advise_on`, this isn't searched again when a change to her days leaves the same trips.
+pub live best = advice.advise(@trips, @period, @situation)
 pub live entries = diary.entries(@days, @best.plan)
 pub live to_do = reminders.list(@best.plan.tickets, diary.stretches(@entries))
 

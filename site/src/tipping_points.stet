@@ -1,50 +1,43 @@
 // The smallest changes to her days that would change the answer.
-import ./fares { Tariff }
-import ./holdings { Holdings }
+import ./advice { Situation }
 import ./schedule { Days }
 import ./what_if { Choices, Outcome }
 
 // The outcomes that have been worked out so far. Each takes a whole search, so they come one at a
 // time, and the page can draw between them.
-pub type Survey { choices: Choices, tariff: Tariff, held: Holdings, outcomes: List<Outcome> }
-  claim are_worked_out(@outcomes, @choices, @tariff, @held)
+pub type Survey { choices: Choices, situation: Situation, outcomes: List<Outcome> }
+  claim are_worked_out(@outcomes, @choices, @situation)
 
 // A survey that has gone far enough to find every tipping point.
 pub type Outlook {
   pub readonly choices: Choices,
-  pub readonly tariff: Tariff,
-  pub readonly held: Holdings,
+  pub readonly situation: Situation,
   pub readonly outcomes: List<Outcome>,
 }
-  claim are_worked_out(@outcomes, @choices, @tariff, @held)
+  claim are_worked_out(@outcomes, @choices, @situation)
   claim @outcomes.size > @choices.to_drop.size + @choices.free_weekdays
   claim @outcomes.size == @choices.to_drop.size + 1 + @choices.to_add.size
     or is_settled(@outcomes, @outcomes[@choices.to_drop.size])
 
 // They start with no office days at all, and each has one more than the last.
-spec fn are_worked_out(
-  outcomes: [Outcome],
-  choices: Choices,
-  tariff: Tariff,
-  held: Holdings,
-) -> Bool {
+spec fn are_worked_out(outcomes: [Outcome], choices: Choices, situation: Situation) -> Bool {
   outcomes.size <= choices.to_drop.size + 1 + choices.to_add.size
     and every position, it in outcomes {
-      it.extra_days == position - choices.to_drop.size and is_real(it, choices, tariff, held)
+      it.extra_days == position - choices.to_drop.size and is_real(it, choices, situation)
     }
 }
 
-pub spec fn is_real(outcome: Outcome, choices: Choices, tariff: Tariff, held: Holdings) -> Bool {
+pub spec fn is_real(outcome: Outcome, choices: Choices, situation: Situation) -> Bool {
   choices.allows(outcome.extra_days)
-    and choices.outcome(outcome.extra_days, tariff, held) returns _
-    and outcome == choices.outcome(outcome.extra_days, tariff, held)
+    and choices.outcome(outcome.extra_days, situation) returns _
+    and outcome == choices.outcome(outcome.extra_days, situation)
 }
 
-pub fn Survey.new(days: Days, tariff: Tariff, held: Holdings) -> Survey {
+pub fn Survey.new(days: Days, situation: Situation) -> Survey {
   claim never panics
-  claim result.choices.days == days and result.tariff == tariff and result.held == held
+  claim result.choices.days == days and result.situation == situation
 
-  Survey { choices: what_if.choices(days), tariff, held, outcomes: [] }
+  Survey { choices: what_if.choices(days), situation, outcomes: [] }
 }
 
 // Works out one more outcome, or returns the outlook if no more are needed. They run to every
@@ -52,9 +45,9 @@ pub fn Survey.new(days: Days, tariff: Tariff, held: Holdings) -> Survey {
 pub fn Survey.advance(edit self) -> Outlook? {
   claim never panics except ["deep recursion"]
   claim terminates
-  claim @choices == old @choices and @tariff == old @tariff and @held == old @held
+  claim @choices == old @choices and @situation == old @situation
   claim if result is some(found) {
-    found.choices == @choices and found.tariff == @tariff and found.held == @held
+    found.choices == @choices and found.situation == @situation
   } else {
     @outcomes.size == old @outcomes.size + 1
   }
@@ -63,10 +56,10 @@ pub fn Survey.advance(edit self) -> Outlook? {
   if next > @choices.to_add.size
       or (next > @choices.free_weekdays
         and is_settled(@outcomes, @outcomes[@choices.to_drop.size])) {
-    return Outlook { choices: @choices, tariff: @tariff, held: @held, outcomes: @outcomes }
+    return Outlook { choices: @choices, situation: @situation, outcomes: @outcomes }
   }
 
-  @outcomes.push(@choices.outcome(next, @tariff, @held))
+  @outcomes.push(@choices.outcome(next, @situation))
   none
 }
 
@@ -79,7 +72,7 @@ fn is_settled(outcomes: [Outcome], now: Outcome) -> Bool {
 
 pub fn Outlook.at(self, extra_days: Int) -> Outcome {
   require 0 <= extra_days + @choices.to_drop.size < @outcomes.size
-  claim result.extra_days == extra_days and is_real(result, @choices, @tariff, @held)
+  claim result.extra_days == extra_days and is_real(result, @choices, @situation)
 
   @outcomes[extra_days + @choices.to_drop.size]
 }
@@ -88,14 +81,14 @@ pub fn Outlook.at(self, extra_days: Int) -> Outcome {
 pub fn Outlook.change_above(self) -> Outcome? {
   claim never panics
   claim if result is some(change) {
-    is_real(change, @choices, @tariff, @held)
+    is_real(change, @choices, @situation)
       and change.extra_days > 0
       and not change.gist.agrees_with(@at(0).gist)
   }
 
   claim every tried in 1..=@choices.to_add.size {
     (result is some(change) and tried >= change.extra_days)
-      or if @choices.outcome(tried, @tariff, @held) returns other {
+      or if @choices.outcome(tried, @situation) returns other {
         other.gist.agrees_with(@at(0).gist)
       }
   }
@@ -109,14 +102,14 @@ pub fn Outlook.change_above(self) -> Outcome? {
 pub fn Outlook.change_below(self) -> Outcome? {
   claim never panics
   claim if result is some(change) {
-    is_real(change, @choices, @tariff, @held)
+    is_real(change, @choices, @situation)
       and change.extra_days < 0
       and not change.gist.agrees_with(@at(0).gist)
   }
 
   claim every tried in -@choices.to_drop.size..0 {
     (result is some(change) and tried <= change.extra_days)
-      or if @choices.outcome(tried, @tariff, @held) returns other {
+      or if @choices.outcome(tried, @situation) returns other {
         other.gist.agrees_with(@at(0).gist)
       }
   }
@@ -130,14 +123,14 @@ pub fn Outlook.change_below(self) -> Outcome? {
 pub fn Outlook.renewal_point(self) -> Outcome? {
   claim never panics
   claim if result is some(point) {
-    is_real(point, @choices, @tariff, @held)
+    is_real(point, @choices, @situation)
       and point.extra_days >= 0
       and point.gist.verdict is :always_renew(_)
   }
 
   claim every tried in 0..=@choices.to_add.size {
     (result is some(point) and tried >= point.extra_days)
-      or if @choices.outcome(tried, @tariff, @held) returns other {
+      or if @choices.outcome(tried, @situation) returns other {
         other.gist.verdict is not :always_renew(_)
       }
   }
@@ -150,7 +143,7 @@ pub fn Outlook.renewal_point(self) -> Outcome? {
 proof fn none_is_skipped(found: Outlook) {
   spec before = found.choices.to_drop.size
   claim every tried in -before..found.outcomes.size - before {
-    if found.choices.outcome(tried, found.tariff, found.held) returns other {
+    if found.choices.outcome(tried, found.situation) returns other {
       other == found.outcomes[tried + before] and other.extra_days == tried
     }
   }

@@ -1,3 +1,4 @@
+import ./fares { Tariff }
 import ./helpers { date }
 import ./schedule { Schedule, Spell, Weekday }
 
@@ -7,7 +8,7 @@ fn june(office_days: List<Weekday>) -> Days {
 }
 
 fn outlook_for(days: Days, tariff: Tariff) -> Outlook {
-  var survey = Survey(days, tariff, Holdings {})
+  var survey = Survey(days, Situation { tariff })
   loop {
     if survey.advance() is some(found) { return found }
   }

@@ -2,9 +2,7 @@
 //
 // That depends on where the days fall, so they're added or dropped in one fixed order that keeps
 // them spread evenly over the period. The whole plan is then worked out again.
-import ./advice { Gist }
-import ./fares { Tariff }
-import ./holdings { Holdings }
+import ./advice { Gist, Situation }
 import ./schedule { Day, Days, period_of, round_trip }
 
 // `to_add` and `to_drop` are positions in `days`. The first `free_weekdays` of those to add are
@@ -126,7 +124,7 @@ pub data Outcome {
   renewal: Int?,
 }
 
-pub fn Choices.outcome(self, extra_days: Int, tariff: Tariff, held: Holdings) -> Outcome {
+pub fn Choices.outcome(self, extra_days: Int, situation: Situation) -> Outcome {
   proved require @allows(extra_days)
   claim never panics except ["deep recursion"]
   claim terminates
@@ -135,19 +133,19 @@ pub fn Choices.outcome(self, extra_days: Int, tariff: Tariff, held: Holdings) ->
   spec changed = @days_with(extra_days)
   claim result.extra_days == extra_days
     and result.extra_trips == changed.sum(day => day.trips) - @days.sum(day => day.trips)
-  spec answer = advice.advise_on(changed, tariff, held)
+  spec answer = advice.advise_on(changed, situation)
   claim result.gist == answer.gist() and result.given_up == answer.given_up
   claim result.singles == answer.singles.total and result.renewal == answer.renewal?.plan.total
 
   // More days are always round trips, and can't change the answer if no pass is on sale.
   claim if extra_days >= 0 { result.extra_trips == 2 * extra_days }
-  claim (result.renewal is none) == tariff.sells_no_pass()
-  claim if tariff.sells_no_pass() {
+  claim (result.renewal is none) == situation.tariff.sells_no_pass()
+  claim if situation.tariff.sells_no_pass() {
     result.gist.verdict == :no_pass
-      and result.gist.held_pass == held.kept(tariff, period_of(@days)).pass
+      and result.gist.held_pass == situation.held.kept(situation.tariff, period_of(@days)).pass
   }
 
-  best = advice.advise_on(@days_with(extra_days), tariff, held)
+  best = advice.advise_on(@days_with(extra_days), situation)
   Outcome {
     extra_days,
     extra_trips: best.plan.trips.size - @days.sum(day => day.trips),

@@ -1,10 +1,12 @@
+import ./fares { Tariff }
 import ./helpers { date }
 import ./schedule { Schedule }
 
 test "dropping a one-way day takes away one trip" {
   var only_one = Schedule { start: date("2027-06-01"), months: 1 }
   only_one.set_trips(date("2027-06-09"), 1)
-  expect choices(only_one.days()).outcome(-1, Tariff { single: 100 }, Holdings {}).extra_trips == -1
+  situation = Situation { tariff: Tariff { single: 100 } }
+  expect choices(only_one.days()).outcome(-1, situation).extra_trips == -1
 }
 
 test "extra days are spread over the whole year" {
