@@ -1,7 +1,7 @@
 // All that the commuter enters, as it's saved in her browser.
 import json { Json }
 import time { Date }
-import ./advice { Situation }
+import ./adviser { Situation }
 import ./fares { Bundle, Months, Price, Rides, Tariff, Term }
 import ./holdings { Holdings }
 import ./schedule { Schedule, Spell, SpellKind, Start }

@@ -1,5 +1,6 @@
 import time { Date }
 import ./advice { Advice }
+import ./adviser
 import ./commute { Commute }
 import ./fares { Bundle, RidesLeft, Term, Ticket }
 import ./plan { Trips }
@@ -17,5 +18,5 @@ pub fn held_rides(first_day: Str, bundle: Bundle, rides_left: RidesLeft) -> Tick
 }
 
 pub fn advice_for(saved: Commute) -> Advice {
-  advice.advise_on(saved.schedule.days(), saved.situation())
+  adviser.advise_on(saved.schedule.days(), saved.situation())
 }

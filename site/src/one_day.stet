@@ -1,6 +1,7 @@
 // The one extra day that would change the answer by itself. Groups of days aren't tried.
 import time { Date }
-import ./advice { Gist, Situation, advise_on }
+import ./advice { Gist }
+import ./adviser { Situation, advise_on }
 import ./schedule { Day, Days, Schedule, period_of, round_trip, trips_in }
 import ./what_if
 

@@ -1,6 +1,6 @@
 // The prices on her route.
 import icons { Icon }
-import ./advice
+import ./break_even
 import ./colors
 import ./commute { Product }
 import ./fares { Fare, Price, Term, max_price, max_rides }
@@ -45,7 +45,7 @@ view PriceRow(label: Str, color: Literal, product: Product, fare: Fare?) {
       {label}
       if state.prices.made_up.has(product) { " " <span class="badge warning">"Made up"</span> }
       <small>
-        if is_optional { "{break_even(fare, state.prices.single)}" } else { "One way" }
+        if is_optional { "{break_even_line(fare, state.prices.single)}" } else { "One way" }
       </small>
     </span>
     <YenField
@@ -85,9 +85,9 @@ view YenField(label: Str, yen: Int?, is_optional: Bool = true, on.enter: Price?)
   </span>
 }
 
-fn break_even(fare: Fare?, single: Price) -> Text {
+fn break_even_line(fare: Fare?, single: Price) -> Text {
   on_sale = fare else return "Not sold"
-  trips = advice.break_even(on_sale, single) else return "Never breaks even"
+  trips = break_even.of_fare(on_sale, single) else return "Never breaks even"
   "Breaks even at {trips.with_noun("trip", "trips")}"
 }
 

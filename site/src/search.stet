@@ -1,4 +1,4 @@
-// Finds the cheapest plan.
+// Finds the cheapest plan that begins with a given wallet.
 //
 // The search walks through the trips in order, and keeps every way of getting to each one that
 // could still turn out best. The cheapest way so far isn't enough, since a dearer one may have
@@ -13,7 +13,7 @@ import ./wallet { Wallet }
 
 part proofs/search
 
-pub fn cheapest(trips: Trips, tariff: Tariff, wallet: Wallet) -> Plan {
+pub fn cheapest_with_wallet(trips: Trips, tariff: Tariff, wallet: Wallet) -> Plan {
   proved require wallet.fits(trips, tariff)
   claim result.is_for(trips, tariff, wallet) and result.is_tidy()
   claim every rival: Plan {

@@ -9,7 +9,7 @@ const three_rides = Bundle { price: 210, rides: 3, months: 3 }
 test "a bundle is kept through a pass, and finished afterward" {
   tariff = Tariff { single: 100, bundle: three_rides, one_month: 250 }
   busy_month = ["2027-03-01", "2027-03-02", "2027-03-03", "2027-03-30", "2027-03-31"]
-  plan = cheapest(
+  plan = cheapest_with_wallet(
     trips_on(["2027-01-20"].list() + busy_month + ["2027-04-18", "2027-04-19"]),
     tariff,
     Wallet {},
@@ -19,20 +19,26 @@ test "a bundle is kept through a pass, and finished afterward" {
 
 test "a bundle's last ride can be taken on its last day, and not a day later" {
   tariff = Tariff { single: 100, bundle: three_rides }
-  expect cheapest(trips_on(["2027-01-20", "2027-02-01", "2027-04-19"]), tariff, Wallet {}).total
-    == 210
-  expect cheapest(trips_on(["2027-01-20", "2027-02-01", "2027-04-20"]), tariff, Wallet {}).total
-    == 300
+  expect cheapest_with_wallet(
+    trips_on(["2027-01-20", "2027-02-01", "2027-04-19"]),
+    tariff,
+    Wallet {},
+  ).total == 210
+  expect cheapest_with_wallet(
+    trips_on(["2027-01-20", "2027-02-01", "2027-04-20"]),
+    tariff,
+    Wallet {},
+  ).total == 300
 }
 
 test "a bundle is bought even if some rides will be lost, when that's cheaper" {
   tariff = Tariff { single: 100, bundle: Bundle { price: 150, rides: 5, months: 1 } }
   trips = trips_on(["2027-01-20", "2027-01-20", "2027-03-01", "2027-03-01"])
-  expect cheapest(trips, tariff, Wallet {}).paid_with == [0, 0, 1, 1]
+  expect cheapest_with_wallet(trips, tariff, Wallet {}).paid_with == [0, 0, 1, 1]
 }
 
 test "no trips need no tickets" {
-  expect cheapest([], Tariff { single: 100 }, Wallet {}).tickets.is_empty()
+  expect cheapest_with_wallet([], Tariff { single: 100 }, Wallet {}).tickets.is_empty()
 }
 
 test "held rides keep through the held pass, and a new pass waits for its end" {
@@ -42,7 +48,11 @@ test "held rides keep through the held pass, and a new pass waits for its end" {
     bundle: held_rides("2027-01-01", three_rides, 1),
   }
 
-  plan = cheapest(trips_on(["2027-02-09", "2027-02-10", "2027-02-11", "2027-03-31"]), tariff, held)
+  plan = cheapest_with_wallet(
+    trips_on(["2027-02-09", "2027-02-10", "2027-02-11", "2027-03-31"]),
+    tariff,
+    held,
+  )
   expect plan.total == 150 and plan.paid_with == [0, 2, 2, 1]
 }
 
@@ -75,5 +85,5 @@ test "the search agrees with trying every ticket for every trip" (start: u8) {
   }
 
   tariff = small_tariff()
-  expect cheapest(trips, tariff, Wallet {}).total == model.lowest_total(trips, tariff)
+  expect cheapest_with_wallet(trips, tariff, Wallet {}).total == model.lowest_total(trips, tariff)
 }

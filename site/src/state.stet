@@ -3,7 +3,7 @@ import locale
 import storage
 import time
 import extra/undo
-import ./advice
+import ./adviser
 import ./commute { Commute }
 import ./diary
 import ./reminders
@@ -34,7 +34,7 @@ pub live trips = trips_in(@days)
 pub live period = period_of(@days)
 
 // Unlike `advise_on`, this isn't searched again when a change to her days leaves the same trips.
-pub live best = advice.advise(@trips, @period, @situation)
+pub live best = adviser.advise(@trips, @period, @situation)
 pub live entries = diary.entries(@days, @best.plan)
 pub live to_do = reminders.list(@best.plan.tickets, diary.stretches(@entries))
 

@@ -1,6 +1,7 @@
 // How many extra trips would change the answer.
 import icons { Icon }
 import ./advice { Gist }
+import ./break_even
 import ./explorer { Explorer }
 import ./outlook
 import ./state
@@ -49,7 +50,7 @@ view OneDay() {
 
 view Margin() {
   saving = state.best.saving() else return
-  fewest = state.best.surprise_trips() else return
+  fewest = break_even.surprise_trips(state.best) else return
   single = state.prices.single
   count = fewest.with_noun("surprise trip", "surprise trips")
 

@@ -1,5 +1,5 @@
 // The smallest changes to her days that would change the answer.
-import ./advice { Situation }
+import ./adviser { Situation }
 import ./schedule { Days }
 import ./what_if { Choices, Outcome }
 

@@ -2,7 +2,8 @@
 //
 // That depends on where the days fall, so they're added or dropped in one fixed order that keeps
 // them spread evenly over the period. The whole plan is then worked out again.
-import ./advice { Gist, Situation }
+import ./advice { Gist }
+import ./adviser { Situation }
 import ./schedule { Day, Days, period_of, round_trip }
 
 // `to_add` and `to_drop` are positions in `days`. The first `free_weekdays` of those to add are
@@ -133,7 +134,7 @@ pub fn Choices.outcome(self, extra_days: Int, situation: Situation) -> Outcome {
   spec changed = @days_with(extra_days)
   claim result.extra_days == extra_days
     and result.extra_trips == changed.sum(day => day.trips) - @days.sum(day => day.trips)
-  spec answer = advice.advise_on(changed, situation)
+  spec answer = adviser.advise_on(changed, situation)
   claim result.gist == answer.gist() and result.given_up == answer.given_up
   claim result.singles == answer.singles.total and result.renewal == answer.renewal?.plan.total
 
@@ -145,7 +146,7 @@ pub fn Choices.outcome(self, extra_days: Int, situation: Situation) -> Outcome {
       and result.gist.held_pass == situation.held.kept(situation.tariff, period_of(@days)).pass
   }
 
-  best = advice.advise_on(@days_with(extra_days), situation)
+  best = adviser.advise_on(@days_with(extra_days), situation)
   Outcome {
     extra_days,
     extra_trips: best.plan.trips.size - @days.sum(day => day.trips),
