@@ -5,36 +5,46 @@ import icons { Icon }
 import time { Date }
 import extra/data_table
 import ./colors
-import ./purchases { Purchase }
+import ./fares { Fare }
+import ./purchases { Line, Purchase }
 import ./reminders
 import ./state
 import ./wording { yen }
 
-data Line { position: Size, name: Text, dates: Text, used: Text, cost: Int }
-Line is fields.Fields
+data Row { position: Size, name: Text, dates: Text, used: Text, cost: Int }
+Row is fields.Fields
 
-live bought = purchases.list(state.best.plan)
+live lines = purchases.list(state.best.plan)
 
-live lines = List.filled_by(@bought.size, position => {
-  purchase = @bought[position]
-  Line {
-    position,
-    name: name(purchase),
-    dates: wording.date_range(purchase.first_day, purchase.last_day),
-    used: usage(purchase, state.schedule.last_day()),
-    cost: purchase.cost(),
+live rows = List.filled_by(@lines.size, position => {
+  line = @lines[position]
+  (name, dates, used): (Text, Text, Text) = match line {
+    :purchase(purchase) => (
+      name_of(purchase),
+      wording.date_range(purchase.first_day, purchase.last_day),
+      usage(purchase, state.schedule.last_day()),
+    )
+    :refund(refund) => ("Refund", wording.short_date(refund.day), wording.hand_in)
   }
+
+  Row { position, name, dates, used, cost: line.cost() }
 })
 
-fn name(purchase: Purchase) -> Text {
-  if purchase.refund > 0 { return "Refund" }
+// A refund has the color of the pass that it's for.
+fn fare_of(line: Line) -> Fare {
+  match line {
+    :purchase(purchase) => purchase.fare
+    :refund(refund) => refund.pass
+  }
+}
+
+fn name_of(purchase: Purchase) -> Text {
   if purchase.fare is :single(_) { return purchase.count.with_noun("single", "singles") }
   wording.fare_title(purchase.fare)
 }
 
 // Spare rides are lost if the bundle ends within the period. Otherwise she may yet use them.
 fn usage(purchase: Purchase, period_end: Date) -> Text {
-  if purchase.refund > 0 { return wording.hand_in }
   trips = purchase.trips.with_noun("trip", "trips")
   spare = match purchase.fare {
     :bundle(bundle) => bundle.rides - purchase.trips
@@ -66,7 +76,7 @@ pub view ShoppingList() {
   // No plan has this many lines, so they're all on one page, and all get printed.
   var query = data_table.Query { page_size: 1000 }
   live table =
-    data_table.table(@lines, line => "{line.position}", @columns, @query, on.query: @query = value)
+    data_table.table(@rows, row => "{row.position}", @columns, @query, on.query: @query = value)
 
   <section class="panel shopping" aria-labelledby="shopping-title">
     <header>
@@ -79,15 +89,15 @@ pub view ShoppingList() {
       </div>
     </header>
     <data_table.Table table={@table} label="Tickets to buy" cards={false} class="two-line-rows">
-      view cell(line, field) {
+      view cell(row, field) {
         match field {
-          "name" => if @bought.get(line.position) is some(purchase) {
-            <span class="name {colors.of_fare(purchase.fare)}">
-              <i class="swatch" class.held={purchase.fare.is_held()}></i>{line.name}
+          "name" => if @lines.get(row.position).map(fare_of) is some(fare) {
+            <span class="name {colors.of_fare(fare)}">
+              <i class="swatch" class.held={fare.is_held()}></i>{row.name}
             </span>
           }
-          "cost" => "{yen(line.cost)}"
-          else => "{@table.cell_text(line, field)}"
+          "cost" => "{yen(row.cost)}"
+          else => "{@table.cell_text(row, field)}"
         }
       }
     </data_table.Table>
