@@ -21,7 +21,7 @@ test "surprise trips are counted just when they could use up the saving, and few
   trips = schedule.trips_in(days)
   entries = diary.entries(days, advice.plan)
   to_do =
-    reminders.list(advice.plan.tickets, diary.stretches(entries)).map(it => (it.date, it.text))
+    reminders.list(advice.plan.tickets, diary.stretches(entries)).map(it => (it.date, it.text()))
   renewing = advice.renewal?.plan.total else 0
 
   // On any day from her first trip to her last, someone who always renews would ride for nothing.

@@ -5,6 +5,7 @@ import ./calendar_day { CalendarDay, id_of }
 import ./colors
 import ./diary { Month }
 import ./pin
+import ./reminders { Errand }
 import ./schedule { TripCount, Weekday, round_trip }
 import ./state
 import ./tips
@@ -116,13 +117,16 @@ view MonthCard(month: Month) {
     <ul class="notes">
       for position, note in state.to_do key position {
         if note.date.year_month() != month.first.year_month() { continue }
-        <li
-          class={note.fare.map(colors.of_fare) else "gap"}
-          class.hand-in={note.fare?.is_held() == true}
-        >
-          <b>{note.date.day}</b>" {note.text}"
-        </li>
+        <li class={look_of(note.errand)}><b>{note.date.day}</b>" {note.text()}"</li>
       }
     </ul>
   </section>
+}
+
+fn look_of(errand: Errand) -> Literal {
+  match errand {
+    :buy(fare) => colors.of_fare(fare)
+    :hand_in => "hand-in"
+    :leave_gap(_) => "gap"
+  }
 }

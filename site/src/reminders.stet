@@ -9,8 +9,19 @@ import ./wording
 
 part proofs/reminders
 
-// `fare` is what to buy or to hand in, or none at the start of a gap.
-pub data Reminder { date: Date, text: Text, fare: Fare? }
+// A gap lasts until the day to renew on, or else to the end of the period.
+pub type Errand = buy(Fare) | hand_in | leave_gap(renew_on: Date?)
+
+pub data Reminder { date: Date, errand: Errand }
+
+pub fn Reminder.text(self) -> Text {
+  match @errand {
+    :buy(fare) => "Buy {wording.fare_name(fare)}"
+    :hand_in => wording.hand_in
+    :leave_gap(some(day)) => "Leave a gap, and renew on {wording.day_and_month(day)}"
+    :leave_gap(none) => "Don’t renew"
+  }
+}
 
 // The harms: she renews out of habit, or lets a pass lapse that she needs. She's told to stop on
 // just the days that have no pass and follow a day that has one.
@@ -22,7 +33,7 @@ pub proof fn each_lapse_has_one_reminder(days: Days, best: Plan, position: Size)
   spec lapses =
     position > 0 and best.has_pass_for(days[position - 1].date) and not best.has_pass_for(date)
   claim list(best.tickets, diary.stretches(entries))
-      .count(it => it.fare is none and it.date == date)
+      .count(it => it.errand is :leave_gap(_) and it.date == date)
     == Int(lapses)
 
   spec runs = diary.stretches(entries)
@@ -35,7 +46,7 @@ pub proof fn a_gap_ends_when_it_says(days: Days, best: Plan, reminder: Reminder,
   spec entries = diary.entries(days, best)
   spec runs = diary.stretches(entries)
 
-  require list(best.tickets, runs).has(reminder) and reminder.fare is none
+  require list(best.tickets, runs).has(reminder) and reminder.errand is :leave_gap(_)
   require next_pass <= days.size
   require next_pass == days.size
     or (reminder.date <= days[next_pass].date and best.has_pass_for(days[next_pass].date))
@@ -43,7 +54,7 @@ pub proof fn a_gap_ends_when_it_says(days: Days, best: Plan, reminder: Reminder,
     day.date < reminder.date or not best.has_pass_for(day.date)
   }
 
-  claim reminder.text
+  claim reminder.text()
     == if days.get(next_pass) is some(day) {
       "Leave a gap, and renew on {wording.day_and_month(day.date)}"
     } else {
@@ -83,97 +94,61 @@ pub fn list(tickets: [Ticket], stretches: [Stretch]) -> List<Reminder> {
 
   // Each new pass and bundle gets one reminder, on its first day, and she's told to buy no other.
   claim every ticket: Ticket {
-    ticket.fare.is_held()
-      or result.count(it => it.fare == ticket.fare and it.date == ticket.first_day)
-        == if ticket.fare is :single(_) { 0 } else { tickets.count(it => it == ticket) }
+    result.count(it => it.errand == :buy(ticket.fare) and it.date == ticket.first_day)
+      == if ticket.fare.is_held() or ticket.fare is :single(_) {
+        0
+      } else {
+        tickets.count(it => it == ticket)
+      }
   }
 
   claim every reminder in result {
-    if reminder.fare is some(fare) {
-      reminder.text
-        == if fare.is_held() { "Hand in your pass" } else { "Buy {wording.fare_name(fare)}" }
-    }
+    (if reminder.errand is :buy(fare) { reminder.text() == "Buy {wording.fare_name(fare)}" })
+      and if reminder.errand is :hand_in { reminder.text() == "Hand in your pass" }
   }
 
   // A held ticket only gets one if it's to be handed in, and then on its last day.
   claim every date: Date {
-    result.count(it => it.fare?.is_held() == true and it.date == date)
+    result.count(it => it.errand is :hand_in and it.date == date)
       == tickets.count(it => it.is_handed_in_on(date))
   }
 
   // So does each gap, unless the period begins with it.
   claim every date: Date {
-    result.count(it => it.fare is none and it.date == date)
+    result.count(it => it.errand is :leave_gap(_) and it.date == date)
       == stretches[min(1, stretches.size)..].count(it => it.term is none and it.first == date)
   }
 
   claim every reminder in result {
-    reminder.fare is not none or any position, gap in stretches {
+    reminder.errand is not :leave_gap(_) or any position, gap in stretches {
       gap.term is none
         and gap.first == reminder.date
-        and reminder.text == gap_text(stretches.get(position + 1))
+        and reminder.errand == :leave_gap(stretches.get(position + 1)?.first)
     }
   }
 
   var found = List<Reminder>()
   for position, stretch in stretches {
-    invariant every reminder in found { reminder.fare is none }
+    invariant every reminder in found { reminder.errand is :leave_gap(_) }
 
     if position == 0 or stretch.term is not none { continue }
-    found.push(Reminder {
-      date: stretch.first,
-      text: gap_text(stretches.get(position + 1)),
-      fare: none,
-    })
+    renew_on = stretches.get(position + 1)?.first
+    found.push(Reminder { date: stretch.first, errand: :leave_gap(renew_on) })
   }
 
   spec gaps = found
   for ticket in tickets {
     invariant every date: Date {
-      found.count(it => it.fare is none and it.date == date)
-        == gaps.count(it => it.fare is none and it.date == date)
+      found.count(it => it.errand is :leave_gap(_) and it.date == date)
+        == gaps.count(it => it.errand is :leave_gap(_) and it.date == date)
     }
 
     if ticket.fare.hand_in() is not none {
-      found.push(Reminder { date: ticket.last_day(), text: wording.hand_in, fare: ticket.fare })
+      found.push(Reminder { date: ticket.last_day(), errand: :hand_in })
     } else if ticket.fare is :bundle(_) | :pass(_, _) {
-      text = "Buy {wording.fare_name(ticket.fare)}"
-      found.push(Reminder { date: ticket.first_day, text, fare: ticket.fare })
+      found.push(Reminder { date: ticket.first_day, errand: :buy(ticket.fare) })
     }
   }
 
   found.sorted_by(reminder => reminder.date)
-}
-
-fn gap_text(next: Stretch?) -> Text {
-  pass = next else return "Don’t renew"
-  "Leave a gap, and renew on {wording.day_and_month(pass.first)}"
-}
-
-// An iCalendar file (RFC 5545) with an all-day event for each reminder.
-pub fn calendar_file(reminders: [Reminder], now: Moment) -> Text {
-  stamp = time.format(now).replace("-", "").replace(":", "")[..15]
-  var lines: List<Text> = [
-    "BEGIN:VCALENDAR",
-    "VERSION:2.0",
-    "PRODID:-//Commuter Pass or Single Fares//EN",
-  ]
-  for reminder in reminders {
-    date = "{reminder.date}".replace("-", "")
-
-    // A day has at most one reminder about a bundle and one about a pass. With these ids, a later
-    // download replaces them in her calendar app.
-    subject = if reminder.fare is some(:bundle(_)) { "bundle" } else { "pass" }
-    lines.extend([
-      "BEGIN:VEVENT",
-      "UID:{date}-{subject}-commuter-pass",
-      "DTSTAMP:{stamp}Z",
-      "DTSTART;VALUE=DATE:{date}",
-      "SUMMARY:Commute: {reminder.text.replace(",", "\\,")}",
-      "END:VEVENT",
-    ])
-  }
-
-  lines.push("END:VCALENDAR")
-  "{lines.join("\r\n")}\r\n"
 }

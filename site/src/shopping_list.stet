@@ -4,10 +4,10 @@ import fields
 import icons { Icon }
 import time { Date }
 import extra/data_table
+import ./calendar_file
 import ./colors
 import ./fares { Fare }
 import ./purchases { Line, Purchase }
-import ./reminders
 import ./state
 import ./wording { yen }
 
@@ -61,7 +61,7 @@ fn usage(purchase: Purchase, period_end: Date) -> Text {
 }
 
 fn download_reminders() {
-  text = reminders.calendar_file(state.to_do, Clock.now())
+  text = calendar_file.write(state.to_do, Clock.now())
   Files.download(File([text], "commute-reminders.ics"))
 }
 
