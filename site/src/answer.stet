@@ -3,6 +3,7 @@ import ./advice { Advice }
 import ./outlook
 import ./schedule { Schedule, Weekday }
 import ./state
+import ./warnings { Warning }
 import ./wording { yen }
 
 pub view Answer() {
@@ -33,20 +34,7 @@ pub view Answer() {
       if not state.trips.is_empty() {
         <a class="next-change" href="#tipping-title">{next_change()}</a>
       }
-      <NotCounted/>
-      if state.held.day_to_plan_through(state.tariff, state.period) is some(day) {
-        <p class="plan-through">
-          "Plan through {wording.short_date(day)} to see whether to hand it in"
-        </p>
-      }
-      if state.held.day_to_plan_from(state.tariff, state.period, state.today) is some(day) {
-        <p class="caution">
-          "Plan from {wording.short_date(day)} to see whether to hand it in that day"
-        </p>
-      }
-      <DaysGone/>
-      <MadeUpPrices/>
-      <MadeUpSpells/>
+      for warning in state.warnings { <WarningLine warning={warning}/> }
     </div>
     <div class="stub">
       if state.is_example { <span class="example">"Example"</span> }
@@ -57,55 +45,18 @@ pub view Answer() {
   </section>
 }
 
-view NotCounted() {
-  start = state.schedule.start
-
-  if state.held.pass is some(pass) and pass.objection(start) is some(why) {
-    <p class="caution">
-      "Your pass isn’t counted. {wording.why_not_counted(why)}"
-      if why is :not_begun {
-        " Plan from {wording.short_date(pass.first_day)} to count it."
-      }
+view WarningLine(warning: Warning) {
+  match warning.kind {
+    :plan_through => <p class="plan-through">{warning.text}</p>
+    :made_up_spells => <p class="made-up">
+      <span>{warning.text}</span>
+      " "
+      <button class="small" on.click={state.change(it => it.schedule.remove_made_up_spells())}>
+        "Remove made-up spells"
+      </button>
     </p>
+    else => <p class="caution">{warning.text}</p>
   }
-  if state.held.bundle?.objection(start, state.tariff) is some(why) {
-    <p class="caution">"Your bundle isn’t counted. {wording.why_not_counted(why)}"</p>
-  }
-}
-
-view DaysGone() {
-  if state.schedule.start < state.today {
-    <p class="caution">"This plan began on {wording.short_date(state.schedule.start)}"</p>
-  }
-  if state.best.held_pass() is some(pass)
-      and pass.fare.hand_in() is not none
-      and pass.last_day() < state.today {
-    <p class="caution">
-      "The day to hand in has passed. If you still hold the pass, plan from today"
-    </p>
-  }
-}
-
-view MadeUpPrices() {
-  count = state.prices.made_up.size
-
-  if count == 0 { return }
-
-  <p class="caution">"Uses {count.with_noun("made-up price", "made-up prices")}"</p>
-}
-
-view MadeUpSpells() {
-  count = state.schedule.spells.count(spell => spell.is_made_up)
-
-  if count == 0 { return }
-
-  <p class="made-up">
-    <span>"Includes {count.with_noun("made-up spell", "made-up spells")}"</span>
-    " "
-    <button class="small" on.click={state.change(it => it.schedule.remove_made_up_spells())}>
-      "Remove made-up spells"
-    </button>
-  </p>
 }
 
 // The spells are named here because they move the answer from far down the page.

@@ -202,3 +202,11 @@ pub fn Holdings.day_to_plan_from(self, tariff: Tariff, period: Period, today: Da
 
   none
 }
+
+// Whether a plan that begins with this wallet hands the pass in on a day before today.
+pub fn has_day_to_hand_in_passed(wallet: Wallet, today: Date) -> Bool {
+  claim never panics
+  claim result == any day: Date { day < today and wallet.pass?.is_handed_in_on(day) == true }
+
+  wallet.pass is some(pass) and pass.fare.hand_in() is not none and pass.last_day() < today
+}

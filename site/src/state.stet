@@ -8,6 +8,7 @@ import ./commute { Commute }
 import ./diary
 import ./reminders
 import ./schedule { period_of, trips_in }
+import ./warnings
 
 // This is her device's date when the page loaded.
 pub var today = locale.local_date(Clock.now()) else time.date(Clock.now())
@@ -37,6 +38,7 @@ pub live period = period_of(@days)
 pub live best = adviser.advise(@trips, @period, @situation)
 pub live entries = diary.entries(@days, @best.plan)
 pub live to_do = reminders.list(@best.plan.tickets, diary.stretches(@entries))
+pub live warnings = warnings.list(@saved.value, @period, @best.plan.wallet, @today)
 
 pub live can_undo =
   @history.can_undo() or (@before_typing is some(before) and before != @saved.value)
