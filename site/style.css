@@ -61,6 +61,18 @@ body { background: var(--paper); }
 .pair { display: grid; grid-template-columns: minmax(0, 1.2fr) minmax(0, 1fr); gap: 0.6rem; }
 .pair :is(input, select) { width: 100%; min-width: 0; }
 
+/* A held ticket or a spell is a row whose button opens its dialog, above the buttons that add one. */
+.row-button {
+  height: auto;
+  padding: 0.25rem;
+  text-align: start;
+  white-space: normal;
+  border-radius: var(--radius);
+}
+.row-button:hover { background: var(--secondary); }
+.row-button small { display: block; color: var(--muted-foreground); }
+.add { display: grid; grid-auto-flow: column; grid-auto-columns: 1fr; gap: 0.6rem; }
+
 /* A line could otherwise break between an amount's minus sign and its ¥. */
 .total, .running-total, .way-total, .cost, .costs b, .shopping td:last-child { white-space: nowrap; }
 

@@ -1,11 +1,12 @@
 // The forms for a pass and for a bundle that she holds. Each Save is one step for Undo.
 import time { Date }
-import widgets/dialog
 import ./fares { Price, RidesLeft, Term, max_price, max_rides }
+import ./form_dialog { FormDialog }
 import ./holdings { HeldBundle, HeldPass }
 import ./state
 import ./typed_number
 import ./wording
+import ./yen_box { YenBox }
 
 fn read_price(typed: Str) -> Price? { Price.of(try typed_number.read(typed)) }
 
@@ -17,12 +18,7 @@ pub view PassDialog(original: HeldPass?, on.close) {
   var typed_price: Text = original?.paid?.with_commas() else ""
   var problem = ""
 
-  fn save() {
-    first_day = @first else {
-      @problem = "Choose the first day."
-      return
-    }
-
+  fn save(first_day: Date) {
     paid = read_price(@typed_price)
     if paid is none and not @typed_price.is_blank() {
       @problem = "The price paid needs a whole number from 1 to {max_price.with_commas()}."
@@ -34,7 +30,13 @@ pub view PassDialog(original: HeldPass?, on.close) {
     on.close()
   }
 
-  <HeldDialog title="Your pass" problem={edit @problem} on.save={save()} on.close={on.close()}>
+  <FormDialog
+    title="Your pass"
+    first_day={@first}
+    problem={edit @problem}
+    on.save={save(value)}
+    on.close={on.close()}
+  >
     <div class="pair">
       <label>"First day" <input type="date" value={edit @first}/></label>
       <label>
@@ -48,13 +50,12 @@ pub view PassDialog(original: HeldPass?, on.close) {
     </div>
     <label>
       "Price paid"
-      <span class="input">
-        <span>"¥"</span>
+      <YenBox>
         <input aria-label="Price paid" inputmode="numeric" value={edit @typed_price}/>
-      </span>
+      </YenBox>
     </label>
     <small class="muted">"Leave the price blank if the pass can’t be refunded."</small>
-  </HeldDialog>
+  </FormDialog>
 }
 
 pub view BundleDialog(original: HeldBundle?, on.close) {
@@ -62,12 +63,7 @@ pub view BundleDialog(original: HeldBundle?, on.close) {
   var typed_rides: Text = original?.rides_left.with_commas() else ""
   var problem = ""
 
-  fn save() {
-    first_day = @first else {
-      @problem = "Choose the first day."
-      return
-    }
-
+  fn save(first_day: Date) {
     rides_left = read_rides(@typed_rides) else {
       @problem = "The rides left need a whole number from 1 to {max_rides}."
       return
@@ -77,27 +73,18 @@ pub view BundleDialog(original: HeldBundle?, on.close) {
     on.close()
   }
 
-  <HeldDialog title="Your bundle" problem={edit @problem} on.save={save()} on.close={on.close()}>
+  <FormDialog
+    title="Your bundle"
+    first_day={@first}
+    problem={edit @problem}
+    on.save={save(value)}
+    on.close={on.close()}
+  >
     <p class="muted">"It’s taken to be of the kind in “Your fares”."</p>
     <label>"First day" <input type="date" value={edit @first}/></label>
     <label>
       "Rides left on {wording.short_date(state.schedule.start)}"
       <input inputmode="numeric" value={edit @typed_rides}/>
     </label>
-  </HeldDialog>
-}
-
-// A click outside would close a plain Dialog, and lose what she has typed.
-view HeldDialog(title: Str, edit problem: Text, children: view(), on.save, on.close) {
-  <dialog.AlertDialog role="dialog" aria-labelledby="held-dialog-title" on.close={on.close()}>
-    <form on.submit={on.save()} on.input={@problem = ""}>
-      <h2 id="held-dialog-title">{title}</h2>
-      children()
-      if not @problem.is_empty() { <p class="alert danger" role="alert">{@problem}</p> }
-      <footer>
-        <button type="button" on.click={on.close()}>"Cancel"</button>
-        <button class="primary">"Save"</button>
-      </footer>
-    </form>
-  </dialog.AlertDialog>
+  </FormDialog>
 }

@@ -80,7 +80,7 @@ view HeldRow(
   on.remove,
 ) {
   <div class="holding {color}">
-    <button class="plain" aria-label="Edit your {noun}" on.click={on.open()}>
+    <button class="plain row-button" aria-label="Edit your {noun}" on.click={on.open()}>
       {name} " " <small>{detail}</small>
     </button>
     <button class="ghost icon small" aria-label="Remove your {noun}" on.click={on.remove()}>

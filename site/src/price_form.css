@@ -8,5 +8,5 @@
 }
 .price small { display: block; font-weight: 400; color: var(--muted-foreground); }
 .price :global(input) { min-width: 0; text-align: right; font-variant-numeric: tabular-nums; }
-.price > * { grid-column: auto; }
+.price > :global(*) { grid-column: auto; }
 .smallest-saving { padding: 0.9rem 0 0; border-left: 0; border-top: 1px solid var(--border); }

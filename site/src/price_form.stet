@@ -7,6 +7,7 @@ import ./fares { Fare, Price, Term, max_price, max_rides }
 import ./number_field { Limits, NumberField }
 import ./state
 import ./wording
+import ./yen_box { YenBox }
 
 pub view PriceForm() {
   <section class="panel form" aria-labelledby="prices-title">
@@ -74,15 +75,14 @@ view SmallestSaving() {
 }
 
 view YenField(label: Str, yen: Int?, is_optional: Bool = true, on.enter: Price?) {
-  <span class="input">
-    <span>"¥"</span>
+  <YenBox>
     <NumberField
       label={label}
       number={yen}
       limits={Limits { least: 1, most: max_price, may_be_blank: is_optional }}
       on.enter={on.enter(value.map(amount => Price(amount)))}
     />
-  </span>
+  </YenBox>
 }
 
 fn break_even_line(fare: Fare?, single: Price) -> Text {

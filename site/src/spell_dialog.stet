@@ -1,7 +1,7 @@
 // The form for one spell of time off or of going in every day.
 import time { Date }
 import unicode
-import widgets/dialog
+import ./form_dialog { FormDialog }
 import ./schedule { Spell, SpellKind }
 import ./state
 
@@ -12,12 +12,7 @@ pub view SpellDialog(kind: SpellKind, original: Spell?, on.close) {
   var last: Date? = original?.last
   var problem = ""
 
-  fn save() {
-    from = @first else {
-      @problem = "Choose the first day."
-      return
-    }
-
+  fn save(from: Date) {
     until = @last else from
     if until < from {
       @problem = "The last day can’t be before the first."
@@ -38,24 +33,21 @@ pub view SpellDialog(kind: SpellKind, original: Spell?, on.close) {
     on.close()
   }
 
-  // A click outside would close a plain Dialog, and lose what she has typed.
-  <dialog.AlertDialog role="dialog" aria-labelledby="spell-title" on.close={on.close()}>
-    <form on.submit={save()} on.input={@problem = ""}>
-      <h2 id="spell-title">{kind.label}</h2>
-      <p class="muted">{meaning(kind)}</p>
-      <label>"Name" <input value={edit @name} maxlength="60" placeholder={kind.label}/></label>
-      <div class="pair">
-        <label>"First day" <input type="date" value={edit @first}/></label>
-        <label>"Last day" <input type="date" value={edit @last}/></label>
-      </div>
-      <small class="muted">"For just one day, leave the last day blank."</small>
-      if not @problem.is_empty() { <p class="alert danger" role="alert">{@problem}</p> }
-      <footer>
-        <button type="button" on.click={on.close()}>"Cancel"</button>
-        <button class="primary">"Save"</button>
-      </footer>
-    </form>
-  </dialog.AlertDialog>
+  <FormDialog
+    title={kind.label}
+    first_day={@first}
+    problem={edit @problem}
+    on.save={save(value)}
+    on.close={on.close()}
+  >
+    <p class="muted">{meaning(kind)}</p>
+    <label>"Name" <input value={edit @name} maxlength="60" placeholder={kind.label}/></label>
+    <div class="pair">
+      <label>"First day" <input type="date" value={edit @first}/></label>
+      <label>"Last day" <input type="date" value={edit @last}/></label>
+    </div>
+    <small class="muted">"For just one day, leave the last day blank."</small>
+  </FormDialog>
 }
 
 table meaning(kind: SpellKind) -> Str {

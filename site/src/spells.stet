@@ -57,7 +57,7 @@ pub view Spells() {
 view SpellRow(spell: Spell, on.open) {
   <li class="spell">
     <button
-      class="plain"
+      class="plain row-button"
       aria-label="Edit {spell.name}"
       data-tip={spell.kind.label}
       on.click={on.open()}
