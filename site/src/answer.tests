@@ -2,20 +2,22 @@ import json
 import test_tabs { BrowserTab, css, open_blank_tab, open_tab, wait }
 import ./commute { Commute }
 import ./drawn
-import ./helpers { date }
+import ./example_prices {
+  autumn, close_call, four_days, full_time, plain_week, small_saving, underused_pass,
+}
+import ./helpers { date, with_amount, with_pass }
 import ./holdings { HeldBundle }
 import ./model
-import ./pages {
-  amount_field, answer, cautions, open_with, text_of, total, underused_pass, with_amount, with_pass,
-}
+import ./pages { amount_field, answer, cautions, open_with, text_of, total }
+import ./round_prices { tuesdays_in_june }
 import ./schedule { Spell }
 import ./wording { short_date }
 
 with test_tabs
 
 test "a held pass is kept, and the headline and the comparisons count only what's left to buy" {
-  expect answer(open_with(pages.autumn())) == "Buy three 1-month passes | ¥74,880"
-  tab = open_with(with_pass(pages.autumn(), :three_months, "2027-09-08", 41_040))
+  expect answer(open_with(autumn())) == "Buy three 1-month passes | ¥74,880"
+  tab = open_with(with_pass(autumn(), :three_months, "2027-09-08", 41_040))
   expect answer(tab) == "Keep your pass to 7 Dec 2027 | Buy one 1-month pass | ¥43,200"
   expect text_of(tab, ".trips") == "for 200 trips" and text_of(tab, ".plan-through") == ""
   expect text_of(tab, ".way b, .way-total")
@@ -71,33 +73,33 @@ test "a pass that outlasts the period is kept, and she's told how far to plan" {
 }
 
 test "the pass is kept in a tie, and handed in to save one yen" {
-  expect answer(open_with(pages.close_call(35_740)))
+  expect answer(open_with(close_call(35_740)))
     == "Keep your pass to 30 Jun 2027 | Don’t buy a pass | ¥0"
-  expect answer(open_with(pages.close_call(35_741)))
+  expect answer(open_with(close_call(35_741)))
     == "Hand in your pass on 30 Apr 2027, for ¥21,121 back | Don’t buy a pass | −¥1"
 }
 
 test "she's told to keep renewing from the day after her pass ends" {
-  tab = open_with(pages.full_time())
+  tab = open_with(full_time())
   expect answer(tab) == "Keep your pass to 30 Apr 2027 | Keep renewing a 6-month pass | ¥77,760"
 }
 
 test "so she is if the renewals start on the 31st, and a short month stretches one of them" {
   // They run from 31 January to 28 February, and then through March.
-  var saved = pages.plain_week("2027-01-01", 3, schedule.Weekday.all.list())
+  var saved = plain_week("2027-01-01", 3, schedule.Weekday.all.list())
   saved.prices.three_months = none
   expect answer(open_with(with_pass(saved, :one_month, "2026-12-31", none)))
     == "Keep your pass to 30 Jan 2027 | Keep renewing a 1-month pass | ¥28,800"
 }
 
 test "a new pass after handing in is named, since always renewing would keep the old one" {
-  tab = open_with(with_pass(pages.full_time(), :three_months, "2027-04-01", 41_040))
+  tab = open_with(with_pass(full_time(), :three_months, "2027-04-01", 41_040))
   expect answer(tab)
     == "Hand in your pass on 30 Apr 2027, for ¥26,420 back | Buy one 6-month pass | ¥51,340"
 }
 
 test "a saving of ¥720 is worth the bother with the field blank, or at 720" {
-  tab = open_with(with_amount(pages.small_saving(), each(none, some(720))))
+  tab = open_with(with_amount(small_saving(), each(none, some(720))))
   expect answer(tab) == "Buy one 3-month pass and two 1-month passes | ¥77,040"
   expect text_of(tab, ".running-total, .trips") == "Cheapest ¥77,040 | for 192 trips"
   expect text_of(tab, ".reason")
@@ -105,7 +107,7 @@ test "a saving of ¥720 is worth the bother with the field blank, or at 720" {
 }
 
 test "at 721 it isn't, and the whole page shows always renewing" {
-  tab = open_with(pages.small_saving())
+  tab = open_with(small_saving())
   tab.type(amount_field, "721")
   expect answer(tab) == "Keep renewing a 6-month pass | ¥77,760"
   expect text_of(tab, ".reason") == "The cheapest plan would save only ¥720."
@@ -121,7 +123,7 @@ test "at 721 it isn't, and the whole page shows always renewing" {
 }
 
 test "the headline still names the pass if starting late saves one" {
-  var saved = pages.four_days("2027-04-01", 7)
+  var saved = four_days("2027-04-01", 7)
   saved.schedule.add_spell(Spell {
     name: "Leave",
     kind: :time_off,
@@ -138,7 +140,7 @@ test "the headline still names the pass if starting late saves one" {
 }
 
 test "she isn't told to hand her pass in for less than her amount" {
-  tab = open_with(with_amount(pages.close_call(35_741), 1))
+  tab = open_with(with_amount(close_call(35_741), 1))
   expect answer(tab)
     == "Hand in your pass on 30 Apr 2027, for ¥21,121 back | Don’t buy a pass | −¥1"
   tab.type(amount_field, "2")
@@ -149,7 +151,7 @@ test "she isn't told to hand her pass in for less than her amount" {
 }
 
 test "with no trips, she's still told of the refund that she gives up" {
-  var saved = pages.close_call(35_741)
+  var saved = close_call(35_741)
   saved.schedule.office_days = []
   tab = open_with(with_amount(saved, 21_121))
   expect text_of(tab, ".reason, .total")
@@ -160,7 +162,7 @@ test "with no trips, she's still told of the refund that she gives up" {
 }
 
 test "renewing instead uses none of her held rides" {
-  var saved = pages.four_days("2027-04-01", 6)
+  var saved = four_days("2027-04-01", 6)
   saved.held.bundle = HeldBundle { first_day: date("2027-03-10"), rides_left: 6 }
   tab = open_with(saved)
   expect text_of(tab, ".total") == "¥76,080"
@@ -172,7 +174,7 @@ test "renewing instead uses none of her held rides" {
 }
 
 test "her amount changes nothing if renewing is cheapest anyway, or no pass is on sale" {
-  week = pages.plain_week("2027-04-01", 6, schedule.Weekday.all[..5].list())
+  week = plain_week("2027-04-01", 6, schedule.Weekday.all[..5].list())
   tab = open_with(with_amount(week, 5000))
   expect answer(tab) == "Keep renewing a 6-month pass | ¥77,760"
   expect text_of(tab, ".running-total, .reason")
@@ -183,7 +185,7 @@ test "her amount changes nothing if renewing is cheapest anyway, or no pass is o
 }
 
 test "nor does it if renewing would cost more than singles alone" {
-  tab = open_with(with_amount(pages.june(), 3000))
+  tab = open_with(with_amount(tuesdays_in_june(), 3000))
   expect answer(tab) == "Don’t buy a pass | ¥1,000"
   expect text_of(tab, ".running-total, .reason")
     == "Cheapest ¥1,000 | Pay with 10 singles. That’s ¥500 less than always renewing."
@@ -191,7 +193,7 @@ test "nor does it if renewing would cost more than singles alone" {
 
 // In a page test, today is 1 March 2027.
 fn two_days_with_pass(start: Str, months: Int, first_day: Str) -> Commute {
-  with_pass(pages.plain_week(start, months, [:tuesday, :thursday]), :six_months, first_day, 77_760)
+  with_pass(plain_week(start, months, [:tuesday, :thursday]), :six_months, first_day, 77_760)
 }
 
 const too_late = "The day to hand in has passed. If you still hold the pass, plan from today"
@@ -256,7 +258,7 @@ test "it names none for a pass that can't be refunded, and keeps the line on how
 }
 
 test "the answer says which held ticket isn't counted, and when to plan from to count a new pass" {
-  week = pages.plain_week("2027-04-01", 6, schedule.Weekday.all[..5].list())
+  week = plain_week("2027-04-01", 6, schedule.Weekday.all[..5].list())
   tab = open_with(with_pass(week, :six_months, "2027-04-02", 77_760))
   expect answer(tab) == "Keep renewing a 6-month pass | ¥77,760"
   expect cautions(tab)
@@ -346,7 +348,7 @@ test "the warnings go from her tickets, through the days to plan for, to what's 
 }
 
 test "her pass is warned of before her bundle, and both before the day that the plan began" {
-  week = pages.plain_week("2027-02-01", 3, [:tuesday, :thursday])
+  week = plain_week("2027-02-01", 3, [:tuesday, :thursday])
   var saved = with_pass(week, :one_month, "2027-01-01", 14_400)
   saved.held.bundle = HeldBundle { first_day: date("2027-02-02"), rides_left: 5 }
   tab = open_with(saved)

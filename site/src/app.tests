@@ -2,10 +2,12 @@ import test_tabs { BrowserTab, css, open_tab, role, wait }
 import time { Date }
 import ./commute
 import ./drawn
+import ./example_prices { pass_and_rides, underused_pass }
 import ./fares
-import ./helpers { date }
+import ./helpers { date, with_pass }
 import ./model
-import ./pages { open_with, spring, text_of, total }
+import ./pages { open_with, text_of, total }
+import ./round_prices { spring }
 import ./schedule { Schedule, Weekday }
 import ./wording { yen }
 
@@ -62,7 +64,7 @@ test "the page fits a small phone, even at the highest prices" {
 }
 
 test "it fits one with the largest refund too, which stays on one line with its sign" {
-  tab = open_with(pages.with_pass(pages.underused_pass(), :six_months, "2027-04-01", 9_999_999))
+  tab = open_with(with_pass(underused_pass(), :six_months, "2027-04-01", 9_999_999))
   tab.resize(340, 700)
   wait(1s)
   expect not tab.overflows_horizontally(css("html"))
@@ -73,7 +75,7 @@ test "it fits one with the largest refund too, which stays on one line with its 
 test "nothing that someone clicks or types breaks the page" {
   set_time_limit(120s)
 
-  open_with(each(spring(), pages.pass_and_rides())).run_random_steps(120)
+  open_with(each(spring(), pass_and_rides())).run_random_steps(120)
 }
 
 // The year from 1 April 2027 has a leap day, and so 732 trips.

@@ -2,8 +2,10 @@ import json
 import random
 import test_tabs { BoundingBox, BrowserTab, css, open_tab, role, wait }
 import ./commute { Commute }
+import ./example_prices { close_call, pass_and_rides, plain_week, underused_pass }
 import ./helpers { date }
-import ./pages { day, open_with, spring, text_of, total }
+import ./pages { day, open_with, text_of, total }
+import ./round_prices { spring, tuesdays_in_june }
 import ./schedule { Spell }
 
 with test_tabs
@@ -135,7 +137,7 @@ test "a day's tooltip stays when the arrows move down far enough to scroll the p
 }
 
 test "held tickets are shown as held at ¥0, even on their first day, and never as purchases" {
-  tab = open_with(pages.pass_and_rides())
+  tab = open_with(pass_and_rides())
   expect tab.name_of(day("2027-04-01"))
     == "Thu 1 Apr 2027. Held 1-month pass, ¥0, good through 30 Apr."
       + " Held 11-ride bundle, ¥0, good through 13 May. 2 trips by held 1-month pass."
@@ -147,7 +149,7 @@ test "held tickets are shown as held at ¥0, even on their first day, and never 
 }
 
 test "the day to hand in is marked, and the pass is good through it" {
-  tab = open_with(pages.underused_pass())
+  tab = open_with(underused_pass())
   expect text_of(tab, ".day:has(.hand-in), .notes .hand-in") == "31 | 31 Hand in your pass"
   expect tab.name_of(css(".day.pass-ends"))
     == "Mon 31 May 2027. No trips. Hand in your pass, for ¥48,740 back."
@@ -179,7 +181,7 @@ test "on a first visit, a second click on the same spot takes the day back" {
 
 // A round trip on 19 May would make a pass pay.
 fn one_day_short_of_a_pass() -> Commute {
-  var saved = pages.plain_week("2027-04-01", 12, [:monday, :tuesday, :thursday])
+  var saved = plain_week("2027-04-01", 12, [:monday, :tuesday, :thursday])
   for added in ["2027-05-12", "2027-05-14"] { saved.schedule.set_trips(date(added), 2) }
   saved
 }
@@ -200,7 +202,7 @@ test "so it does when the first click changes the answer" {
 
 // A month with one day's trips, which she set by hand. Clearing it shrinks nearly every panel.
 fn one_day_in_june() -> Commute {
-  var saved = pages.june()
+  var saved = tuesdays_in_june()
   saved.schedule.office_days = []
   saved.schedule.set_trips(date("2027-06-16"), 2)
   saved
@@ -225,7 +227,7 @@ fn expect_no_move(tab: BrowserTab, date: Str, before: BoundingBox) {
 test "any day that's clicked or tapped stays where it is, in any window and wherever it's scrolled" {
   set_time_limit(120s)
 
-  saved = each(one_day_in_june(), pages.close_call(35_740), spring())
+  saved = each(one_day_in_june(), close_call(35_740), spring())
   (width, height) = each((1920, 1080), (1000, 2000), (390, 800))
   tab = open_with(saved)
   tab.resize(width, height)
@@ -245,11 +247,11 @@ test "any day that's clicked or tapped stays where it is, in any window and wher
 }
 
 test "it stays even if it's another tab that changes the page" {
-  tab = open_with(pages.june())
+  tab = open_with(tuesdays_in_june())
   tab.resize(each(1920, 390), 1080)
   tab.click(day("2027-06-16"))
   before = tab.bounding_box(day("2027-06-16"))
-  for theirs in [pages.underused_pass(), one_day_in_june()] {
+  for theirs in [underused_pass(), one_day_in_june()] {
     var saved = copy theirs
     saved.schedule.start = date("2027-06-01")
     tab.store(:local, "commute", json.encode(saved))

@@ -1,5 +1,7 @@
 import test_tabs { css, role, wait }
-import ./pages { open_with, spring, text_of }
+import ./example_prices { pass_and_rides, underused_pass }
+import ./pages { open_with, text_of }
+import ./round_prices { spring }
 
 with test_tabs
 
@@ -61,7 +63,7 @@ test "the bundle's stop and the months' names are at their own days" {
 }
 
 test "the lines show the held pass, which only the plan hands in" {
-  tab = open_with(pages.underused_pass())
+  tab = open_with(underused_pass())
   line = css("tr:has(.chosen) .line")
   expect tab.attribute(line, "aria-label")
     == "Held 6-month pass, ¥0, 10 May – 31 May 2027, 12 trips, then hand it in."
@@ -75,7 +77,7 @@ test "the lines show the held pass, which only the plan hands in" {
 }
 
 test "a held bundle is at the start of the line, and isn't counted as a ticket to buy" {
-  tab = open_with(pages.pass_and_rides())
+  tab = open_with(pass_and_rides())
   expect tab.attribute(css("tr:has(.chosen) .line"), "aria-label")
     == "Held 11-ride bundle, ¥0, good through 13 May."
       + " Held 1-month pass, ¥0, 1 Apr – 30 Apr 2027, 16 trips. No pass, 1 May – 31 May 2027, 14 trips"

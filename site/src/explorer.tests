@@ -1,6 +1,9 @@
 import test_tabs { BrowserTab, css, wait }
 import ./commute
-import ./pages { june, open_with, spring, text_of, total }
+import ./example_prices { close_call, small_saving, underused_pass }
+import ./helpers { with_amount }
+import ./pages { open_with, text_of, total }
+import ./round_prices { spring, tuesdays_in_june }
 
 with test_tabs
 
@@ -12,7 +15,7 @@ fn points(tab: BrowserTab, line: Str) -> List<Text> {
 }
 
 test "the slider shows the answer and the three costs for each number of days" {
-  tab = open_with(june())
+  tab = open_with(tuesdays_in_june())
   wait(1s)
   expect readout(tab) == "As you travel now: Don’t buy a pass | ¥1,000 | ¥1,500 | ¥1,000"
   tab.type("Extra office days", "2")
@@ -26,7 +29,7 @@ test "the slider shows the answer and the three costs for each number of days" {
 
 // The chart runs from 0 to 22 office days, and from ¥1,600 at the top to nothing at the bottom.
 test "each line of the chart is drawn from its own costs" {
-  tab = open_with(june())
+  tab = open_with(tuesdays_in_june())
   wait(1s)
   expect text_of(tab, ".grid") == "¥0 | ¥400 | ¥800 | ¥1,200 | ¥1,600"
   (plan, renewal) = (points(tab, ".plan-line"), points(tab, ".renewal-line"))
@@ -50,7 +53,7 @@ test "trying a tipping point on the calendar gives the answer that it promised" 
 }
 
 test "a double click adds the days once, and the slider goes back to now" {
-  tab = open_with(june())
+  tab = open_with(tuesdays_in_june())
   wait(1s)
   tab.type("Extra office days", "2")
   tab.double_click("Try it on the calendar")
@@ -59,7 +62,7 @@ test "a double click adds the days once, and the slider goes back to now" {
 }
 
 test "with no pass on sale there's no line for renewing" {
-  var saved = june()
+  var saved = tuesdays_in_june()
   saved.prices = commute.Prices {
     ..saved.prices,
     one_month: none,
@@ -74,7 +77,7 @@ test "with no pass on sale there's no line for renewing" {
 }
 
 test "the dot follows the slider along the plan's line, and Now stays where it is" {
-  tab = open_with(june())
+  tab = open_with(tuesdays_in_june())
   wait(1s)
   tab.type("Extra office days", "6")
   (chart, dot) = (tab.bounding_box(css(".chart")), tab.bounding_box(css(".chart .chosen")))
@@ -106,7 +109,7 @@ test "each tipping point is the first day on which its answer applies" {
 }
 
 test "a tipping point is the first day that changes the line about her pass, and shows it" {
-  tab = open_with(pages.underused_pass())
+  tab = open_with(underused_pass())
   wait(1s)
   now = "Hand in your pass on 31 May 2027, for ¥48,740 back. Don’t buy a pass"
   expect readout(tab) == "As you travel now: {now} | −¥8,420 | ¥28,800 | ¥10,560"
@@ -123,7 +126,7 @@ test "a tipping point is the first day that changes the line about her pass, and
 }
 
 test "fewer days can tip her into handing the pass in" {
-  tab = open_with(pages.close_call(35_740))
+  tab = open_with(close_call(35_740))
   wait(1s)
   expect text_of(tab, ".point:first-child span")
     == "Hand in your pass on 30 Apr 2027, for ¥21,120 back | Don’t buy a pass"
@@ -131,7 +134,7 @@ test "fewer days can tip her into handing the pass in" {
 
 // With no trips she gets ¥21,120 back, and with enough she keeps the pass and pays nothing.
 test "the chart reaches down to a total below zero" {
-  tab = open_with(pages.close_call(35_740))
+  tab = open_with(close_call(35_740))
   wait(1s)
   expect text_of(tab, ".grid") == "−¥22,500 | −¥15,000 | −¥7,500 | ¥0 | ¥7,500"
   plan = points(tab, ".plan-line")
@@ -140,7 +143,7 @@ test "the chart reaches down to a total below zero" {
 
 test "the slider and the tipping points use her amount, and the line is then not called cheapest" {
   // A ¥1,000 bundle pays for 12 trips, so 14 trips cost ¥1,200, and 16 cost ¥1,400.
-  var saved = june()
+  var saved = tuesdays_in_june()
   (saved.prices.bundle, saved.prices.bundle_rides) = (1000, 12)
   tab = open_with(saved)
   wait(1s)
@@ -158,7 +161,7 @@ test "the slider and the tipping points use her amount, and the line is then not
 }
 
 test "when her amount has changed the plan, only the line that says so speaks of the cheapest" {
-  tab = open_with(pages.with_amount(pages.small_saving(), 721))
+  tab = open_with(with_amount(small_saving(), 721))
   wait(1s)
   expect text_of(tab, ".costs li:first-child") == "Suggested plan ¥77,760"
   rest = tab.screen().replace("The cheapest plan would save only ¥720.", "")

@@ -1,6 +1,9 @@
 import json
 import test_tabs { BrowserTab, css, open_blank_tab, open_tab, role }
-import ./pages { answer, autumn, open_with, pass_and_rides, spring, text_of, with_pass }
+import ./example_prices { autumn, pass_and_rides, underused_pass }
+import ./helpers { with_pass }
+import ./pages { answer, open_with, text_of }
+import ./round_prices { spring }
 
 with test_tabs
 
@@ -37,7 +40,7 @@ test "a pass is entered, saved and removed, and one Undo takes back each" {
 }
 
 test "a pass can be changed, and Escape leaves it as it was" {
-  tab = open_with(pages.underused_pass())
+  tab = open_with(underused_pass())
   tab.click("Edit your pass")
   expect ["Length", "First day", "Price paid"].map(field => tab.value(field))
     == ["six_months", "2027-04-01", "77,760"]

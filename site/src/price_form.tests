@@ -2,8 +2,10 @@ import json
 import random
 import test_tabs { BrowserTab, css, open_blank_tab, open_tab }
 import ./commute
-import ./helpers { date }
-import ./pages { amount_field, answer, cautions, open_with, spring, text_of, total }
+import ./example_prices { small_saving }
+import ./helpers { date, with_amount }
+import ./pages { amount_field, answer, cautions, open_with, text_of, total }
+import ./round_prices { spring, tuesdays_in_june }
 
 with test_tabs
 
@@ -95,14 +97,14 @@ test "the page follows each key, and one Undo takes back the whole price" {
 }
 
 test "a pass that only matches the singles isn't suggested, and the page says that it's a tie" {
-  tab = open_with(pages.june())
+  tab = open_with(tuesdays_in_june())
   enter(tab, "1-month pass", "1000")
   expect text_of(tab, ".ticket h2, .reason")
     == "Don’t buy a pass | Pay with 10 singles. Renewing from your first trip to your last would cost the same."
 }
 
 test "her amount is undone, redone and saved, and a bad one is turned down" {
-  tab = open_with(pages.small_saving())
+  tab = open_with(small_saving())
   tab.type(amount_field, "3")
   for key in ["0", "0", "0", "tab"] { tab.press(key) }
 
@@ -119,7 +121,7 @@ test "her amount is undone, redone and saved, and a bad one is turned down" {
 }
 
 test "her amount can be as large as a price, and can be cleared" {
-  tab = open_with(pages.small_saving())
+  tab = open_with(small_saving())
   enter(tab, amount_field, "9,999,999")
   expect text_of(tab, ".total") == "¥77,760"
   enter(tab, amount_field, "")
@@ -130,8 +132,7 @@ test "her amount is blank in the example, and in a commute that was saved withou
   tab = open_blank_tab()
   tab.visit("/")
   expect tab.value(amount_field) == ""
-  older = json.encode(pages.with_amount(pages.small_saving(), 721))
-    .replace(",\"smallest_saving\":721", "")
+  older = json.encode(with_amount(small_saving(), 721)).replace(",\"smallest_saving\":721", "")
   expect not older.contains("smallest_saving")
   tab.store(:local, "commute", older)
   tab.reload()

@@ -1,7 +1,9 @@
 import test_tabs { BrowserTab }
-import ./helpers { date }
+import ./example_prices { autumn, full_time, pass_and_rides, plain_week, underused_pass }
+import ./helpers { date, with_pass }
 import ./holdings { HeldBundle }
-import ./pages { june, open_with, spring, text_of, underused_pass }
+import ./pages { open_with, text_of }
+import ./round_prices { spring, tuesdays_in_june }
 
 with test_tabs
 
@@ -18,7 +20,7 @@ test "each ticket has its dates, its trips and its price, and spare rides are sa
 }
 
 test "rides that outlast the period are left over" {
-  var saved = june()
+  var saved = tuesdays_in_june()
   saved.prices.bundle = 900
   saved.prices.bundle_rides = 11
   expect cells(open_with(saved))
@@ -26,7 +28,8 @@ test "rides that outlast the period are left over" {
 }
 
 test "a run of singles is one line" {
-  expect cells(open_with(june())) == "10 singles | 1 Jun – 29 Jun 2027 | 10 trips | ¥1,000"
+  expect cells(open_with(tuesdays_in_june()))
+    == "10 singles | 1 Jun – 29 Jun 2027 | 10 trips | ¥1,000"
 }
 
 test "a reminder that's still in the plan has the same id in the next download" {
@@ -41,7 +44,7 @@ test "a reminder that's still in the plan has the same id in the next download" 
 }
 
 test "the reminders download as a calendar file, unless there are none" {
-  tab = open_with(june())
+  tab = open_with(tuesdays_in_june())
   expect tab.is_disabled("Download reminders")
   tab.click("Friday")
   tab.click("Download reminders")
@@ -51,7 +54,7 @@ test "the reminders download as a calendar file, unless there are none" {
 }
 
 test "held tickets are listed at ¥0, with the trips that they pay for" {
-  tab = open_with(pages.pass_and_rides())
+  tab = open_with(pass_and_rides())
   expect cells(tab)
     == "Held 1-month pass | 1 Apr – 30 Apr 2027 | 16 trips | ¥0"
       + " | Held 11-ride bundle | 14 Feb – 13 May 2027 | 6 trips, 3 rides expire | ¥0"
@@ -71,8 +74,8 @@ test "the refund has its own line, and is listed even with no trips" {
 }
 
 test "the refund is listed between what she holds and what she buys, and each reminder has its id" {
-  week = pages.plain_week("2027-04-01", 3, [:tuesday])
-  var saved = pages.with_pass(week, :three_months, "2027-04-01", 41_040)
+  week = plain_week("2027-04-01", 3, [:tuesday])
+  var saved = with_pass(week, :three_months, "2027-04-01", 41_040)
   saved.held.bundle = HeldBundle { first_day: date("2027-03-10"), rides_left: 4 }
   tab = open_with(saved)
   expect cells(tab)
@@ -108,13 +111,13 @@ fn pass_events(tab: BrowserTab) -> Text {
 test "she's reminded to hand her pass in, and of the gap after it, but never to buy it" {
   expect pass_events(open_with(underused_pass()))
     == "20270531 Hand in your pass | 20270601 Don’t renew"
-  expect pass_events(open_with(pages.pass_and_rides())) == "20270501 Don’t renew"
-  expect pass_events(open_with(pages.with_pass(pages.autumn(), :three_months, "2027-09-08", none)))
+  expect pass_events(open_with(pass_and_rides())) == "20270501 Don’t renew"
+  expect pass_events(open_with(with_pass(autumn(), :three_months, "2027-09-08", none)))
     .starts_with("20271208 Leave a gap\\, and renew on ")
 }
 
 test "a pass that takes over from the held one has the only reminder" {
-  tab = open_with(pages.full_time())
+  tab = open_with(full_time())
   expect pass_events(tab) == "20270501 Buy 6-month pass"
   expect text_of(tab, ".notes li") == "1 Buy 6-month pass"
 }

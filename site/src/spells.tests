@@ -1,7 +1,8 @@
 import test_tabs { BrowserTab, css, open_blank_tab, open_tab, role }
 import ./commute
 import ./helpers { date }
-import ./pages { day, open_with, spring, text_of, total }
+import ./pages { day, open_with, text_of, total }
+import ./round_prices { spring }
 
 with test_tabs
 

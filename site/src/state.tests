@@ -2,7 +2,8 @@ import json
 import test_tabs { BrowserTab, open_blank_tab, open_tab }
 import ./commute { Commute }
 import ./fares
-import ./pages { day, open_with, spring, text_of, total }
+import ./pages { day, open_with, text_of, total }
+import ./round_prices { spring, tuesdays_in_june }
 
 with test_tabs
 
@@ -50,7 +51,7 @@ fn stored(tab: BrowserTab) -> Commute {
 test "nothing that's done in one tab erases what another has saved" (steps: List<Step>) {
   set_time_limit(120s)
 
-  tab = open_with(pages.june())
+  tab = open_with(tuesdays_in_june())
   var single: fares.Price = 100
   for step in steps[..min(steps.size, 12)] {
     match step {
@@ -115,7 +116,7 @@ test "a saved commute that can't be read is reported until her next change, even
 
 // Nothing at all, a good commute, and then each way in which saved text can go bad.
 fn saved_text(kind: Int) -> Text? {
-  good = json.encode(pages.june())
+  good = json.encode(tuesdays_in_june())
   match kind {
     0 => none
     1 => good

@@ -2,9 +2,11 @@ import test_tabs { css, wait }
 import time { Date }
 import ./commute { Commute }
 import ./drawn
-import ./helpers { advice_for, date }
+import ./example_prices { autumn, close_call, four_days, plain_week }
+import ./helpers { advice_for, date, with_amount, with_pass }
 import ./holidays
-import ./pages { day, june, open_with, plain_week, spring, text_of }
+import ./pages { day, open_with, text_of }
+import ./round_prices { spring, tuesdays_in_june }
 import ./schedule { Schedule, Spell, Weekday }
 
 with test_tabs
@@ -22,7 +24,7 @@ test "a bundle's spare rides may pay for surprise trips, so their number is only
 }
 
 test "surprise trips can't use up the saving of a plan that has no gap" {
-  var saved = june()
+  var saved = tuesdays_in_june()
   saved.schedule.months = 4
   saved.schedule.office_days = [:monday, :tuesday, :wednesday, :thursday, :friday]
   (saved.prices.one_month, saved.prices.three_months) = (2500, 7000)
@@ -33,7 +35,7 @@ test "surprise trips can't use up the saving of a plan that has no gap" {
 }
 
 test "the page says how many extra trips would make a pass pay, and follows a change" {
-  tab = open_with(june())
+  tab = open_with(tuesdays_in_june())
   wait(1s)
   expect text_of(tab, ".point") == "6 extra trips 3 extra office days Keep renewing a 1-month pass"
   expect text_of(tab, ".next-change") == "6 extra trips, spread evenly, would change this answer"
@@ -47,7 +49,7 @@ test "the page says how many extra trips would make a pass pay, and follows a ch
 }
 
 test "someone who should keep renewing is told how many trips she could drop" {
-  tab = open_with(june())
+  tab = open_with(tuesdays_in_june())
   tab.click("Friday")
   wait(1s)
   expect tab.texts(css(".point")) == [
@@ -59,7 +61,7 @@ test "someone who should keep renewing is told how many trips she could drop" {
 }
 
 test "the tipping point follows a new price" {
-  tab = open_with(june())
+  tab = open_with(tuesdays_in_june())
   wait(1s)
   tab.type("1-month pass", "1900")
   wait(1s)
@@ -201,7 +203,7 @@ test "with no trips at all, the first free weekday is named, since any day gives
 }
 
 test "a day that only changes the line about her pass is named, with that line" {
-  tab = open_with(pages.close_call(35_741))
+  tab = open_with(close_call(35_741))
   wait(1s)
   expect text_of(tab, ".next-change")
     == "One more round trip, on Fri 7 May 2027, would change this answer"
@@ -212,7 +214,7 @@ test "a day that only changes the line about her pass is named, with that line" 
 }
 
 test "moving only the day to hand in changes the answer, for the one day and the tipping point" {
-  var saved = pages.with_pass(pages.four_days("2027-04-01", 3), :three_months, "2027-04-01", 41_040)
+  var saved = with_pass(four_days("2027-04-01", 3), :three_months, "2027-04-01", 41_040)
   (first, last) = (date("2027-06-01"), date("2027-06-30"))
   saved.schedule.add_spell(Spell { name: "Leave", kind: :time_off, first, last })
   saved.schedule.set_trips(date("2027-05-07"), 2)
@@ -230,7 +232,7 @@ test "moving only the day to hand in changes the answer, for the one day and the
 }
 
 test "the what-ifs follow a change to what she holds" {
-  tab = open_with(pages.close_call(35_741))
+  tab = open_with(close_call(35_741))
   wait(1s)
   tab.click("Remove your pass")
   expect tab.count(css(".stale")) == 1
@@ -239,9 +241,9 @@ test "the what-ifs follow a change to what she holds" {
 }
 
 test "one extra day can take the saving below her amount" {
-  var saved = pages.autumn()
+  var saved = autumn()
   saved.schedule.start = date("2027-09-07")
-  tab = open_with(pages.with_amount(saved, 3120))
+  tab = open_with(with_amount(saved, 3120))
   wait(1s)
   expect pages.answer(tab) == "Buy one 3-month pass | ¥74,640"
   expect text_of(tab, ".reason").ends_with("That’s ¥3,120 less than always renewing.")

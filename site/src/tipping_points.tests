@@ -3,7 +3,7 @@ import ./helpers { date }
 import ./schedule { Schedule, Spell, Weekday }
 
 // June 2027 has no holidays. It has 22 weekdays, of which 5 are Tuesdays.
-fn june(office_days: List<Weekday>) -> Days {
+fn days_of_june(office_days: List<Weekday>) -> Days {
   Schedule { start: date("2027-06-01"), months: 1, office_days }.days()
 }
 
@@ -15,7 +15,7 @@ fn outlook_for(days: Days, tariff: Tariff) -> Outlook {
 }
 
 test "the answer changes with the first day that makes a pass cheaper than singles" {
-  found = outlook_for(june([:tuesday]), Tariff { single: 100, one_month: 1500 })
+  found = outlook_for(days_of_june([:tuesday]), Tariff { single: 100, one_month: 1500 })
   expect found.outcomes.map(it => it.extra_days) == List.filled_by(23, step => step - 5)
   expect found.at(0).gist.verdict == :no_pass
   change = found.change_above() else panic("a pass pays in the end")
@@ -24,20 +24,20 @@ test "the answer changes with the first day that makes a pass cheaper than singl
 }
 
 test "someone who renews now is told how many trips she could drop" {
-  found = outlook_for(june([:tuesday]), Tariff { single: 100, one_month: 500 })
+  found = outlook_for(days_of_june([:tuesday]), Tariff { single: 100, one_month: 500 })
   expect found.at(0).gist.verdict == :always_renew(:one_month)
   expect found.change_below()?.extra_trips == -6
   expect found.renewal_point()?.extra_trips == 0
 }
 
 test "weekends are only added once the weekdays have run out, and only until renewing wins" {
-  found = outlook_for(june([:tuesday]), Tariff { single: 100, one_month: 4700 })
+  found = outlook_for(days_of_june([:tuesday]), Tariff { single: 100, one_month: 4700 })
   expect found.outcomes.last()?.extra_days == 19 and found.renewal_point()?.extra_days == 19
   expect found.choices.to_add[..17].all(position => position % 7 is not 4 | 5)
 }
 
 test "a pass that never pays is tried with a trip on every day" {
-  found = outlook_for(june([]), Tariff { single: 100, one_month: 6000 })
+  found = outlook_for(days_of_june([]), Tariff { single: 100, one_month: 6000 })
   expect found.at(0).gist.verdict == :no_pass
   expect found.outcomes.size == 31 and found.change_above() is none
 }

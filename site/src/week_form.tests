@@ -1,5 +1,6 @@
 import test_tabs { css }
-import ./pages { open_with, spring, text_of, total }
+import ./pages { open_with, text_of, total }
+import ./round_prices { spring }
 
 with test_tabs
 
