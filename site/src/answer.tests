@@ -1,5 +1,6 @@
 import json
 import test_tabs { BrowserTab, css, open_blank_tab, open_tab, wait }
+import ./calendar_app { download_events }
 import ./commute { Commute }
 import ./drawn
 import ./example_prices {
@@ -116,10 +117,7 @@ test "at 721 it isn't, and the whole page shows always renewing" {
   expect text_of(tab, ".shopping tbody td")
     == "6-month pass | 6 May – 5 Nov 2027 | 192 trips | ¥77,760"
   expect text_of(tab, ".notes li") == "6 Buy 6-month pass"
-  tab.click("Download reminders")
-  [file] = tab.downloads() else panic("there should be one file")
-  expect file.text().lines().count(line => line == "BEGIN:VEVENT") == 1
-  expect file.text().contains("DATE:20270506\r\nSUMMARY:Commute: Buy 6-month pass\r\n")
+  expect download_events(tab).map(it => "{it.day} {it.text}") == ["2027-05-06 Buy 6-month pass"]
 }
 
 test "the headline still names the pass if starting late saves one" {

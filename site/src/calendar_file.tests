@@ -1,4 +1,4 @@
-import time { Date }
+import ./calendar_app { Event, events_in }
 import ./commute { Commute }
 import ./diary
 import ./drawn
@@ -24,18 +24,6 @@ test "a reminder is an all-day event, with its comma escaped" {
   ]
 }
 
-// Reads back the day and the words of each event in a calendar file.
-fn events(file: Str) -> List<(Date, Text)> {
-  lines = file.split_text("\r\n").list()
-  days = lines.filter_map(line => {
-    digits = try line.strip_prefix("DTSTART;VALUE=DATE:")
-    date("{digits[..4]}-{digits[4..6]}-{digits[6..]}")
-  })
-
-  words = lines.filter_map(line => (try line.strip_prefix("SUMMARY:Commute: ")).replace("\\,", ","))
-  List.filled_by(days.size, position => (days[position], words[position]))
-}
-
 fn file_for(saved: Commute) -> Text {
   (days, best) = (saved.schedule.days(), advice_for(saved).plan)
   write(reminders.list(best.tickets, diary.stretches(diary.entries(days, best))), Clock.now())
@@ -45,11 +33,12 @@ test "someone who does just what the calendar file says pays the plan's total" (
   saved = drawn.commute(12)
   best = advice_for(saved).plan
   file = file_for(saved)
-  expect model.cost_of_following(events(file), best.trips, saved) == best.total
+  events = events_in(file)
+  expect model.cost_of_following(events.map(it => (it.day, it.text)), best.trips, saved)
+    == best.total
 
   // A calendar app keeps one event for each id, and RFC 5545 limits a line to 75 bytes.
-  ids = file.split_text("\r\n").list().filter(line => line.starts_with("UID:"))
-  expect Set.of(ids).size == events(file).size
+  expect Set.of(events.map(it => it.id)).size == events.size
   expect file.split_text("\r\n").list().all(line => line.size <= 75)
 }
 
@@ -58,19 +47,17 @@ test "after importing a changed plan, no day says the same thing twice, or two t
   weekday: schedule.Weekday,
 ) {
   var saved = drawn.commute(6)
-  before = file_for(saved)
+  before = events_in(file_for(saved))
   saved.schedule.set_office_day(weekday, not saved.schedule.office_days.has(weekday))
-  after = file_for(saved)
+  after = events_in(file_for(saved))
 
-  var calendar_app = Map<Text, (Date, Text)>()
-  for file in [before, after] {
-    ids = file.lines().filter(line => line.starts_with("UID:"))
-    for position, event in events(file) { calendar_app[ids[position]] = event }
-  }
+  var imported = Map<Text, Event>()
+  for event in before + after { imported[event.id] = event }
 
-  for (day, text) in events(after) {
-    alike = calendar_app.values()
-      .filter(it => it.0 == day and it.1.ends_with("bundle") == text.ends_with("bundle"))
-    expect alike == [(day, text)]
+  for event in after {
+    is_bundle = event.text.ends_with("bundle")
+    alike = imported.values()
+      .filter(it => it.day == event.day and it.text.ends_with("bundle") == is_bundle)
+    expect alike == [event]
   }
 }

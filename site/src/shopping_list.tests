@@ -1,4 +1,5 @@
 import test_tabs { BrowserTab }
+import ./calendar_app { download_events }
 import ./example_prices { autumn, full_time, pass_and_rides, plain_week, underused_pass }
 import ./helpers { date, with_pass }
 import ./holdings { HeldBundle }
@@ -34,12 +35,9 @@ test "a run of singles is one line" {
 
 test "a reminder that's still in the plan has the same id in the next download" {
   tab = open_with(spring())
-  tab.click("Download reminders")
+  before = download_events(tab).filter(it => it.day == date("2027-06-01")).map(it => it.id)
   tab.click("Thursday")
-  tab.click("Download reminders")
-  [before, after] = tab.downloads()
-      .map(file => file.text().lines().filter(line => line.starts_with("UID:20270601")).join(" "))
-    else panic("there should be two files")
+  after = download_events(tab).filter(it => it.day == date("2027-06-01")).map(it => it.id)
   expect not before.is_empty() and after == before
 }
 
@@ -47,10 +45,8 @@ test "the reminders download as a calendar file, unless there are none" {
   tab = open_with(tuesdays_in_june())
   expect tab.is_disabled("Download reminders")
   tab.click("Friday")
-  tab.click("Download reminders")
-  [file] = tab.downloads() else panic("there should be one file")
-  expect file.name == "commute-reminders.ics"
-  expect file.text().contains("DATE:20270601\r\nSUMMARY:Commute: Buy 1-month pass\r\n")
+  expect download_events(tab).map(it => "{it.day} {it.text}") == ["2027-06-01 Buy 1-month pass"]
+  expect tab.downloads().map(file => file.name) == ["commute-reminders.ics"]
 }
 
 test "held tickets are listed at ¥0, with the trips that they pay for" {
@@ -85,39 +81,29 @@ test "the refund is listed between what she holds and what she buys, and each re
       + " | 11-ride bundle | 25 May – 24 Aug 2027 | 11 trips | ¥4,800"
       + " | 1 single | 29 Jun 2027 | 1 trip | ¥480"
   expect text_of(tab, ".sum") == "In all −¥21,140"
-  tab.click("Download reminders")
-  [file] = tab.downloads() else panic("there should be one file")
-  expect file.text().lines().filter(it => it.starts_with("UID") or it.starts_with("SUMMARY")) == [
-    "UID:20270430-pass-commuter-pass",
-    "SUMMARY:Commute: Hand in your pass",
-    "UID:20270501-pass-commuter-pass",
-    "SUMMARY:Commute: Don’t renew",
-    "UID:20270525-bundle-commuter-pass",
-    "SUMMARY:Commute: Buy 11-ride bundle",
+  expect download_events(tab).map(it => "{it.id} {it.text}") == [
+    "20270430-pass-commuter-pass Hand in your pass",
+    "20270501-pass-commuter-pass Don’t renew",
+    "20270525-bundle-commuter-pass Buy 11-ride bundle",
   ]
 }
 
 // Each event's day and words, apart from those about bundles.
 fn pass_events(tab: BrowserTab) -> Text {
-  tab.click("Download reminders")
-  file = tab.downloads().last() else panic("there should be a file")
-  events = file.text()
-    .split_text("DTSTART;VALUE=DATE:")
-    .list()[1..]
-    .map(event => event.lines()[..2].join(" ").replace("SUMMARY:Commute: ", ""))
-  events.filter(event => not event.ends_with("bundle")).join(" | ")
+  events = download_events(tab).filter(it => not it.text.ends_with("bundle"))
+  events.map(it => "{it.day} {it.text}").join(" | ")
 }
 
 test "she's reminded to hand her pass in, and of the gap after it, but never to buy it" {
   expect pass_events(open_with(underused_pass()))
-    == "20270531 Hand in your pass | 20270601 Don’t renew"
-  expect pass_events(open_with(pass_and_rides())) == "20270501 Don’t renew"
+    == "2027-05-31 Hand in your pass | 2027-06-01 Don’t renew"
+  expect pass_events(open_with(pass_and_rides())) == "2027-05-01 Don’t renew"
   expect pass_events(open_with(with_pass(autumn(), :three_months, "2027-09-08", none)))
-    .starts_with("20271208 Leave a gap\\, and renew on ")
+    .starts_with("2027-12-08 Leave a gap, and renew on ")
 }
 
 test "a pass that takes over from the held one has the only reminder" {
   tab = open_with(full_time())
-  expect pass_events(tab) == "20270501 Buy 6-month pass"
+  expect pass_events(tab) == "2027-05-01 Buy 6-month pass"
   expect text_of(tab, ".notes li") == "1 Buy 6-month pass"
 }
