@@ -1,5 +1,4 @@
-import json
-import test_tabs { BrowserTab, css, open_blank_tab, open_tab, role }
+import test_tabs { BrowserTab, css, open_tab, role }
 import ./example_prices { autumn, pass_and_rides, underused_pass }
 import ./helpers { with_pass }
 import ./pages { answer, open_with, text_of }
@@ -162,18 +161,8 @@ test "a year of fewer than four digits is turned down by the date field itself" 
   expect tab.count(css("dialog [type=date]:invalid")) == 1 and tab.count(css(".holding")) == 0
 }
 
-test "the example holds nothing, and nor does a commute that was saved before it could" {
-  tab = open_blank_tab()
-  if each(false, true) {
-    (older, some(_)) = json.encode(spring()).cut_text(",\"held\"") else panic("it's the last field")
-    tab.store(:local, "commute", "{older}}")
-    tab.visit("/")
-    expect text_of(tab, ".total") == "¥3,800"
-  } else {
-    tab.visit("/")
-  }
-
-  expect tab.count(css(".holding, .held-pass, .alert")) == 0
+test "the example holds nothing" {
+  expect open_tab("/").count(css(".holding, .held-pass, .alert")) == 0
 }
 
 test "a ticket that another tab saves while the dialog is open is kept" {

@@ -6,9 +6,11 @@ import ./commute { Commute }
 
 pub const amount_field = "Smallest saving worth the bother"
 
-pub fn open_with(saved: Commute) -> BrowserTab {
+pub fn open_with(saved: Commute) -> BrowserTab { open_with_text(json.encode(saved)) }
+
+pub fn open_with_text(saved: Str) -> BrowserTab {
   tab = open_blank_tab()
-  tab.store(:local, "commute", json.encode(saved))
+  tab.store(:local, "commute", saved)
   tab.visit("/")
   tab
 }

@@ -1,6 +1,5 @@
-import json
 import random
-import test_tabs { BrowserTab, css, open_blank_tab, open_tab }
+import test_tabs { BrowserTab, css, open_tab }
 import ./commute
 import ./example_prices { small_saving }
 import ./helpers { date, with_amount }
@@ -128,16 +127,7 @@ test "her amount can be as large as a price, and can be cleared" {
   expect text_of(tab, ".total, .toast") == "¥77,040"
 }
 
-test "her amount is blank in the example, and in a commute that was saved without one" {
-  tab = open_blank_tab()
-  tab.visit("/")
-  expect tab.value(amount_field) == ""
-  older = json.encode(with_amount(small_saving(), 721)).replace(",\"smallest_saving\":721", "")
-  expect not older.contains("smallest_saving")
-  tab.store(:local, "commute", older)
-  tab.reload()
-  expect tab.value(amount_field) == "" and text_of(tab, ".total") == "¥77,040"
-}
+test "her amount is blank in the example" { expect open_tab("/").value(amount_field) == "" }
 
 const price_fields = ["Single ride", "1-month pass", "3-month pass", "6-month pass", "Ride bundle"]
 

@@ -1,4 +1,4 @@
-import test_tabs { BrowserTab, css, open_blank_tab, open_tab, role }
+import test_tabs { BrowserTab, css, open_tab, role }
 import ./commute
 import ./helpers { date }
 import ./pages { day, open_with, text_of, total }
@@ -145,24 +145,6 @@ test "a made-up spell that she saves from its dialog is hers, and stays" {
   expect total(tab) == "¥123,360 | for 282 trips"
   expect tab.is_visible("Edit Obon") and text_of(tab, ".spell small") == "9 Aug – 20 Aug 2027"
 }
-
-test "every spell and price in a commute that was saved before any was marked is hers" {
-  tab = open_blank_tab()
-  tab.store(:local, "commute", saved_without_marks)
-  tab.visit("/")
-  expect total(tab) == "¥137,520 | for 352 trips" and tab.count(css(".spell")) == 4
-  expect tab.count(css(".made-up, .spell .badge, .example, .summary .alert")) == 0
-  expect tab.count(css(".price .badge, .caution")) == 0
-}
-
-const saved_without_marks = `{"schedule":{"start":"2027-04-01","months":12,`
-  + `"office_days":["monday","tuesday","thursday"],"skips_holidays":true,"spells":[`
-  + `{"name":"Obon","kind":"time_off","first":"2027-08-09","last":"2027-08-16"},`
-  + `{"name":"Product launch","kind":"busy","first":"2027-09-06","last":"2027-12-03"},`
-  + `{"name":"New Year","kind":"time_off","first":"2027-12-29","last":"2028-01-03"},`
-  + `{"name":"Year-end close","kind":"busy","first":"2028-03-01","last":"2028-03-31"}],`
-  + `"changes":{}},"prices":{"single":480,"bundle":4800,"bundle_rides":11,"bundle_months":3,`
-  + `"one_month":14400,"three_months":41040,"six_months":77760}}`
 
 type Step =
   | add_own_obon

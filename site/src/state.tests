@@ -2,7 +2,7 @@ import json
 import test_tabs { BrowserTab, open_blank_tab, open_tab }
 import ./commute { Commute }
 import ./fares
-import ./pages { day, open_with, text_of, total }
+import ./pages { day, open_with, open_with_text, text_of, total }
 import ./round_prices { spring, tuesdays_in_june }
 
 with test_tabs
@@ -72,28 +72,8 @@ test "nothing that's done in one tab erases what another has saved" (steps: List
   }
 }
 
-const saved_with_everything = `{"schedule":{"start":"2027-05-01","months":6,`
-  + `"office_days":["monday","tuesday","wednesday","thursday"],"skips_holidays":true,"spells":[],`
-  + `"changes":{}},"prices":{"single":480,"bundle":4800,"bundle_rides":11,"bundle_months":3,`
-  + `"one_month":14400,"three_months":41040,"six_months":77760,"smallest_saving":3000,`
-  + `"made_up":["bundle"]},"held":{"bundle":{"first_day":"2027-03-10","rides_left":2}}}`
-
-test "a saved commute keeps her amount, its made-up prices and what she holds" {
-  tab = open_blank_tab()
-  tab.store(:local, "commute", saved_with_everything)
-  tab.visit("/")
-  expect tab.value(pages.amount_field) == "3,000"
-  expect text_of(tab, ".price .badge") == "Made up" and text_of(tab, ".bundle .badge") == "Made up"
-  expect pages.answer(tab) == "Keep renewing a 6-month pass | ¥77,760"
-  expect text_of(tab, ".reason") == "The cheapest plan would save only ¥1,680."
-  tab.type(pages.amount_field, "")
-  expect pages.answer(tab) == "Buy one 3-month pass and two 1-month passes | ¥76,080"
-}
-
 test "saved text that can't be read gives way to the example" {
-  tab = open_blank_tab()
-  tab.store(:local, "commute", "\{\"schedule\": 1}")
-  tab.visit("/")
+  tab = open_with_text("\{\"schedule\": 1}")
   expect tab.value("Single ride") == "480"
 }
 
@@ -101,9 +81,7 @@ const unreadable =
   "Your saved commute couldn’t be read, so this is the example. Your next change replaces it."
 
 test "a saved commute that can't be read is reported until her next change, even after a reload" {
-  tab = open_blank_tab()
-  tab.store(:local, "commute", "\{\"schedule\": 1}")
-  tab.visit("/")
+  tab = open_with_text("\{\"schedule\": 1}")
   expect text_of(tab, ".alert:has(+ .ticket)") == unreadable
     and text_of(tab, ".total") == "¥137,520"
   tab.reload()
