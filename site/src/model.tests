@@ -94,20 +94,27 @@ fn lowest_with(held: List<Held>, trips: [Date], tariff: Tariff) -> Int {
     lowest = min(lowest, lowest_with(used, later, tariff))
   }
 
-  for (price, rides, months) in on_sale(tariff) {
-    bought = Held { last_day: last_day(today, months), rides: rides - 1 }
-    lowest = min(lowest, price + lowest_with(held + [bought], later, tariff))
+  if tariff.bundle is some(bundle) {
+    bought = Held { last_day: last_day(today, bundle.months), rides: bundle.rides - 1 }
+    lowest = min(lowest, bundle.price + lowest_with(held + [bought], later, tariff))
+  }
+
+  for pass in passes_on_sale(tariff) {
+    // A pass never runs out of rides, so it has one for each trip that's left.
+    bought = Held { last_day: last_day(today, pass.months), rides: later.size }
+    lowest = min(lowest, pass.price + lowest_with(held + [bought], later, tariff))
   }
 
   lowest
 }
 
-fn on_sale(tariff: Tariff) -> List<(Int, Int, Int)> {
-  var found = List<(Int, Int, Int)>()
-  if tariff.bundle is some(bundle) { found.push((bundle.price, bundle.rides, bundle.months)) }
-  if tariff.one_month is some(price) { found.push((price, 999, 1)) }
-  if tariff.three_months is some(price) { found.push((price, 999, 3)) }
-  if tariff.six_months is some(price) { found.push((price, 999, 6)) }
+data Pass { months: Int, price: Int }
+
+fn passes_on_sale(tariff: Tariff) -> List<Pass> {
+  var found = List<Pass>()
+  if tariff.one_month is some(price) { found.push(Pass { months: 1, price }) }
+  if tariff.three_months is some(price) { found.push(Pass { months: 3, price }) }
+  if tariff.six_months is some(price) { found.push(Pass { months: 6, price }) }
   found
 }
 
@@ -126,13 +133,15 @@ pub fn cost_of_following(reminders: [(Date, Text)], trips: [Date], saved: Commut
       passes[0].1 = day
     }
 
-    for (price, rides, months) in on_sale(tariff) {
-      if rides == 999 and text == "Buy {months}-month pass" {
-        passes.push((day, last_day(day, months)))
-        cost += price
-      } else if text == "Buy {rides}-ride bundle" {
-        bundles.push((day, Held { last_day: last_day(day, months), rides }))
-        cost += price
+    if tariff.bundle is some(bundle) and text == "Buy {bundle.rides}-ride bundle" {
+      bundles.push((day, Held { last_day: last_day(day, bundle.months), rides: bundle.rides }))
+      cost += bundle.price
+    }
+
+    for pass in passes_on_sale(tariff) {
+      if text == "Buy {pass.months}-month pass" {
+        passes.push((day, last_day(day, pass.months)))
+        cost += pass.price
       }
     }
   }
@@ -150,12 +159,11 @@ pub fn cost_of_following(reminders: [(Date, Text)], trips: [Date], saved: Commut
 // The least that it costs to hold one kind of pass on every day from `first` to `last`.
 pub fn cheapest_renewal(first: Date, last: Date, tariff: Tariff) -> Int? {
   var totals = List<Int>()
-  for (price, rides, months) in on_sale(tariff) {
-    if rides != 999 { continue }
+  for pass in passes_on_sale(tariff) {
     var total = 0, day = first
     while day <= last {
-      total += price
-      day = last_day(day, months).plus_days(1) else panic("too late")
+      total += pass.price
+      day = last_day(day, pass.months).plus_days(1) else panic("too late")
     }
 
     totals.push(total)
