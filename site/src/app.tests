@@ -1,4 +1,4 @@
-import test_tabs { BrowserTab, css, open_tab, role, wait }
+import test_tabs { BrowserTab, css, open_blank_tab, open_tab, role, wait }
 import time { Date }
 import ./commute
 import ./drawn
@@ -240,4 +240,34 @@ test "wherever Tab or an arrow leaves the focus, its tooltip shows until Escape 
   if each(true, false) { tab.press("escape") } else { tab.scroll_by(css(".masthead"), 0.0, 200.0) }
   wait(1s)
   expect tab.count(role(:tooltip)) == 0
+}
+
+test "the example in README.md gives the figures that it says, whether or not it has begun" {
+  has_begun = each(false, true)
+  tab = open_blank_tab()
+  if has_begun { wait(24h * 200) }
+  tab.visit("/")
+  tab.click("Remove made-up spells")
+  tab.click("Wednesday")
+  tab.type("Plan from", "2027-05-01")
+  tab.type("For", "6 months")
+  tab.type("Single ride", "480")
+  tab.type("1-month pass", "14400")
+  tab.type("3-month pass", "41040")
+  tab.type("6-month pass", "77760")
+  tab.type("Ride bundle", "4800")
+  wait(2s)
+  expect text_of(tab, ".ticket h2") == "Buy one 3-month pass and two 1-month passes"
+  expect total(tab) == "¥77,040 | for 192 trips"
+  expect text_of(tab, ".reason")
+    == "Pay for the rest with 1 ride bundle and 5 singles. That’s ¥720 less than always renewing."
+  expect pages.cautions(tab) == if has_begun { "This plan began on 1 May 2027" } else { "" }
+  expect text_of(tab, ".shopping td:not(:nth-child(3))")
+    == "3-month pass | 6 May – 5 Aug 2027 | ¥41,040 | 11-ride bundle | 9 Aug – 8 Nov 2027 | ¥4,800"
+      + " | 1-month pass | 17 Aug – 16 Sep 2027 | ¥14,400 | 5 singles | 22 Sep – 28 Sep 2027 | ¥2,400"
+      + " | 1-month pass | 29 Sep – 28 Oct 2027 | ¥14,400"
+  expect text_of(tab, ".next-change")
+    == "One more round trip, on Fri 13 Aug 2027, would change this answer"
+  tab.click(pages.day("2027-08-13"))
+  expect pages.answer(tab) == "Keep renewing a 6-month pass | ¥77,760"
 }
