@@ -18,8 +18,8 @@ pub fn download_events(tab: BrowserTab) -> List<Event> {
 }
 
 fn read_event(event: Str) -> Event {
-  [id, _, start, summary, "END:VEVENT", ..] = event.split_text("\r\n").list()
-    else panic("an event should have four lines")
+  [id, _, start, summary, "END:VEVENT", ..] =
+    event.split_text("\r\n").list() else panic("an event should have four lines")
   digits = after("DTSTART;VALUE=DATE:", start)
   text = after("SUMMARY:Commute: ", summary)
   if text.replace("\\,", "").has(',') { panic("a comma isn't escaped in {text}") }
